@@ -1,0 +1,12 @@
+# Notes
+## Open questions about the spec
+- **May a plan leave a layer out?** The spec gives every layer a threshold, so every layer is sent, and layers that can't all fit are refused. Leaving the last ones out can be worth more on a poor link, but it would lose data without being asked. A caller who wants that can plan fewer layers and compare the expected worths.
+- **Does the packet size include the header?** Here it does, so that the size can be a link's real limit. The header has the whole plan, and a receiver needs nothing but packets.
+
+## Rules that must always hold
+1. Any set of packets as large as a layer's threshold restores that layer exactly.
+2. An earlier layer never needs more packets than a later one.
+3. I get as many packets as I asked for, each of exactly the size that I asked for.
+4. No other plan that fits and keeps that order has a better expected worth, and I'm only told that my layers don't fit if no plan does.
+5. When the receiver says how many more packets unlock the next layer, exactly that many do.
+6. A packet that's damaged, repeated or from another message never changes what I read, and never crashes my program.
