@@ -1,0 +1,90 @@
+import random
+
+fn problem_of(items: [(LayerSize, Worth)], at_least: [Chance], room: Size) -> Problem {
+  Problem {
+    items: items.map(((size, worth)) => Item { size, worth }),
+    packet_count: at_least.size - 1,
+    at_least,
+    room,
+  }
+}
+
+test "the room goes to the layer where it adds the most worth" {
+  at_least: List<Chance> = [10, 10, 8, 5, 1]
+  expect best_thresholds(problem_of([(12, 100), (12, 1)], at_least, 15)) == [1, 4]
+  expect best_thresholds(problem_of([(12, 1), (12, 1)], at_least, 15)) == [2, 2]
+}
+
+test "a later layer that's worth more can't go ahead of an earlier one" {
+  expect best_thresholds(problem_of([(12, 1), (12, 100)], [10, 10, 8, 5, 1], 15)) == [2, 2]
+}
+
+test "there's no plan if the layers don't fit at the highest threshold" {
+  expect best_thresholds(problem_of([(12, 1), (13, 1)], [4, 4, 3, 2, 1], 6)) is none
+  expect best_thresholds(problem_of([(12, 1), (13, 1)], [4, 4, 3, 2, 1], 7)) == [4, 4]
+}
+
+// The model works from the spec's words, and calls nothing of the search's.
+fn model_width(size: Int, threshold: Int, packet_count: Int) -> Int {
+  var width = 0
+  while width * threshold < size {
+    width += if packet_count > 256 { 2 } else { 1 }
+  }
+
+  width
+}
+
+// Tries every ordered choice of thresholds for the layers from `at` on.
+fn model_best(problem: Problem, at: Int, lowest: Int, room: Int) -> Int? {
+  if room < 0 { return none }
+  item = problem.items.get(at) else return 0
+
+  var scores = List<Int>()
+  for threshold in lowest..=problem.packet_count {
+    left = room - model_width(item.size, threshold, problem.packet_count)
+    if model_best(problem, at + 1, threshold, left) is some(rest) {
+      scores.push(item.worth * problem.at_least[threshold] + rest)
+    }
+  }
+
+  scores.max()
+}
+
+fn random_problem(seed: u64, layer_count: Int, packet_count: Int, max_size: Int) -> Problem {
+  var rng = random.new(seed), at_least = List<Chance>(), chance = 0
+  for _ in 0..=packet_count {
+    chance += rng.below(2) * rng.below(20)
+    at_least.push(chance)
+  }
+
+  items = List.filled_by(layer_count, _ => Item { size: rng.below(max_size), worth: rng.below(9) })
+  Problem { items, packet_count, at_least: at_least.reversed(), room: rng.below(50) }
+}
+
+fn expect_the_best(problem: Problem) {
+  best = model_best(problem, 0, 1, problem.room)
+  found = best_thresholds(problem)
+  expect (found is none) == (best is none)
+  thresholds = found else return
+
+  var bytes = 0, score = 0
+  for at, item in problem.items {
+    bytes += model_width(item.size, thresholds[at], problem.packet_count)
+    score += item.worth * problem.at_least[thresholds[at]]
+  }
+
+  expect thresholds.size == problem.items.size and thresholds.is_sorted()
+  expect bytes <= problem.room and best == score
+}
+
+test "it scores as well as trying every plan" (seed: u64) {
+  for layer_count in 0..=4 {
+    for packet_count in [1, 2, 5, 8] {
+      expect_the_best(random_problem(seed, layer_count, packet_count, 40))
+    }
+  }
+}
+
+test "it scores as well as trying every plan, on either side of 256 packets" {
+  expect_the_best(random_problem(u64(each(0..6)), 2, each(256, 257), 2_000))
+}
