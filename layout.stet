@@ -20,3 +20,33 @@ pub fn stripe_width(size: LayerSize, threshold: PacketCount, packet_count: Packe
   width = size.ceil_div(threshold)
   if symbol_size(packet_count) == 2 { width + width % 2 } else { width }
 }
+
+// The bytes of a packet that no stripe can use: its header and its checksum.
+pub fn overhead(layer_count: Size) -> Int { 19 + 6 * layer_count }
+
+pub data Stripe { size: LayerSize, threshold: PacketCount }
+
+// All that a receiver has to know of a plan.
+pub type Layout {
+  pub readonly packet_count: PacketCount,
+  pub readonly packet_size: Size,
+  pub readonly stripes: List<Stripe>,
+}
+
+// Returns none unless the thresholds are in order and within reach, and the stripes fit.
+pub fn Layout.of(
+  packet_count: PacketCount,
+  packet_size: Size,
+  take stripes: List<Stripe>,
+) -> Layout? {
+  if stripes.size > max_layers { return none }
+
+  var used = overhead(stripes.size), lowest = 1
+  for stripe in stripes {
+    if not (lowest <= stripe.threshold <= packet_count) { return none }
+    lowest = stripe.threshold
+    used += stripe_width(stripe.size, stripe.threshold, packet_count)
+  }
+
+  if used <= packet_size { Layout { packet_count, packet_size, stripes } } else { none }
+}

@@ -1,0 +1,101 @@
+import layercast { Layer, plan }
+import random
+
+const twelve = "twelve bytes"
+const two_layer_overhead = 31
+
+fn two_layers(first: F64, second: F64) -> List<Layer> {
+  [Layer { bytes: twelve, worth: first }, Layer { bytes: twelve, worth: second }]
+}
+
+test "a plan has each layer's threshold, and the expected worth" {
+  found = plan(two_layers(100.0, 1.0), 4, two_layer_overhead + 15, [0.0, 0.25, 0.25, 0.25, 0.25])
+  expect found.thresholds() == [1, 4] and found.expected_worth == 100.25
+}
+
+test "the chances may be counts, and the worths may be in any unit" {
+  unit = each(1.0, 1e-300, 1e300)
+  found =
+    plan(two_layers(100.0 * unit, unit), 4, two_layer_overhead + 15, [0.0, 7.0, 7.0, 7.0, 7.0])
+  expect found.thresholds() == [1, 4]
+}
+
+test "spare room lowers thresholds, even where the forecast or the worth says that it's no use" {
+  worth = each(0.0, 1.0)
+  chances = each([0.0, 0.0, 0.0, 0.0, 1.0], [1.0, 0.0, 0.0, 0.0, 0.0])
+  expect plan(two_layers(worth, worth), 4, two_layer_overhead + 12, chances).thresholds() == [2, 2]
+  expect plan(two_layers(1.0, worth), 4, 1 << 50, chances).thresholds() == [1, 1]
+}
+
+test "an empty layer needs no more packets than the one before it" {
+  empty = Layer { bytes: "", worth: 1.0 }
+  layers = [empty, Layer { bytes: twelve, worth: 1.0 }, empty]
+  expect plan(layers, 4, 37 + 4, layercast.independent_loss(4, 0.5)).thresholds() == [1, 3, 3]
+}
+
+test "layers that don't fit are refused, with the size that they need" {
+  chances = layercast.independent_loss(5, 0.5)
+  size = each(Int.min_value(), 0, 36)
+  expect plan(two_layers(1.0, 1.0), 5, size, chances) fails :needs_packet_size(37)
+  expect plan(two_layers(1.0, 1.0), 5, 37, chances).thresholds() == [4, 4]
+}
+
+test "a bad number is refused, by its position" {
+  bad = each(-0.1, F64.infinity(), 0.0 / 0.0)
+  expect plan(two_layers(1.0, bad), 1, 99, [0.5, 0.5]) fails :bad_worth(1)
+  expect plan(two_layers(1.0, 1.0), 1, 99, [bad, 0.5]) fails :bad_chance(0)
+}
+
+test "other bad requests are refused" {
+  layers = two_layers(1.0, 1.0)
+  expect plan(layers, 0, 99, [1.0]) fails :bad_packet_count
+  expect plan(layers, 65_536, 99, [1.0]) fails :bad_packet_count
+  expect plan(layers, 2, 99, [0.5, 0.5]) fails :wrong_number_of_chances
+  expect plan(layers, 1, 99, [0.0, 0.0]) fails :all_chances_zero
+  expect plan(layers, 1, Int.max_value(), [0.5, 0.5]) fails :packet_too_large
+  expect plan(List.filled(65_536, layers[0]), 1, 1 << 30, [0.5, 0.5]) fails :too_many_layers
+}
+
+// The spec's expected worth: for each count of packets, the worth of the layers that it restores.
+fn model_worth(layers: [Layer], thresholds: [Int], chances: [F64]) -> F64 {
+  var worth = 0.0, total = 0.0
+  for count, chance in chances {
+    total += chance
+    for at, layer in layers {
+      if count >= thresholds[at] { worth += chance * layer.worth }
+    }
+  }
+
+  worth / total
+}
+
+fn model_fits(layers: [Layer], thresholds: [Int], packet_size: Int) -> Bool {
+  var used = 19
+  for at, layer in layers {
+    used += 6 + (layer.bytes.size + thresholds[at] - 1) / thresholds[at]
+  }
+
+  used <= packet_size
+}
+
+test "no ordered plan that fits is worth more" (seed: u64) {
+  var rng = random.new(seed)
+  zeros = List.filled(60, u8(0))
+  layers = List.filled_by(3, _ => Layer { bytes: zeros[..rng.below(61)], worth: rng.float() })
+  chances =
+    List.filled_by(7, count => if count == 3 or rng.below(3) > 0 { rng.float() } else { 0.0 })
+  packet_size = 67 + rng.below(40)
+
+  found = plan(layers, 6, packet_size, chances)
+  worth = model_worth(layers, found.thresholds(), chances)
+  expect found.thresholds().is_sorted() and model_fits(layers, found.thresholds(), packet_size)
+  expect (found.expected_worth - worth).abs() < 1e-14
+  for a in 1..=6 {
+    for b in a..=6 {
+      for c in b..=6 {
+        if not model_fits(layers, [a, b, c], packet_size) { continue }
+        expect model_worth(layers, [a, b, c], chances) <= worth + 1e-14
+      }
+    }
+  }
+}
