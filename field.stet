@@ -1,0 +1,108 @@
+// Arithmetic for the erasure code, in GF(2^16). To add or subtract is to XOR.
+//
+// An element is a pair of bytes, low + high * y. The bytes are GF(2^8) with the polynomial 0x11d,
+// and y * y = y + 0x20. So the elements below 256 are a field of their own, and a code of up to 256
+// packets stays within single bytes.
+
+const y_squared_low: u8 = 0x20
+
+// The number of elements that aren't 0, at which logarithms wrap around.
+pub const order = 65_535
+
+fn byte_product(a: u8, b: u8) -> u8 {
+  var product: u8 = 0, shifted = a
+  for bit in 0..8 {
+    if (b >> bit) & 1 == 1 { product ^= shifted }
+    shifted = (shifted <<% 1) ^ (if shifted >= 0x80 { 0x1d } else { 0 })
+  }
+
+  product
+}
+
+// For each factor, its products with each value of a byte's low four bits, and of its high four.
+type Nibbles { low: [u8; 16], high: [u8; 16] }
+
+const nibbles: List<Nibbles> = List.filled_by(256, factor => nibbles_of(u8(factor)))
+
+fn nibbles_of(factor: u8) -> Nibbles {
+  var products = Nibbles { low: [0; 16], high: [0; 16] }
+  for n in 0..16 {
+    products.low[n] = byte_product(factor, u8(n))
+    products.high[n] = byte_product(factor, u8(n << 4))
+  }
+
+  products
+}
+
+fn times(a: u8, b: u8) -> u8 { nibbles[a].low[b & 15] ^ nibbles[a].high[b >> 4] }
+
+fn product(a: u16, b: u16) -> u16 {
+  [a_low, a_high] = a.le_bytes()
+  [b_low, b_high] = b.le_bytes()
+  low = times(a_low, b_low) ^ times(times(a_high, y_squared_low), b_high)
+  high = times(a_high, b_low) ^ times(a_low ^ a_high, b_high)
+  u16(low) | (u16(high) << 8)
+}
+
+// Every element but 0 is a power of this one.
+const generator: u16 = 0x0104
+
+// The generator's powers, by their logarithms.
+pub const powers: List<u16> = list_powers()
+
+fn list_powers() -> List<u16> {
+  var list: List<u16> = [1]
+  for at in 1..order { list.push(product(list[at - 1], generator)) }
+  list
+}
+
+// A Cantor basis: each element x, after the first, has x * x + x equal to the one before it.
+const basis: [u16; 16] = [
+  0x0001, 0x00d6, 0x0098, 0x0092, 0x0056, 0x00c8, 0x0058, 0x00e6,
+  0x0176, 0xd6aa, 0x9846, 0x92fc, 0x5630, 0xc82a, 0x588a, 0xe670,
+]
+
+// The element that stands for each packet's index, which is the sum of the basis elements that the
+// index's bits pick. So `points[i] ^ points[j]` is `points[i ^ j]`, and the first 256 are bytes.
+pub const points: List<u16> = list_points()
+
+fn list_points() -> List<u16> {
+  var list: List<u16> = [0]
+  for element in basis { list.append(list.map(point => point ^ element)) }
+  list
+}
+
+// The logarithm of each point. Point 0 has none, and gets 0 so that products leave it out.
+pub const point_logs: List<u16> = list_point_logs()
+
+fn list_point_logs() -> List<u16> {
+  var logs = List.filled(order + 1, u16(0))
+  for log, element in powers { logs[element] = u16(log) }
+  points.map(point => logs[point])
+}
+
+// Adds `factor` times each row of `from` to the same row of `to`. A row is `width` bytes. Where its
+// symbols are pairs, it has all their low bytes and then all their high bytes.
+pub fn add_multiple(edit to: [u8], from: [u8], factor: u16, width: Size) {
+  require to.size == from.size, width > 0
+
+  [low, high] = factor.le_bytes()
+  if high == 0 { return add_byte_multiple(edit to, from, low) }
+
+  for start in 0..to.size by width {
+    middle = start + width / 2
+    end = start + width
+    add_byte_multiple(edit to[start..middle], from[start..middle], low)
+    add_byte_multiple(edit to[start..middle], from[middle..end], times(high, y_squared_low))
+    add_byte_multiple(edit to[middle..end], from[start..middle], high)
+    add_byte_multiple(edit to[middle..end], from[middle..end], low ^ high)
+  }
+}
+
+simd fn add_byte_multiple(edit to: [u8], from: [u8], factor: u8) {
+  require to.size == from.size
+
+  low = nibbles[factor].low
+  high = nibbles[factor].high
+  for at in 0..to.size { to[at] ^= low[from[at] & 15] ^ high[from[at] >> 4] }
+}
