@@ -10,6 +10,7 @@ import ./planning
 pub type Layer = planning.Layer
 pub type Plan = planning.Plan
 pub type PlanError = planning.PlanError
+pub type WrongSizes = planning.WrongSizes
 pub type PacketCount = layout.PacketCount
 pub type Probability = chances.Probability
 

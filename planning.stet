@@ -6,6 +6,7 @@ import ./layout {
   stripe_width,
 }
 import ./search
+import ./striping
 
 // `worth` is what this layer adds to the ones before it, in any unit. The bytes are borrowed.
 pub data Layer { bytes: [u8], worth: F64 }
@@ -17,6 +18,23 @@ pub type Plan {
 
 // How many packets each layer needs.
 pub fn Plan.thresholds(self) -> List<Int> { @layout.stripes.map(stripe => stripe.threshold) }
+
+pub data WrongSizes {}
+
+WrongSizes is Shown {
+  fn text(self) -> Text { "the layers don't have the sizes that the plan was made for" }
+}
+
+// Returns the packets to send. The layers may be others than the plan was made for, as long as they
+// have the same sizes.
+pub fn Plan.encode(self, layers: [Layer]) -> List<List<u8>> fails WrongSizes {
+  if layers.size != @layout.stripes.size { fail WrongSizes {} }
+  for at, stripe in @layout.stripes {
+    if layers[at].bytes.size != stripe.size { fail WrongSizes {} }
+  }
+
+  striping.encode(@layout, layers.map(layer => layer.bytes))
+}
 
 // `bad_worth`, `layer_too_large` and `bad_chance` hold a position in their list, from 0.
 pub type PlanError =

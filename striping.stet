@@ -1,0 +1,50 @@
+// Stripes layers across packets, and puts them together again.
+//
+// A layer whose threshold is k is padded with zeros and cut into k rows. The first k packets carry
+// those as they are, and the others carry rows of the erasure code.
+
+import xxh
+import ./erasure
+import ./layout { Layout, stripe_width }
+import ./packet { Header }
+
+pub fn encode(layout: Layout, layers: [[u8]]) -> List<List<u8>> {
+  require layers.size == layout.stripes.size
+  require every at, stripe in layout.stripes { layers[at].size == stripe.size }
+
+  header = Header { id: message_id(layout, layers), layout }
+  indexes = List.filled_by(layout.packet_count, index => u16(index))
+  var packets = indexes.map(index => packet.start(header, index))
+  for at, stripe in layout.stripes {
+    width = stripe_width(stripe.size, stripe.threshold, layout.packet_count)
+    if width == 0 { continue }
+
+    var rows = copy layers[at]
+    rows.grow_to(stripe.threshold * width, 0)
+    coded =
+      erasure.interpolate(indexes[..stripe.threshold], rows, indexes[stripe.threshold..], width)
+    add_rows(edit packets[..stripe.threshold], rows, width)
+    add_rows(edit packets[stripe.threshold..], coded, width)
+  }
+
+  for edit bytes in packets { packet.finish(edit bytes, layout.packet_size) }
+  packets
+}
+
+fn add_rows(edit packets: [List<u8>], rows: [u8], width: Size) {
+  for at in 0..packets.size { packets[at].extend(rows[at * width..(at + 1) * width]) }
+}
+
+// A hash of the plan and the data, so that a sender has no ids to keep track of.
+fn message_id(layout: Layout, layers: [[u8]]) -> u64 {
+  var hash = xxh.Xxh64.new()
+  hash.add(u64(layout.packet_size).be_bytes())
+  hash.add(u16(layout.packet_count).be_bytes())
+  for stripe in layout.stripes {
+    hash.add(u32(stripe.size).be_bytes())
+    hash.add(u16(stripe.threshold).be_bytes())
+  }
+
+  for layer in layers { hash.add(layer) }
+  hash.digest()
+}
