@@ -5,12 +5,17 @@ pub module
 
 import ./chances
 import ./layout
+import ./packet
 import ./planning
+import ./receiving
 
 pub type Layer = planning.Layer
 pub type Plan = planning.Plan
 pub type PlanError = planning.PlanError
 pub type WrongSizes = planning.WrongSizes
+pub type Receiver = receiving.Receiver
+pub type Progress = receiving.Progress
+pub type PacketError = packet.PacketError
 pub type PacketCount = layout.PacketCount
 pub type Probability = chances.Probability
 
@@ -30,3 +35,7 @@ pub fn plan(layers: [Layer], packet_count: Int, packet_size: Int, arrivals: [F64
 pub fn independent_loss(packet_count: PacketCount, loss: Probability) -> List<F64> {
   chances.independent_loss(packet_count, loss)
 }
+
+// Returns a number that all the packets of one message share. Where the packets of several messages
+// are mixed, use it to pick each one's Receiver.
+pub fn message_id(bytes: [u8]) -> u64 fails PacketError { packet.parse(bytes).header.id }

@@ -31,6 +31,7 @@ pub type Layout {
   pub readonly packet_count: PacketCount,
   pub readonly packet_size: Size,
   pub readonly stripes: List<Stripe>,
+  pub readonly offsets: List<Int>,  // Where each stripe starts, after the header.
 }
 
 // Returns none unless the thresholds are in order and within reach, and the stripes fit.
@@ -41,12 +42,14 @@ pub fn Layout.of(
 ) -> Layout? {
   if stripes.size > max_layers { return none }
 
-  var used = overhead(stripes.size), lowest = 1
+  var offsets = List<Int>(), used = 0, lowest = 1
   for stripe in stripes {
     if not (lowest <= stripe.threshold <= packet_count) { return none }
     lowest = stripe.threshold
+    offsets.push(used)
     used += stripe_width(stripe.size, stripe.threshold, packet_count)
   }
 
-  if used <= packet_size { Layout { packet_count, packet_size, stripes } } else { none }
+  if overhead(stripes.size) + used > packet_size { return none }
+  Layout { packet_count, packet_size, stripes, offsets }
 }

@@ -48,3 +48,42 @@ fn message_id(layout: Layout, layers: [[u8]]) -> u64 {
   for layer in layers { hash.add(layer) }
   hash.digest()
 }
+
+// A packet that has been received. Its payload starts with its row of each stripe.
+pub data Arrival { index: u16, payload: List<u8> }
+
+// Returns the layer at position `at`, from as many different packets as its threshold.
+pub fn decode(layout: Layout, at: Size, arrivals: [Arrival]) -> List<u8> {
+  require at < layout.stripes.size, arrivals.size == layout.stripes[at].threshold
+
+  stripe = layout.stripes[at]
+  start = layout.offsets[at]
+  width = stripe_width(stripe.size, stripe.threshold, layout.packet_count)
+  if width == 0 { return [] }
+
+  var rows = List<u8>(), layer = List.filled(stripe.threshold * width, u8(0))
+  var has_arrived = List.filled(stripe.threshold, false)
+  for arrival in arrivals {
+    row = arrival.payload[start..start + width]
+    rows.extend(row)
+    if arrival.index < stripe.threshold {
+      put_row(edit layer, arrival.index, row)
+      has_arrived[arrival.index] = true
+    }
+  }
+
+  missing =
+    List.filled_by(stripe.threshold, index => u16(index)).filter(index => not has_arrived[index])
+  found = erasure.interpolate(arrivals.map(arrival => arrival.index), rows, missing, width)
+  for from, index in missing {
+    put_row(edit layer, index, found[from * width..(from + 1) * width])
+  }
+
+  layer.truncate(stripe.size)
+  layer
+}
+
+fn put_row(edit rows: [u8], index: u16, row: [u8]) {
+  start = Int(index) * row.size
+  rows[start..start + row.size].copy_from(row)
+}

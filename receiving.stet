@@ -1,0 +1,48 @@
+// Collects the packets of one message, and restores each layer as soon as it can.
+
+import ./packet { Header, PacketError }
+import ./striping { Arrival }
+
+pub type Progress =
+  | no_packets  // The thresholds are unknown until a packet arrives.
+  | needs(Int)  // Any so many more packets will unlock the next layer.
+  | complete
+
+pub type Receiver {
+  header: Header?,
+  seen: Set<u16>,
+  arrivals: List<Arrival>,  // These are only kept while there's a layer left to restore.
+  pub readonly layers: List<List<u8>>,  // The leading layers, as far as they've been restored.
+}
+
+pub fn Receiver.new() -> Receiver {
+  Receiver { header: none, seen: Set(), arrivals: [], layers: [] }
+}
+
+// Takes a packet, in any order. The first good one decides which message this receiver is for. A
+// repeat is ignored, and a packet that's refused changes nothing.
+pub fn Receiver.add(edit self, bytes: [u8]) fails PacketError {
+  arrived = packet.parse(bytes)
+  if @header is some(header) and header != arrived.header { fail :other_message }
+  if @seen.has(arrived.index) { return }
+
+  if @header is none { @header = arrived.header }
+  @seen.add(arrived.index)
+  @arrivals.push(Arrival { index: arrived.index, payload: arrived.payload })
+
+  layout = arrived.header.layout
+  while layout.stripes.get(@layers.size) is some(next) and next.threshold <= @seen.size {
+    @layers.push(striping.decode(layout, @layers.size, @arrivals))
+  }
+
+  if @layers.size == layout.stripes.size { @arrivals.clear() }
+}
+
+// The number of different packets that have been taken.
+pub fn Receiver.packets_received(self) -> Size { @seen.size }
+
+pub fn Receiver.progress(self) -> Progress {
+  header = @header else return :no_packets
+  next = header.layout.stripes.get(@layers.size) else return :complete
+  :needs(next.threshold - @seen.size)
+}

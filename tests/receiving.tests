@@ -1,0 +1,131 @@
+import crc
+import layercast { Layer, Progress, Receiver, independent_loss, message_id, plan }
+import random
+
+data Message { layers: List<List<u8>>, thresholds: List<Int>, packets: List<List<u8>> }
+
+fn message_of(contents: [List<u8>], packet_count: Int, room: Int) -> Message {
+  layers = List.filled_by(contents.size, at => Layer {
+    bytes: contents[at],
+    worth: 1.0 / F64(1 + at * at),
+  })
+
+  size = 19 + 6 * layers.size + room
+  found = plan(layers, packet_count, size, List.filled(packet_count + 1, 1.0))
+  Message { layers: contents, thresholds: found.thresholds(), packets: found.encode(layers) }
+}
+
+fn random_message(seed: u64, sizes: [Size], packet_count: Int, room: Int) -> Message {
+  var rng = random.new(seed)
+  message_of(sizes.map(size => List.filled_by(size, _ => u8(rng.below(256)))), packet_count, room)
+}
+
+// What the spec says a receiver has, after `count` different packets.
+fn expect_state(receiver: Receiver, message: Message, count: Int) {
+  restored = message.thresholds.count(threshold => threshold <= count)
+  expect receiver.packets_received() == count and receiver.layers == message.layers[..restored]
+
+  progress: Progress = if count == 0 {
+    :no_packets
+  } else if restored == message.layers.size {
+    :complete
+  } else {
+    :needs(message.thresholds[restored] - count)
+  }
+
+  expect receiver.progress() == progress
+}
+
+fn expect_delivery(message: Message, order: [Int]) {
+  var receiver = Receiver()
+  expect_state(receiver, message, 0)
+  for count, index in order {
+    receiver.add(message.packets[index])
+    expect_state(receiver, message, count + 1)
+  }
+}
+
+fn shuffled(seed: u64, count: Int) -> List<Int> {
+  var rng = random.new(seed), order = List.filled_by(count, index => index)
+  rng.shuffle(edit order)
+  order
+}
+
+test "every set of 8 packets restores just the layers whose thresholds it reaches" {
+  message = random_message(1, [3, 20, 0, 33, 50], 8, 24)
+  expect message.thresholds == [1, 3, 3, 5, 8]
+  for set in 0..256 {
+    expect_delivery(message, shuffled(u64(set), 8).filter(index => (set >> index) & 1 == 1))
+  }
+}
+
+test "any layers are restored, from packets in any order" (seed: u64) {
+  var rng = random.new(seed)
+  count = 1 + rng.below(24)
+  sizes: List<Size> = List.filled_by(rng.below(6), _ => rng.below(200))
+  room = sizes.sum(size => size.ceil_div(count)) + rng.below(60)
+  expect_delivery(random_message(seed, sizes, count, room), shuffled(seed, count))
+}
+
+test "layers are restored on either side of 256 packets" {
+  count = each(255, 256, 257, 600)
+  message = random_message(2, [9, 301, 1_499], count, 21)
+  expect_delivery(message, shuffled(3, count))
+  expect_delivery(message, List.filled_by(count, at => count - 1 - at))
+}
+
+test "a message with no layers is complete after one packet" {
+  expect_delivery(message_of([], 2, 0), [1, 0])
+}
+
+test "a repeated, damaged or foreign packet changes nothing" {
+  message = random_message(4, [5, 30, 60], 6, 25)
+  others = [
+    random_message(5, [5, 30, 60], 6, 25),
+    random_message(4, [5, 30, 60], 7, 25),
+    random_message(4, [5, 30, 60], 6, 26),
+  ]
+
+  var receiver = Receiver()
+  expect receiver.add("") fails :damaged
+  expect_state(receiver, message, 0)
+  for count, index in shuffled(6, 6) {
+    var damaged = copy message.packets[index]
+    damaged[40] ^= 1
+    expect receiver.add(damaged) fails :damaged
+    receiver.add(message.packets[index])
+    receiver.add(message.packets[index])
+    for other in others {
+      for packet in other.packets { expect receiver.add(packet) fails :other_message }
+    }
+
+    expect_state(receiver, message, count + 1)
+  }
+}
+
+test "a message's packets share an id, which depends on the data and the plan" {
+  messages = [
+    random_message(4, [5, 30], 6, 25),
+    random_message(5, [5, 30], 6, 25),
+    random_message(4, [6, 29], 6, 25),
+    random_message(4, [5, 30], 7, 25),
+    random_message(4, [5, 30], 6, 26),
+  ]
+
+  ids = messages.map(message => message.packets.map(packet => message_id(packet)))
+  expect ids.all(each_id => Set.of(each_id).size == 1)
+  expect Set.of(ids.map(each_id => each_id[0])).size == messages.size
+  expect message_id("not a packet") fails :damaged
+}
+
+test "a forged message doesn't cause a panic" (edits: List<(u8, u8)>) {
+  var receiver = Receiver()
+  for packet in random_message(7, [2, 9, 14], 4, 30).packets {
+    var bytes = copy packet[..packet.size - 4]
+    for (at, byte) in edits.first_items(3) { bytes[Int(at) % bytes.size] = byte }
+    bytes.put_be32(crc.crc32c(0, bytes))
+
+    before = receiver.packets_received()
+    receiver.add(bytes) catch _ { expect receiver.packets_received() == before }
+  }
+}
