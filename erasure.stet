@@ -7,22 +7,37 @@
 // where spread(x) is the product of x - p over all the known points but x itself.
 
 import ./field { add_multiple, order, point_logs, powers }
+import ./transform
+
+// Roughly how many bytes of a row can be multiplied in the time that one term of a spread takes.
+const spread_cost = 16
 
 // Given the rows of the packets in `known`, one after another, returns those of the packets in
 // `wanted`. No index may be given twice. If any is over 255, the symbols are pairs of bytes.
 pub fn interpolate(known: [u16], rows: [u8], wanted: [u16], width: Size) -> List<u8> {
   require rows.size == known.size * width
 
-  var found = List.filled(wanted.size * width, u8(0))
-  if found.is_empty() { return found }
+  if wanted.is_empty() or width == 0 { return [] }
 
+  // The transform works on every point up to a power of two, however few of them are of interest.
+  levels = max(known.max() else 0, wanted.max() else 0).bit_width()
+  direct_cost = known.size * (wanted.size * width + spread_cost * (known.size + wanted.size))
+  transform_cost = (1 << levels) * (levels + 1) * (2 * width + spread_cost)
+  if direct_cost <= transform_cost {
+    by_direct_sums(known, rows, wanted, width)
+  } else {
+    by_transform(known, rows, wanted, width, 1 << levels)
+  }
+}
+
+fn by_direct_sums(known: [u16], rows: [u8], wanted: [u16], width: Size) -> List<u8> {
+  var found = List.filled(wanted.size * width, u8(0))
   known_spreads = known.map(index => spread_log(known, index))
   for at, index in wanted {
     spread = spread_log(known, index)
-    edit row = found[at * width..(at + 1) * width]
     for from, other in known {
-      factor = powers[(spread - known_spreads[from] - point_logs[index ^ other]).floor_mod(order)]
-      add_multiple(edit row, rows[from * width..(from + 1) * width], factor, width)
+      log = spread - known_spreads[from] - point_logs[index ^ other]
+      add_row(edit found, at, rows, from, log, width)
     }
   }
 
@@ -31,4 +46,43 @@ pub fn interpolate(known: [u16], rows: [u8], wanted: [u16], width: Size) -> List
 
 fn spread_log(known: [u16], index: u16) -> Int {
   known.sum(other => Int(point_logs[index ^ other]))
+}
+
+// Takes the polynomial that is row(p) / spread(p) at each known point and 0 at the rest. At each of
+// those zeros, its derivative is the sum in Lagrange's formula.
+fn by_transform(
+  known: [u16],
+  rows: [u8],
+  wanted: [u16],
+  width: Size,
+  point_count: Size,
+) -> List<u8> {
+  spreads = spread_logs(known, point_count)
+  var sums = List.filled(point_count * width, u8(0))
+  for from, index in known {
+    add_row(edit sums, index, rows, from, -spreads[index], width)
+  }
+
+  transform.differentiate_at_zeros(edit sums, width)
+
+  var found = List.filled(wanted.size * width, u8(0))
+  for at, index in wanted { add_row(edit found, at, sums, index, spreads[index], width) }
+  found
+}
+
+// Returns `spread_log` for every point at once.
+fn spread_logs(known: [u16], point_count: Size) -> List<Int> {
+  var sums = List.filled(point_count, 0), logs = point_logs[..point_count].map(log => Int(log))
+  for index in known { sums[index] = 1 }
+  transform.hadamard(edit sums)
+  transform.hadamard(edit logs)
+  for at, log in logs { sums[at] *= log }
+  transform.hadamard(edit sums)
+  sums.map(sum => sum / point_count)
+}
+
+// Adds one of `source`'s rows to one of `target`'s, times the element whose logarithm is `log`.
+fn add_row(edit target: [u8], to: Size, source: [u8], from: Size, log: Int, width: Size) {
+  row = source[from * width..(from + 1) * width]
+  add_multiple(edit target[to * width..(to + 1) * width], row, powers[log.floor_mod(order)], width)
 }

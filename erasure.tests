@@ -30,8 +30,12 @@ fn expect_interpolation(seed: u64, packet_count: Int, known_count: Int, wanted_c
   symbol_size = if packet_count > 256 { 2 } else { 1 }
   polynomials =
     List.filled_by(3, _ => List.filled_by(known_count, _ => rng.below(256.pow(symbol_size))))
-  found = interpolate(known, rows_at(known, polynomials, symbol_size), wanted, 3 * symbol_size)
-  expect found == rows_at(wanted, polynomials, symbol_size)
+  rows = rows_at(known, polynomials, symbol_size)
+  expected = rows_at(wanted, polynomials, symbol_size)
+  width = 3 * symbol_size
+  expect interpolate(known, rows, wanted, width) == expected
+  expect by_direct_sums(known, rows, wanted, width) == expected
+  expect by_transform(known, rows, wanted, width, 1 << (packet_count - 1).bit_width()) == expected
 }
 
 test "any rows give all the others, in a small code" (seed: u64) {
