@@ -1,0 +1,38 @@
+// Sends messages at the format's limits through the built package, and prints how long each took.
+
+import layercast { Layer, Receiver }
+import random
+
+fn deliver(sizes: [Int], packet_count: Int, packet_size: Int) {
+  var rng = random.new(1), order = List.filled_by(packet_count, index => index)
+  rng.shuffle(edit order)
+  contents = sizes.map(size => List.filled_by(size, _ => u8(rng.below(256))))
+  layers = List.filled_by(sizes.size, at => Layer { bytes: contents[at], worth: 1.0 / F64(at + 1) })
+
+  start = Clock.monotonic()
+  plan = layercast.plan(layers, packet_count, packet_size, List.filled(packet_count + 1, 1.0))
+  planned = Clock.monotonic()
+  packets = plan.encode(layers)
+  encoded = Clock.monotonic()
+
+  thresholds = plan.thresholds()
+  var receiver = Receiver()
+  for earlier, index in order {
+    receiver.add(packets[index])
+    due = thresholds.partition_point(threshold => threshold <= earlier + 1)
+    if receiver.layers.size != due { panic("a layer came early or late") }
+  }
+
+  if receiver.layers != contents { panic("a layer wasn't restored exactly") }
+  Console.print("{sizes.size} layers, {sizes.sum()} bytes, {packet_count} packets of {packet_size}")
+  Console.print(
+    "  plan {planned - start}, encode {encoded - planned}, receive {Clock.monotonic() - encoded}"
+  )
+}
+
+fn main() {
+  deliver(List.filled_by(20, at => 900 * (at + 1)), 256, 1_400)
+  deliver(List.filled_by(10, at => 900_000 * (at + 1)), 65_535, 1_400)
+  deliver(List.filled_by(8, at => 1_000_000 * (at + 1)), 64, 1_000_000)
+  deliver(List.filled(65_535, 1), 3, 460_000)
+}
