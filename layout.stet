@@ -17,6 +17,10 @@ pub fn symbol_size(packet_count: PacketCount) -> Int {
 // The fewest bytes, in whole symbols, that each packet needs for `threshold` of them to hold a
 // layer.
 pub fn stripe_width(size: LayerSize, threshold: PacketCount, packet_count: PacketCount) -> Size {
+  spec symbol = if packet_count <= 256 { 1 } else { 2 }
+
+  claim result % symbol == 0 and (result - symbol) * threshold < size <= result * threshold
+
   width = size.ceil_div(threshold)
   if symbol_size(packet_count) == 2 { width + width % 2 } else { width }
 }

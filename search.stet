@@ -5,6 +5,8 @@
 // leading layers it keeps a frontier: the partial plans that no other beats on both bytes and
 // score. A frontier has at most one plan for each number of bytes, and often far fewer.
 
+part proofs/search
+
 import ./layout { LayerSize, PacketCount, max_layers, stripe_width }
 
 // These ranges let the scores of all the layers add up in an i128.
@@ -19,7 +21,39 @@ pub data Problem {
   // The chance that at least so many packets arrive, from 0 to all of them.
   at_least: List<Chance>,
   room: Size,  // The bytes in each packet that the stripes may use.
-} where items.size <= max_layers, at_least.size == packet_count + 1
+}
+  where items.size <= max_layers,
+    at_least.size == packet_count + 1,
+    every count in 1..at_least.size { at_least[count - 1] >= at_least[count] }
+
+// Whether the thresholds are a plan: one for each layer, in order, and with stripes that fit.
+pub spec fn is_plan(problem: Problem, thresholds: [PacketCount]) -> Bool {
+  thresholds.size == problem.items.size
+    and is_ordered(thresholds, problem.packet_count)
+    and bytes_of(problem, thresholds) <= problem.room
+}
+
+pub spec fn is_ordered(thresholds: [PacketCount], highest: Int) -> Bool {
+  every at in 0..thresholds.size {
+    thresholds[at] <= highest and every earlier in 0..at { thresholds[earlier] <= thresholds[at] }
+  }
+}
+
+// The bytes of each packet that the leading layers take, at these thresholds.
+pub spec fn bytes_of(problem: Problem, thresholds: [PacketCount]) -> Int {
+  last = thresholds.size - 1
+  if not (0 <= last < problem.items.size) { return 0 }
+  bytes_of(problem, thresholds[..last])
+    + stripe_width(problem.items[last].size, thresholds[last], problem.packet_count)
+}
+
+// The expected worth of the leading layers, at these thresholds.
+pub spec fn score_of(problem: Problem, thresholds: [PacketCount]) -> Int {
+  last = thresholds.size - 1
+  if not (0 <= last < problem.items.size) or thresholds[last] > problem.packet_count { return 0 }
+  score_of(problem, thresholds[..last])
+    + problem.items[last].worth * problem.at_least[thresholds[last]]
+}
 
 // A partial plan's thresholds, last first. Plans that begin alike share their beginning.
 type Path = start | step(Frozen<Step>)
@@ -29,25 +63,62 @@ type Partial { bytes: Size, score: i128, path: Path }
 
 // Returns a threshold for each item, or none if they can't all fit.
 pub fn best_thresholds(problem: Problem) -> List<PacketCount>? {
+  claim if result is some(found) { is_plan(problem, found) }
+  claim every rival: List<PacketCount> {
+    if is_plan(problem, rival) {
+      result is some(found) and score_of(problem, found) >= score_of(problem, rival)
+    }
+  }
+
   var frontiers = List.filled(problem.items.size + 1, List<Partial>())
   frontiers[0].push(Partial { bytes: 0, score: 0, path: :start })
+  proof starts_right(problem, frontiers[0])
 
   for threshold in 1..problem.packet_count + 1 {
+    invariant frontiers.size == problem.items.size + 1
+    invariant every cap: PacketCount { is_frontier(problem, frontiers[0], 0, cap) }
+    invariant every size in 1..frontiers.size {
+      if threshold == 1 {
+        frontiers[size].size == 0
+      } else {
+        is_frontier(problem, frontiers[size], size, threshold - 1)
+      }
+    }
+
     // A higher threshold is only of use if it saves bytes, in this layer or an earlier one.
     var saves_bytes = false
     for at, item in problem.items {
+      invariant frontiers.size == problem.items.size + 1
+      invariant every cap: PacketCount { is_frontier(problem, frontiers[0], 0, cap) }
+      invariant every size in 0..at + 1 { is_frontier(problem, frontiers[size], size, threshold) }
+      invariant every size in at + 1..frontiers.size {
+        if threshold == 1 {
+          frontiers[size].size == 0
+        } else {
+          is_frontier(problem, frontiers[size], size, threshold - 1)
+        }
+      }
+
+      invariant saves_bytes or every earlier in 0..at { saves_nothing(problem, earlier, threshold) }
+
       width = stripe_width(item.size, threshold, problem.packet_count)
       saves_bytes = saves_bytes
         or threshold == 1
         or width != stripe_width(item.size, threshold - 1, problem.packet_count)
-      if not saves_bytes { continue }
+      if not saves_bytes {
+        proof skip_keeps_frontier(problem, frontiers[at + 1], at + 1, threshold)
+        continue
+      }
 
       gain = i128(item.worth) * problem.at_least[threshold]
       choice = Choice { threshold, width, gain }
-      frontiers[at + 1] = merge(frontiers[at + 1], frontiers[at], choice, problem.room)
+      merged = merge(frontiers[at + 1], frontiers[at], choice, problem.room)
+      proof merge_makes_frontier(problem, frontiers[at + 1], frontiers[at], merged, at, choice)
+      frontiers[at + 1] = merged
     }
   }
 
+  proof covers_every_plan(problem, frontiers[problem.items.size])
   best = try frontiers[problem.items.size].max_by(partial => partial.score)
   thresholds_of(best.path)
 }
@@ -58,13 +129,26 @@ type Choice { threshold: PacketCount, width: Size, gain: i128 }
 // Returns the frontier of the plans in `kept`, and of those in `shorter` with `choice` added, where
 // that fits. All three are in order of their bytes.
 fn merge(kept: [Partial], shorter: [Partial], choice: Choice, room: Size) -> List<Partial> {
+  claim comes_from(result, kept, shorter, choice, room)
+  claim covers_all(result, kept) and covers_extended(result, shorter, choice, room)
+
   var merged = List<Partial>(), next = 0
-  for partial in shorter {
+  for at, partial in shorter {
+    invariant 0 <= next <= kept.size
+    invariant comes_from(merged, kept, shorter, choice, room)
+    invariant covers_all(merged, kept[..next])
+      and covers_extended(merged, shorter[..at], choice, room)
+
     bytes = partial.bytes + choice.width
     if bytes > room { continue }
 
     score = partial.score + choice.gain
     while next < kept.size and comes_first(kept[next], bytes, score) {
+      invariant 0 <= next <= kept.size
+      invariant comes_from(merged, kept, shorter, choice, room)
+      invariant covers_all(merged, kept[..next])
+        and covers_extended(merged, shorter[..at], choice, room)
+
       if not is_beaten(merged, kept[next].bytes, kept[next].score) { merged.push(kept[next]) }
       next += 1
     }
@@ -75,7 +159,11 @@ fn merge(kept: [Partial], shorter: [Partial], choice: Choice, room: Size) -> Lis
     }
   }
 
-  for partial in kept[next..] {
+  for at, partial in kept[next..] {
+    invariant comes_from(merged, kept, shorter, choice, room)
+    invariant covers_all(merged, kept[..next + at])
+      and covers_extended(merged, shorter, choice, room)
+
     if not is_beaten(merged, partial.bytes, partial.score) { merged.push(partial) }
   }
 
@@ -92,8 +180,12 @@ fn is_beaten(frontier: [Partial], bytes: Size, score: i128) -> Bool {
 }
 
 fn thresholds_of(path: Path) -> List<PacketCount> {
+  claim result == listed(path)
+
   var thresholds = List<PacketCount>(), rest = path
   while rest is :step(step) {
+    invariant listed(path) == listed(rest) + thresholds.reversed()
+
     thresholds.push(step.threshold)
     rest = step.earlier
   }

@@ -1,0 +1,260 @@
+// Why the search finds the best plan.
+//
+// After the round for a threshold, each frontier has only real partial plans, and covers every
+// rival plan: it has one that scores as much as the rival's leading layers do, in no more bytes
+// than they'd take with their thresholds capped at that round's. After the last round, the cap is
+// gone.
+
+part of search
+
+spec fn listed(path: Path) -> [PacketCount] {
+  match path {
+    :start => []
+    :step(step) => listed(step.earlier) + [step.threshold]
+  }
+}
+
+spec fn is_real(problem: Problem, partial: Partial, size: Int, cap: Int) -> Bool {
+  thresholds = listed(partial.path)
+  thresholds.size == size
+    and is_ordered(thresholds, cap)
+    and partial.bytes == bytes_of(problem, thresholds)
+    and partial.bytes <= problem.room
+    and partial.score == score_of(problem, thresholds)
+}
+
+spec fn covers(frontier: [Partial], bytes: Int, score: Int) -> Bool {
+  any partial in frontier { partial.bytes <= bytes and partial.score >= score }
+}
+
+spec fn capped_bytes(problem: Problem, rival: [PacketCount], size: Int, cap: Int) -> Int {
+  if not (0 < size <= min(rival.size, problem.items.size)) or cap < 1 { return 0 }
+  threshold = if rival[size - 1] < cap { rival[size - 1] } else { cap }
+  capped_bytes(problem, rival, size - 1, cap)
+    + stripe_width(problem.items[size - 1].size, threshold, problem.packet_count)
+}
+
+spec fn covers_rival(
+  problem: Problem,
+  frontier: [Partial],
+  size: Int,
+  cap: Int,
+  rival: [PacketCount],
+) -> Bool {
+  bytes = capped_bytes(problem, rival, size, cap)
+  if is_plan(problem, rival) and 0 <= size <= rival.size and bytes <= problem.room {
+    covers(frontier, bytes, score_of(problem, rival[..size]))
+  } else {
+    true
+  }
+}
+
+spec fn is_frontier(problem: Problem, frontier: [Partial], size: Int, cap: Int) -> Bool {
+  opaque
+
+  (every partial in frontier { is_real(problem, partial, size, cap) })
+    and every rival: List<PacketCount> { covers_rival(problem, frontier, size, cap, rival) }
+}
+
+// Whether a layer's stripe is as wide at this threshold as at the one below.
+spec fn saves_nothing(problem: Problem, at: Int, threshold: PacketCount) -> Bool {
+  0 <= at < problem.items.size
+    and threshold > 1
+    and stripe_width(problem.items[at].size, threshold, problem.packet_count)
+      == stripe_width(problem.items[at].size, threshold - 1, problem.packet_count)
+}
+
+// These say what `merge` does.
+
+spec fn extends(partial: Partial, base: Partial, choice: Choice) -> Bool {
+  partial.bytes == base.bytes + choice.width
+    and partial.score == base.score + choice.gain
+    and listed(partial.path) == listed(base.path) + [choice.threshold]
+}
+
+spec fn comes_from(
+  merged: [Partial],
+  kept: [Partial],
+  shorter: [Partial],
+  choice: Choice,
+  room: Int,
+) -> Bool {
+  every partial in merged {
+    (any same in kept { identical(same, partial) })
+      or (partial.bytes <= room and any base in shorter { extends(partial, base, choice) })
+  }
+}
+
+spec fn covers_all(merged: [Partial], kept: [Partial]) -> Bool {
+  every partial in kept { covers(merged, partial.bytes, partial.score) }
+}
+
+spec fn covers_extended(merged: [Partial], shorter: [Partial], choice: Choice, room: Int) -> Bool {
+  every base in shorter {
+    base.bytes + choice.width > room
+      or covers(merged, base.bytes + choice.width, base.score + choice.gain)
+  }
+}
+
+proof fn starts_right(problem: Problem, frontier: [Partial]) {
+  require frontier.size == 1,
+    frontier[0].bytes == 0,
+    frontier[0].score == 0,
+    frontier[0].path is :start
+
+  claim every cap: PacketCount { is_frontier(problem, frontier, 0, cap) }
+}
+
+proof fn same_capped_bytes(problem: Problem, rival: [PacketCount], size: Int, cap: PacketCount) {
+  require cap > 1, 0 <= size <= rival.size
+  require every at in 0..size { rival[at] < cap or saves_nothing(problem, at, cap) }
+
+  claim capped_bytes(problem, rival, size, cap) == capped_bytes(problem, rival, size, cap - 1)
+
+  if size > 0 { same_capped_bytes(problem, rival, size - 1, cap) }
+}
+
+proof fn skip_keeps_frontier(problem: Problem, frontier: [Partial], size: Int, cap: PacketCount) {
+  require cap > 1, 0 <= size <= problem.items.size, is_frontier(problem, frontier, size, cap - 1)
+  require every at in 0..size { saves_nothing(problem, at, cap) }
+
+  claim is_frontier(problem, frontier, size, cap)
+
+  prove every partial in frontier { is_real(problem, partial, size, cap) } by {
+    prove is_real(problem, partial, size, cap - 1)
+  }
+
+  prove every rival: List<PacketCount> { covers_rival(problem, frontier, size, cap, rival) } by {
+    prove covers_rival(problem, frontier, size, cap - 1, rival)
+    if is_plan(problem, rival) { same_capped_bytes(problem, rival, size, cap) }
+  }
+}
+
+proof fn chances_fall(problem: Problem, low: Int, high: Int) {
+  require 0 <= low <= high <= problem.packet_count
+  decreases high - low
+
+  claim problem.at_least[low] >= problem.at_least[high]
+
+  if low < high { chances_fall(problem, low, high - 1) }
+}
+
+spec fn is_choice(problem: Problem, at: Int, choice: Choice) -> Bool {
+  0 <= at < problem.items.size
+    and choice.threshold <= problem.packet_count
+    and choice.width == stripe_width(problem.items[at].size, choice.threshold, problem.packet_count)
+    and choice.gain == problem.items[at].worth * problem.at_least[choice.threshold]
+}
+
+proof fn extension_is_real(
+  problem: Problem,
+  partial: Partial,
+  base: Partial,
+  at: Int,
+  choice: Choice,
+) {
+  require is_choice(problem, at, choice),
+    extends(partial, base, choice),
+    partial.bytes <= problem.room
+  require is_real(problem, base, at, choice.threshold)
+
+  claim is_real(problem, partial, at + 1, choice.threshold)
+
+  prove listed(partial.path)[..at] == listed(base.path)
+}
+
+// A rival whose threshold here is below the round's was covered already. Any other is covered by
+// adding the choice to the plan that covers its earlier layers.
+proof fn merge_covers_rival(
+  problem: Problem,
+  kept: [Partial],
+  shorter: [Partial],
+  merged: [Partial],
+  at: Int,
+  choice: Choice,
+  rival: [PacketCount],
+) {
+  require is_choice(problem, at, choice)
+  require choice.threshold == 1 or covers_rival(problem, kept, at + 1, choice.threshold - 1, rival)
+  require covers_rival(problem, shorter, at, choice.threshold, rival)
+  require covers_all(merged, kept), covers_extended(merged, shorter, choice, problem.room)
+
+  claim covers_rival(problem, merged, at + 1, choice.threshold, rival)
+
+  cap = choice.threshold
+  if is_plan(problem, rival) {
+    if rival[at] < cap {
+      same_capped_bytes(problem, rival, at + 1, cap)
+    } else {
+      chances_fall(problem, cap, rival[at])
+      prove rival[..at + 1][..at] == rival[..at]
+      prove score_of(problem, rival[..at + 1]) <= score_of(problem, rival[..at]) + choice.gain
+      prove capped_bytes(problem, rival, at + 1, cap)
+        == capped_bytes(problem, rival, at, cap) + choice.width
+    }
+  }
+}
+
+proof fn merge_makes_frontier(
+  problem: Problem,
+  kept: [Partial],
+  shorter: [Partial],
+  merged: [Partial],
+  at: Int,
+  choice: Choice,
+) {
+  require is_choice(problem, at, choice), is_frontier(problem, shorter, at, choice.threshold)
+  require if choice.threshold == 1 {
+    kept.size == 0
+  } else {
+    is_frontier(problem, kept, at + 1, choice.threshold - 1)
+  }
+
+  require comes_from(merged, kept, shorter, choice, problem.room)
+  require covers_all(merged, kept), covers_extended(merged, shorter, choice, problem.room)
+
+  claim is_frontier(problem, merged, at + 1, choice.threshold)
+
+  cap = choice.threshold
+  prove every partial in kept { is_real(problem, partial, at + 1, cap) } by {
+    prove is_real(problem, partial, at + 1, cap - 1)
+  }
+
+  prove every partial in merged { is_real(problem, partial, at + 1, cap) } by {
+    if partial.bytes <= problem.room
+        and shorter.first_where(base => extends(partial, base, choice)) is some(base) {
+      extension_is_real(problem, partial, base, at, choice)
+    }
+  }
+
+  prove every rival: List<PacketCount> { covers_rival(problem, merged, at + 1, cap, rival) } by {
+    merge_covers_rival(problem, kept, shorter, merged, at, choice, rival)
+  }
+}
+
+proof fn last_cap_is_no_cap(problem: Problem, rival: [PacketCount], size: Int) {
+  require is_plan(problem, rival), 0 <= size <= rival.size
+
+  claim capped_bytes(problem, rival, size, problem.packet_count) == bytes_of(problem, rival[..size])
+
+  if size > 0 {
+    last_cap_is_no_cap(problem, rival, size - 1)
+    prove rival[..size][..size - 1] == rival[..size - 1]
+  }
+}
+
+proof fn covers_every_plan(problem: Problem, frontier: [Partial]) {
+  require is_frontier(problem, frontier, problem.items.size, problem.packet_count)
+
+  claim every partial in frontier {
+    is_plan(problem, listed(partial.path))
+      and partial.score == score_of(problem, listed(partial.path))
+  }
+
+  claim every rival: List<PacketCount> {
+    if is_plan(problem, rival) { covers(frontier, problem.room, score_of(problem, rival)) }
+  } by {
+    last_cap_is_no_cap(problem, rival, rival.size)
+    prove covers_rival(problem, frontier, rival.size, problem.packet_count, rival)
+  }
+}
