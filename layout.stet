@@ -37,6 +37,17 @@ pub type Layout {
   pub readonly stripes: List<Stripe>,
   pub readonly offsets: List<Int>,  // Where each stripe starts, after the header.
 }
+  // An earlier layer never needs more packets than a later one, or more than there are.
+  claim every at, stripe in @stripes {
+    stripe.threshold <= @packet_count
+      and every earlier in 0..at { @stripes[earlier].threshold <= stripe.threshold }
+  }
+  claim overhead(@stripes.size) + total_width(@stripes, @packet_count) <= @packet_size
+  claim @stripes.size <= max_layers and @offsets.size == @stripes.size
+
+pub spec fn total_width(stripes: [Stripe], packet_count: PacketCount) -> Int {
+  stripes.sum(stripe => stripe_width(stripe.size, stripe.threshold, packet_count))
+}
 
 // Returns none unless the thresholds are in order and within reach, and the stripes fit.
 pub fn Layout.of(
@@ -44,10 +55,22 @@ pub fn Layout.of(
   packet_size: Size,
   take stripes: List<Stripe>,
 ) -> Layout? {
+  claim if result is some(layout) {
+    layout.packet_count == packet_count
+      and layout.packet_size == packet_size
+      and layout.stripes == old stripes
+  }
+
   if stripes.size > max_layers { return none }
 
   var offsets = List<Int>(), used = 0, lowest = 1
-  for stripe in stripes {
+  for at, stripe in stripes {
+    invariant offsets.size == at and used == total_width(stripes[..at], packet_count)
+    invariant every i in 0..at {
+      stripes[i].threshold <= min(lowest, packet_count)
+        and every j in 0..i { stripes[j].threshold <= stripes[i].threshold }
+    }
+
     if not (lowest <= stripe.threshold <= packet_count) { return none }
     lowest = stripe.threshold
     offsets.push(used)

@@ -52,11 +52,15 @@ pub fn start(header: Header, index: u16) -> List<u8> {
 pub fn finish(edit bytes: List<u8>, packet_size: Size) {
   require bytes.size + checksum_size <= packet_size
 
+  claim bytes.size == packet_size
+
   bytes.grow_to(packet_size - checksum_size, 0)
   bytes.put_be32(crc.crc32c(0, bytes))
 }
 
 pub fn parse(bytes: [u8]) -> Packet fails PacketError {
+  claim never panics
+
   if bytes.size <= checksum_size { fail :damaged }
   body = bytes[..bytes.size - checksum_size]
   if bytes.be32(body.size) != crc.crc32c(0, body) { fail :damaged }

@@ -3,7 +3,7 @@
 import ./chances as forecast
 import ./layout {
   LayerSize, Layout, PacketCount, Stripe, max_layer_size, max_layers, max_packets, overhead,
-  stripe_width,
+  stripe_width, total_width,
 }
 import ./search
 import ./striping
@@ -17,7 +17,12 @@ pub type Plan {
 }
 
 // How many packets each layer needs.
-pub fn Plan.thresholds(self) -> List<Int> { @layout.stripes.map(stripe => stripe.threshold) }
+pub fn Plan.thresholds(self) -> List<Int> {
+  claim result.size == @layout.stripes.size and result.is_sorted()
+  claim every at, threshold in result { threshold == @layout.stripes[at].threshold }
+
+  @layout.stripes.map(stripe => stripe.threshold)
+}
 
 pub data WrongSizes {}
 
@@ -28,6 +33,14 @@ WrongSizes is Shown {
 // Returns the packets to send. The layers may be others than the plan was made for, as long as they
 // have the same sizes.
 pub fn Plan.encode(self, layers: [Layer]) -> List<List<u8>> fails WrongSizes {
+  claim succeeds
+    == (layers.size == @layout.stripes.size
+      and every at, stripe in @layout.stripes { layers[at].bytes.size == stripe.size })
+  claim if succeeds {
+    result.size == @layout.packet_count
+      and every bytes in result { bytes.size == @layout.packet_size }
+  }
+
   if layers.size != @layout.stripes.size { fail WrongSizes {} }
   for at, stripe in @layout.stripes {
     if layers[at].bytes.size != stripe.size { fail WrongSizes {} }
@@ -66,10 +79,20 @@ PlanError is Shown {
 
 pub fn plan(layers: [Layer], packet_count: Int, packet_size: Int, chances: [F64]) -> Plan
     fails PlanError {
+  claim if succeeds {
+    result.layout.packet_count == packet_count
+      and result.layout.packet_size == packet_size
+      and result.layout.stripes.size == layers.size
+      and every at, layer in layers { result.layout.stripes[at].size == layer.bytes.size }
+  }
+
   count = PacketCount.of(packet_count) else fail :bad_packet_count
   shares = checked_shares(chances, count)
   items = checked_items(layers)
-  layout = best_layout(items, count, packet_size, forecast.at_least_in_parts(shares))
+  size = checked_packet_size(packet_size, items, count)
+  at_least = forecast.at_least_in_parts(shares)
+  room = size - overhead(items.size)
+  layout = best_layout(search.Problem { items, packet_count: count, at_least, room }, size)
 
   var expected_worth = 0.0, reached = 0.0, lowest = shares.size
   for at, stripe in reverse layout.stripes {
@@ -93,6 +116,10 @@ fn checked_shares(chances: [F64], packet_count: PacketCount) -> List<F64> fails 
 // Gives each worth in parts of the largest, which has 2^51. Each gets one extra part, so that room
 // which no other layer can use goes even to a layer that's worth nothing.
 fn checked_items(layers: [Layer]) -> List<search.Item> fails PlanError {
+  claim if succeeds {
+    result.size == layers.size and every at, layer in layers { result[at].size == layer.bytes.size }
+  }
+
   if layers.size > max_layers { fail :too_many_layers }
   if layers.find_where(layer => not is_weight(layer.worth)) is some(at) { fail :bad_worth(at) }
 
@@ -108,20 +135,70 @@ fn checked_items(layers: [Layer]) -> List<search.Item> fails PlanError {
   items
 }
 
-fn best_layout(
-  items: [search.Item],
-  packet_count: PacketCount,
-  packet_size: Int,
-  at_least: [search.Chance],
-) -> Layout fails PlanError {
+fn checked_packet_size(packet_size: Int, items: [search.Item], packet_count: PacketCount) -> Size
+    fails PlanError {
+  claim if succeeds { result == packet_size and result >= overhead(items.size) }
+
+  // Layers are only refused if no layout of them would fit.
+  claim if fails :needs_packet_size(needed) {
+    needed > packet_size and every rival: Layout {
+      if carries(rival, items, packet_count) { rival.packet_size >= needed }
+    }
+  }
+
   smallest =
     overhead(items.size) + items.sum(item => stripe_width(item.size, packet_count, packet_count))
-  if packet_size < smallest { fail :needs_packet_size(smallest) }
-  size = Size.of(packet_size) else fail :packet_too_large
+  prove every rival: Layout {
+    if carries(rival, items, packet_count) { rival.packet_size >= smallest }
+  } by {
+    highest_thresholds_are_narrowest(rival, items, packet_count, items.size)
+  }
 
-  problem = search.Problem { items, packet_count, at_least, room: size - overhead(items.size) }
+  if packet_size < smallest { fail :needs_packet_size(smallest) }
+  Size.of(packet_size) else fail :packet_too_large
+}
+
+fn best_layout(problem: search.Problem, packet_size: Size) -> Layout {
+  claim carries(result, problem.items, problem.packet_count) and result.packet_size == packet_size
+  claim every rival: List<PacketCount> {
+    if search.is_plan(problem, rival) {
+      search.score_of(problem, result.stripes.map(stripe => stripe.threshold))
+        >= search.score_of(problem, rival)
+    }
+  }
+
   thresholds = search.best_thresholds(problem) else panic("the highest thresholds fit")
-  stripes =
-    List.filled_by(items.size, at => Stripe { size: items[at].size, threshold: thresholds[at] })
-  Layout.of(packet_count, size, stripes) else panic("the search's thresholds are in order, and fit")
+  stripes = List.filled_by(thresholds.size, at => Stripe {
+    size: problem.items[at].size,
+    threshold: thresholds[at],
+  })
+
+  prove stripes.map(stripe => stripe.threshold) == thresholds
+  Layout.of(problem.packet_count, packet_size, stripes)
+    else panic("the search's thresholds are in order, and fit")
+}
+
+// Whether a layout has a stripe for each of these layers, in so many packets.
+spec fn carries(layout: Layout, items: [search.Item], packet_count: Int) -> Bool {
+  layout.packet_count == packet_count
+    and layout.stripes.size == items.size
+    and every at, item in items { layout.stripes[at].size == item.size }
+}
+
+proof fn highest_thresholds_are_narrowest(
+  rival: Layout,
+  items: [search.Item],
+  count: PacketCount,
+  size: Int,
+) {
+  require carries(rival, items, count), 0 <= size <= items.size
+
+  claim items[..size].sum(item => stripe_width(item.size, count, count))
+    <= total_width(rival.stripes[..size], count)
+
+  if size > 0 {
+    highest_thresholds_are_narrowest(rival, items, count, size - 1)
+    last = rival.stripes[size - 1]
+    prove stripe_width(last.size, count, count) <= stripe_width(last.size, last.threshold, count)
+  }
 }

@@ -12,6 +12,9 @@ pub fn encode(layout: Layout, layers: [[u8]]) -> List<List<u8>> {
   require layers.size == layout.stripes.size
   require every at, stripe in layout.stripes { layers[at].size == stripe.size }
 
+  claim result.size == layout.packet_count
+  claim every bytes in result { bytes.size == layout.packet_size }
+
   header = Header { id: message_id(layout, layers), layout }
   indexes = List.filled_by(layout.packet_count, index => u16(index))
   var packets = indexes.map(index => packet.start(header, index))

@@ -27,6 +27,9 @@ pub fn differentiate_at_zeros(edit rows: [u8], width: Size) {
 // `block` is the position of `rows` among the blocks of its size. These go depth first, so that a
 // block is finished while it's in the cache.
 fn to_coefficients(edit rows: [u8], width: Size, block: Size) {
+  require width > 0
+  decreases rows.size
+
   if rows.size <= width { return }
 
   half = rows.size / 2
@@ -37,6 +40,9 @@ fn to_coefficients(edit rows: [u8], width: Size, block: Size) {
 }
 
 fn to_values(edit rows: [u8], width: Size, block: Size) {
+  require width > 0
+  decreases rows.size
+
   if rows.size <= width { return }
 
   half = rows.size / 2
