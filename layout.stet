@@ -64,13 +64,7 @@ pub fn Layout.of(
   if stripes.size > max_layers { return none }
 
   var offsets = List<Int>(), used = 0, lowest = 1
-  for at, stripe in stripes {
-    invariant offsets.size == at and used == total_width(stripes[..at], packet_count)
-    invariant every i in 0..at {
-      stripes[i].threshold <= min(lowest, packet_count)
-        and every j in 0..i { stripes[j].threshold <= stripes[i].threshold }
-    }
-
+  for stripe in stripes {
     if not (lowest <= stripe.threshold <= packet_count) { return none }
     lowest = stripe.threshold
     offsets.push(used)

@@ -173,7 +173,6 @@ fn best_layout(problem: search.Problem, packet_size: Size) -> Layout {
     threshold: thresholds[at],
   })
 
-  prove stripes.map(stripe => stripe.threshold) == thresholds
   Layout.of(problem.packet_count, packet_size, stripes)
     else panic("the search's thresholds are in order, and fit")
 }

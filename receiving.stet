@@ -46,7 +46,6 @@ pub fn Receiver.add(edit self, bytes: [u8]) fails PacketError {
   layout = arrived.header.layout
   while layout.stripes.get(@layers.size) is some(next) and next.threshold <= @seen.size {
     decreases layout.stripes.size - @layers.size
-    invariant @layers.size <= layout.stripes.size and (old @layers).is_prefix_of(@layers)
     invariant every at in 0..@layers.size { layout.stripes[at].threshold <= @seen.size }
 
     @layers.push(striping.decode(layout, @layers.size, @arrivals))

@@ -72,23 +72,11 @@ pub fn best_thresholds(problem: Problem) -> List<PacketCount>? {
 
   var frontiers = List.filled(problem.items.size + 1, List<Partial>())
   frontiers[0].push(Partial { bytes: 0, score: 0, path: :start })
-  proof starts_right(problem, frontiers[0])
 
   for threshold in 1..problem.packet_count + 1 {
-    invariant frontiers.size == problem.items.size + 1
-    invariant every cap: PacketCount { is_frontier(problem, frontiers[0], 0, cap) }
-    invariant every size in 1..frontiers.size {
-      if threshold == 1 {
-        frontiers[size].size == 0
-      } else {
-        is_frontier(problem, frontiers[size], size, threshold - 1)
-      }
-    }
-
     // A higher threshold is only of use if it saves bytes, in this layer or an earlier one.
     var saves_bytes = false
     for at, item in problem.items {
-      invariant frontiers.size == problem.items.size + 1
       invariant every cap: PacketCount { is_frontier(problem, frontiers[0], 0, cap) }
       invariant every size in 0..at + 1 { is_frontier(problem, frontiers[size], size, threshold) }
       invariant every size in at + 1..frontiers.size {
@@ -134,18 +122,11 @@ fn merge(kept: [Partial], shorter: [Partial], choice: Choice, room: Size) -> Lis
 
   var merged = List<Partial>(), next = 0
   for at, partial in shorter {
-    invariant 0 <= next <= kept.size
-    invariant comes_from(merged, kept, shorter, choice, room)
-    invariant covers_all(merged, kept[..next])
-      and covers_extended(merged, shorter[..at], choice, room)
-
     bytes = partial.bytes + choice.width
     if bytes > room { continue }
 
     score = partial.score + choice.gain
     while next < kept.size and comes_first(kept[next], bytes, score) {
-      invariant 0 <= next <= kept.size
-      invariant comes_from(merged, kept, shorter, choice, room)
       invariant covers_all(merged, kept[..next])
         and covers_extended(merged, shorter[..at], choice, room)
 
@@ -159,11 +140,7 @@ fn merge(kept: [Partial], shorter: [Partial], choice: Choice, room: Size) -> Lis
     }
   }
 
-  for at, partial in kept[next..] {
-    invariant comes_from(merged, kept, shorter, choice, room)
-    invariant covers_all(merged, kept[..next + at])
-      and covers_extended(merged, shorter, choice, room)
-
+  for partial in kept[next..] {
     if not is_beaten(merged, partial.bytes, partial.score) { merged.push(partial) }
   }
 

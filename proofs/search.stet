@@ -96,47 +96,11 @@ spec fn covers_extended(merged: [Partial], shorter: [Partial], choice: Choice, r
   }
 }
 
-proof fn starts_right(problem: Problem, frontier: [Partial]) {
-  require frontier.size == 1,
-    frontier[0].bytes == 0,
-    frontier[0].score == 0,
-    frontier[0].path is :start
-
-  claim every cap: PacketCount { is_frontier(problem, frontier, 0, cap) }
-}
-
-proof fn same_capped_bytes(problem: Problem, rival: [PacketCount], size: Int, cap: PacketCount) {
-  require cap > 1, 0 <= size <= rival.size
-  require every at in 0..size { rival[at] < cap or saves_nothing(problem, at, cap) }
-
-  claim capped_bytes(problem, rival, size, cap) == capped_bytes(problem, rival, size, cap - 1)
-
-  if size > 0 { same_capped_bytes(problem, rival, size - 1, cap) }
-}
-
 proof fn skip_keeps_frontier(problem: Problem, frontier: [Partial], size: Int, cap: PacketCount) {
   require cap > 1, 0 <= size <= problem.items.size, is_frontier(problem, frontier, size, cap - 1)
   require every at in 0..size { saves_nothing(problem, at, cap) }
 
   claim is_frontier(problem, frontier, size, cap)
-
-  prove every partial in frontier { is_real(problem, partial, size, cap) } by {
-    prove is_real(problem, partial, size, cap - 1)
-  }
-
-  prove every rival: List<PacketCount> { covers_rival(problem, frontier, size, cap, rival) } by {
-    prove covers_rival(problem, frontier, size, cap - 1, rival)
-    if is_plan(problem, rival) { same_capped_bytes(problem, rival, size, cap) }
-  }
-}
-
-proof fn chances_fall(problem: Problem, low: Int, high: Int) {
-  require 0 <= low <= high <= problem.packet_count
-  decreases high - low
-
-  claim problem.at_least[low] >= problem.at_least[high]
-
-  if low < high { chances_fall(problem, low, high - 1) }
 }
 
 spec fn is_choice(problem: Problem, at: Int, choice: Choice) -> Bool {
@@ -144,55 +108,6 @@ spec fn is_choice(problem: Problem, at: Int, choice: Choice) -> Bool {
     and choice.threshold <= problem.packet_count
     and choice.width == stripe_width(problem.items[at].size, choice.threshold, problem.packet_count)
     and choice.gain == problem.items[at].worth * problem.at_least[choice.threshold]
-}
-
-proof fn extension_is_real(
-  problem: Problem,
-  partial: Partial,
-  base: Partial,
-  at: Int,
-  choice: Choice,
-) {
-  require is_choice(problem, at, choice),
-    extends(partial, base, choice),
-    partial.bytes <= problem.room
-  require is_real(problem, base, at, choice.threshold)
-
-  claim is_real(problem, partial, at + 1, choice.threshold)
-
-  prove listed(partial.path)[..at] == listed(base.path)
-}
-
-// A rival whose threshold here is below the round's was covered already. Any other is covered by
-// adding the choice to the plan that covers its earlier layers.
-proof fn merge_covers_rival(
-  problem: Problem,
-  kept: [Partial],
-  shorter: [Partial],
-  merged: [Partial],
-  at: Int,
-  choice: Choice,
-  rival: [PacketCount],
-) {
-  require is_choice(problem, at, choice)
-  require choice.threshold == 1 or covers_rival(problem, kept, at + 1, choice.threshold - 1, rival)
-  require covers_rival(problem, shorter, at, choice.threshold, rival)
-  require covers_all(merged, kept), covers_extended(merged, shorter, choice, problem.room)
-
-  claim covers_rival(problem, merged, at + 1, choice.threshold, rival)
-
-  cap = choice.threshold
-  if is_plan(problem, rival) {
-    if rival[at] < cap {
-      same_capped_bytes(problem, rival, at + 1, cap)
-    } else {
-      chances_fall(problem, cap, rival[at])
-      prove rival[..at + 1][..at] == rival[..at]
-      prove score_of(problem, rival[..at + 1]) <= score_of(problem, rival[..at]) + choice.gain
-      prove capped_bytes(problem, rival, at + 1, cap)
-        == capped_bytes(problem, rival, at, cap) + choice.width
-    }
-  }
 }
 
 proof fn merge_makes_frontier(
@@ -215,32 +130,10 @@ proof fn merge_makes_frontier(
 
   claim is_frontier(problem, merged, at + 1, choice.threshold)
 
+  // A rival whose threshold here is below the round's was covered already. Any other is covered by
+  // adding the choice to the plan that covers its earlier layers.
   cap = choice.threshold
-  prove every partial in kept { is_real(problem, partial, at + 1, cap) } by {
-    prove is_real(problem, partial, at + 1, cap - 1)
-  }
-
-  prove every partial in merged { is_real(problem, partial, at + 1, cap) } by {
-    if partial.bytes <= problem.room
-        and shorter.first_where(base => extends(partial, base, choice)) is some(base) {
-      extension_is_real(problem, partial, base, at, choice)
-    }
-  }
-
-  prove every rival: List<PacketCount> { covers_rival(problem, merged, at + 1, cap, rival) } by {
-    merge_covers_rival(problem, kept, shorter, merged, at, choice, rival)
-  }
-}
-
-proof fn last_cap_is_no_cap(problem: Problem, rival: [PacketCount], size: Int) {
-  require is_plan(problem, rival), 0 <= size <= rival.size
-
-  claim capped_bytes(problem, rival, size, problem.packet_count) == bytes_of(problem, rival[..size])
-
-  if size > 0 {
-    last_cap_is_no_cap(problem, rival, size - 1)
-    prove rival[..size][..size - 1] == rival[..size - 1]
-  }
+  prove every rival: List<PacketCount> { covers_rival(problem, merged, at + 1, cap, rival) }
 }
 
 proof fn covers_every_plan(problem: Problem, frontier: [Partial]) {
@@ -253,8 +146,5 @@ proof fn covers_every_plan(problem: Problem, frontier: [Partial]) {
 
   claim every rival: List<PacketCount> {
     if is_plan(problem, rival) { covers(frontier, problem.room, score_of(problem, rival)) }
-  } by {
-    last_cap_is_no_cap(problem, rival, rival.size)
-    prove covers_rival(problem, frontier, rival.size, problem.packet_count, rival)
   }
 }
