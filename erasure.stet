@@ -20,7 +20,8 @@ pub fn interpolate(known: [u16], rows: [u8], wanted: [u16], width: Size) -> List
   if wanted.is_empty() or width == 0 { return [] }
 
   // The transform works on every point up to a power of two, however few of them are of interest.
-  levels = max(known.max() else 0, wanted.max() else 0).bit_width()
+  highest = (known + wanted).max() else panic("some row is wanted")
+  levels = highest.bit_width()
   direct_cost = known.size * (wanted.size * width + spread_cost * (known.size + wanted.size))
   transform_cost = (1 << levels) * (levels + 1) * (2 * width + spread_cost)
   if direct_cost <= transform_cost {
@@ -31,6 +32,8 @@ pub fn interpolate(known: [u16], rows: [u8], wanted: [u16], width: Size) -> List
 }
 
 fn by_direct_sums(known: [u16], rows: [u8], wanted: [u16], width: Size) -> List<u8> {
+  require rows.size == known.size * width
+
   var found = List.filled(wanted.size * width, u8(0))
   known_spreads = known.map(index => spread_log(known, index))
   for at, index in wanted {
@@ -57,6 +60,8 @@ fn by_transform(
   width: Size,
   point_count: Size,
 ) -> List<u8> {
+  require rows.size == known.size * width
+
   spreads = spread_logs(known, point_count)
   var sums = List.filled(point_count * width, u8(0))
   for from, index in known {

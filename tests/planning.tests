@@ -40,6 +40,11 @@ test "layers that don't fit are refused, with the size that they need" {
   expect plan(two_layers(1.0, 1.0), 5, 37, chances).thresholds() == [4, 4]
 }
 
+test "a refusal's message says what would fit" {
+  problem: layercast.PlanError = :needs_packet_size(37)
+  expect "{problem}" == "the layers don't fit: the packets would need 37 bytes each"
+}
+
 test "a bad number is refused, by its position" {
   bad = each(-0.1, F64.infinity(), 0.0 / 0.0)
   expect plan(two_layers(1.0, bad), 1, 99, [0.5, 0.5]) fails :bad_worth(1)
