@@ -31,7 +31,16 @@ pub fn Receiver.new() -> Receiver {
 // repeat is ignored, and a packet that's refused changes nothing.
 pub fn Receiver.add(edit self, bytes: [u8]) fails PacketError {
   claim if fails { identical(self, old self) }
-  claim @seen.size == old @seen.size + 1 or identical(self, old self)
+  claim if succeeds {
+    index = packet.parse(bytes).index
+    @seen.has(index)
+      and if (old @seen).has(index) {
+        identical(self, old self)
+      } else {
+        @seen.size == old @seen.size + 1
+      }
+  }
+
   claim (old @layers).is_prefix_of(@layers)
   claim if old @header is not none { @header == old @header }
 
