@@ -10,3 +10,10 @@
 4. No other plan that fits and keeps that order has a better expected worth, and I'm only told that my layers don't fit if no plan does.
 5. When the receiver says how many more packets unlock the next layer, exactly that many do.
 6. A packet that's damaged, repeated or from another message never changes what I read, and never crashes my program.
+
+## Other rules
+- A worth or a chance may be 0, but not negative, infinite or NaN. Chances that are all 0 are refused.
+- Where plans tie, the one that would do best if every count of packets were equally likely wins. So spare room lowers thresholds, even those of layers that are worth nothing.
+- A threshold is at least 1. A layer may be empty, and a message may have no layers.
+- Room that no stripe uses is filled with zeros.
+- The same layers and plan always give the same packets, so a message that's sent again helps to complete the first copy.
