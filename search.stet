@@ -78,6 +78,8 @@ pub fn best_thresholds(problem: Problem) -> List<PacketCount>? {
     var saves_bytes = false
     for at, item in problem.items {
       invariant every cap: PacketCount { is_frontier(problem, frontiers[0], 0, cap) }
+
+      // The frontiers up to this layer have had this round, and the rest have had the last one.
       invariant every size in 0..at + 1 { is_frontier(problem, frontiers[size], size, threshold) }
       invariant every size in at + 1..frontiers.size {
         if threshold == 1 {
@@ -127,6 +129,7 @@ fn merge(kept: [Partial], shorter: [Partial], choice: Choice, room: Size) -> Lis
 
     score = partial.score + choice.gain
     while next < kept.size and comes_first(kept[next], bytes, score) {
+      // No plan that has been passed over is better than all those that were kept.
       invariant covers_all(merged, kept[..next])
         and covers_extended(merged, shorter[..at], choice, room)
 
