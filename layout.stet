@@ -25,6 +25,17 @@ pub fn stripe_width(size: LayerSize, threshold: PacketCount, packet_count: Packe
   if symbol_size(packet_count) == 2 { width + width % 2 } else { width }
 }
 
+pub proof fn narrower_at_higher(
+  size: LayerSize,
+  low: PacketCount,
+  high: PacketCount,
+  packet_count: PacketCount,
+) {
+  require low <= high
+
+  claim stripe_width(size, high, packet_count) <= stripe_width(size, low, packet_count)
+}
+
 // The bytes of a packet that no stripe can use: its header and its checksum.
 pub fn overhead(layer_count: Size) -> Int { 19 + 6 * layer_count }
 

@@ -2,8 +2,8 @@
 
 import ./chances as forecast
 import ./layout {
-  LayerSize, Layout, PacketCount, Stripe, max_layer_size, max_layers, max_packets, overhead,
-  stripe_width, total_width,
+  LayerSize, Layout, PacketCount, Stripe, max_layer_size, max_layers, max_packets,
+  narrower_at_higher, overhead, stripe_width, total_width,
 }
 import ./search
 import ./striping
@@ -198,6 +198,6 @@ proof fn highest_thresholds_are_narrowest(
   if size > 0 {
     highest_thresholds_are_narrowest(rival, items, count, size - 1)
     last = rival.stripes[size - 1]
-    prove stripe_width(last.size, count, count) <= stripe_width(last.size, last.threshold, count)
+    narrower_at_higher(last.size, last.threshold, count, count)
   }
 }

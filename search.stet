@@ -7,7 +7,7 @@
 
 part proofs/search
 
-import ./layout { LayerSize, PacketCount, max_layers, stripe_width }
+import ./layout { LayerSize, PacketCount, max_layers, narrower_at_higher, stripe_width }
 
 // These ranges let the scores of all the layers add up in an i128.
 pub type Worth = Int where 0 <= it <= 1 << 52
@@ -73,19 +73,28 @@ pub fn best_thresholds(problem: Problem) -> List<PacketCount>? {
   var frontiers = List.filled(problem.items.size + 1, List<Partial>())
   frontiers[0].push(Partial { bytes: 0, score: 0, path: :start })
 
+  // A partial plan has to leave room for the later layers at their narrowest.
+  limits = budgets_at(problem, problem.packet_count)
   for threshold in 1..problem.packet_count + 1 {
+    // The later layers will have this threshold or a higher one, so they can't use any more room
+    // than these budgets leave them.
+    budgets = budgets_at(problem, threshold)
+
     // A higher threshold is only of use if it saves bytes, in this layer or an earlier one.
     var saves_bytes = false
     for at, item in problem.items {
-      invariant every cap: PacketCount { is_frontier(problem, frontiers[0], 0, cap) }
+      invariant every cap: PacketCount { is_frontier(problem, frontiers[0], 0, cap, cap) }
 
       // The frontiers up to this layer have had this round, and the rest have had the last one.
-      invariant every size in 0..at + 1 { is_frontier(problem, frontiers[size], size, threshold) }
+      invariant every size in 0..at + 1 {
+        is_frontier(problem, frontiers[size], size, threshold, threshold)
+      }
+
       invariant every size in at + 1..frontiers.size {
         if threshold == 1 {
           frontiers[size].size == 0
         } else {
-          is_frontier(problem, frontiers[size], size, threshold - 1)
+          is_frontier(problem, frontiers[size], size, threshold - 1, threshold - 1)
         }
       }
 
@@ -102,8 +111,15 @@ pub fn best_thresholds(problem: Problem) -> List<PacketCount>? {
 
       gain = i128(item.worth) * problem.at_least[threshold]
       choice = Choice { threshold, width, gain }
-      merged = merge(frontiers[at + 1], frontiers[at], choice, problem.room)
-      proof merge_makes_frontier(problem, frontiers[at + 1], frontiers[at], merged, at, choice)
+      kept = from_best_within(frontiers[at + 1], budgets[at + 1])
+      shorter = from_best_within(frontiers[at], budgets[at])
+      merged = merge(kept, shorter, choice, limits[at + 1])
+      proof {
+        trim_keeps_frontier(problem, frontiers[at + 1], kept, at + 1, threshold - 1, threshold)
+        trim_keeps_frontier(problem, frontiers[at], shorter, at, threshold, threshold)
+        merge_makes_frontier(problem, kept, shorter, merged, at, choice)
+      }
+
       frontiers[at + 1] = merged
     }
   }
@@ -113,12 +129,47 @@ pub fn best_thresholds(problem: Problem) -> List<PacketCount>? {
   thresholds_of(best.path)
 }
 
+// For each number of leading layers, the bytes that they may take if all the later layers have
+// this threshold.
+fn budgets_at(problem: Problem, threshold: PacketCount) -> List<Int> {
+  require threshold <= problem.packet_count
+
+  claim result.size == problem.items.size + 1
+  claim every size, bytes in result { bytes == budget(problem, size, threshold) }
+
+  var budgets = List<Int>.filled(problem.items.size + 1, problem.room)
+  for at, item in reverse problem.items {
+    invariant every size in at..budgets.size { budgets[size] == budget(problem, size, threshold) }
+
+    budgets[at] = budgets[at + 1] - stripe_width(item.size, threshold, problem.packet_count)
+  }
+
+  budgets
+}
+
+// Of the plans that are within the budget, this leaves out all but the best.
+fn from_best_within(frontier: [Partial], budget: Int) -> [Partial] {
+  claim is_trimmed(result, frontier, budget)
+
+  var at = 0
+  while at + 1 < frontier.size
+      and frontier[at + 1].bytes <= budget
+      and frontier[at + 1].score >= frontier[at].score {
+    invariant at == 0 or (at < frontier.size and frontier[at].bytes <= budget)
+    invariant every earlier in 0..at { frontier[earlier].score <= frontier[at].score }
+
+    at += 1
+  }
+
+  frontier[at..]
+}
+
 // A threshold for one layer, with what it costs and what it adds to the score.
 type Choice { threshold: PacketCount, width: Size, gain: i128 }
 
 // Returns the frontier of the plans in `kept`, and of those in `shorter` with `choice` added, where
 // that fits. All three are in order of their bytes.
-fn merge(kept: [Partial], shorter: [Partial], choice: Choice, room: Size) -> List<Partial> {
+fn merge(kept: [Partial], shorter: [Partial], choice: Choice, room: Int) -> List<Partial> {
   claim comes_from(result, kept, shorter, choice, room)
   claim covers_all(result, kept) and covers_extended(result, shorter, choice, room)
 

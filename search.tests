@@ -24,6 +24,11 @@ test "there's no plan if the layers don't fit at the highest threshold" {
   expect best_thresholds(problem_of([(12, 1), (13, 1)], [4, 4, 3, 2, 1], 7)) == [4, 4]
 }
 
+test "a budget leaves room for the later layers" {
+  problem = problem_of([(12, 1), (13, 1)], [4, 4, 3, 2, 1], 15)
+  expect budgets_at(problem, 1) == [-10, 2, 15] and budgets_at(problem, 4) == [8, 11, 15]
+}
+
 // The model works from the spec's words, and calls nothing of the search's.
 fn model_width(size: Int, threshold: Int, packet_count: Int) -> Int {
   var width = 0

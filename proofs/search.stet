@@ -2,8 +2,8 @@
 //
 // After the round for a threshold, each frontier has only real partial plans, and covers every
 // rival plan: it has one that scores as much as the rival's leading layers do, in no more bytes
-// than they'd take with their thresholds capped at that round's. After the last round, the cap is
-// gone.
+// than they'd take with their thresholds capped at that round's, or else within that round's
+// budget. After the last round, the cap is gone.
 
 part of search
 
@@ -34,26 +34,60 @@ spec fn capped_bytes(problem: Problem, rival: [PacketCount], size: Int, cap: Int
     + stripe_width(problem.items[size - 1].size, threshold, problem.packet_count)
 }
 
+spec fn budget(problem: Problem, size: Int, threshold: Int) -> Int {
+  decreases problem.items.size - size
+
+  claim result <= problem.room
+
+  if not (0 <= size < problem.items.size and 1 <= threshold <= problem.packet_count) {
+    return problem.room
+  }
+
+  budget(problem, size + 1, threshold)
+    - stripe_width(problem.items[size].size, threshold, problem.packet_count)
+}
+
+proof fn budgets_grow(problem: Problem, size: Int, low: Int, high: Int) {
+  require 0 <= size <= problem.items.size, 1 <= low <= high <= problem.packet_count
+  decreases problem.items.size - size
+
+  claim budget(problem, size, low) <= budget(problem, size, high)
+
+  if size < problem.items.size {
+    budgets_grow(problem, size + 1, low, high)
+    narrower_at_higher(problem.items[size].size, low, high, problem.packet_count)
+  }
+}
+
 spec fn covers_rival(
   problem: Problem,
   frontier: [Partial],
   size: Int,
   cap: Int,
+  round: Int,
   rival: [PacketCount],
 ) -> Bool {
   bytes = capped_bytes(problem, rival, size, cap)
-  if is_plan(problem, rival) and 0 <= size <= rival.size and bytes <= problem.room {
-    covers(frontier, bytes, score_of(problem, rival[..size]))
+  if is_plan(problem, rival)
+      and 0 <= size <= rival.size
+      and bytes <= budget(problem, size, problem.packet_count) {
+    covers(frontier, max(bytes, budget(problem, size, round)), score_of(problem, rival[..size]))
   } else {
     true
   }
 }
 
-spec fn is_frontier(problem: Problem, frontier: [Partial], size: Int, cap: Int) -> Bool {
+spec fn is_frontier(
+  problem: Problem,
+  frontier: [Partial],
+  size: Int,
+  cap: Int,
+  round: Int,
+) -> Bool {
   opaque
 
   (every partial in frontier { is_real(problem, partial, size, cap) })
-    and every rival: List<PacketCount> { covers_rival(problem, frontier, size, cap, rival) }
+    and every rival: List<PacketCount> { covers_rival(problem, frontier, size, cap, round, rival) }
 }
 
 // Whether a layer's stripe is as wide at this threshold as at the one below.
@@ -96,11 +130,38 @@ spec fn covers_extended(merged: [Partial], shorter: [Partial], choice: Choice, r
   }
 }
 
+spec fn is_trimmed(trimmed: [Partial], frontier: [Partial], bytes: Int) -> Bool {
+  (every partial in trimmed {
+    any same in frontier { identical(same, partial) }
+  }) and every partial in frontier { covers(trimmed, max(partial.bytes, bytes), partial.score) }
+}
+
+proof fn trim_keeps_frontier(
+  problem: Problem,
+  frontier: [Partial],
+  trimmed: [Partial],
+  size: Int,
+  cap: Int,
+  round: Int,
+) {
+  require 0 <= size <= problem.items.size, cap <= round <= problem.packet_count
+  require is_trimmed(trimmed, frontier, budget(problem, size, round))
+
+  claim if cap >= 1 and is_frontier(problem, frontier, size, cap, cap) {
+    is_frontier(problem, trimmed, size, cap, round)
+  }
+
+  if cap >= 1 { budgets_grow(problem, size, cap, round) }
+}
+
 proof fn skip_keeps_frontier(problem: Problem, frontier: [Partial], size: Int, cap: PacketCount) {
-  require cap > 1, 0 <= size <= problem.items.size, is_frontier(problem, frontier, size, cap - 1)
+  require 1 < cap <= problem.packet_count, 0 <= size <= problem.items.size
+  require is_frontier(problem, frontier, size, cap - 1, cap - 1)
   require every at in 0..size { saves_nothing(problem, at, cap) }
 
-  claim is_frontier(problem, frontier, size, cap)
+  claim is_frontier(problem, frontier, size, cap, cap)
+
+  budgets_grow(problem, size, cap - 1, cap)
 }
 
 spec fn is_choice(problem: Problem, at: Int, choice: Choice) -> Bool {
@@ -118,26 +179,51 @@ proof fn merge_makes_frontier(
   at: Int,
   choice: Choice,
 ) {
-  require is_choice(problem, at, choice), is_frontier(problem, shorter, at, choice.threshold)
+  require is_choice(problem, at, choice),
+    is_frontier(problem, shorter, at, choice.threshold, choice.threshold)
   require if choice.threshold == 1 {
     kept.size == 0
   } else {
-    is_frontier(problem, kept, at + 1, choice.threshold - 1)
+    is_frontier(problem, kept, at + 1, choice.threshold - 1, choice.threshold)
   }
 
-  require comes_from(merged, kept, shorter, choice, problem.room)
-  require covers_all(merged, kept), covers_extended(merged, shorter, choice, problem.room)
+  require comes_from(merged, kept, shorter, choice, budget(problem, at + 1, problem.packet_count))
+  require covers_all(merged, kept),
+    covers_extended(merged, shorter, choice, budget(problem, at + 1, problem.packet_count))
 
-  claim is_frontier(problem, merged, at + 1, choice.threshold)
+  claim is_frontier(problem, merged, at + 1, choice.threshold, choice.threshold)
 
   // A rival whose threshold here is below the round's was covered already. Any other is covered by
   // adding the choice to the plan that covers its earlier layers.
   cap = choice.threshold
-  prove every rival: List<PacketCount> { covers_rival(problem, merged, at + 1, cap, rival) }
+  budgets_grow(problem, at + 1, cap, problem.packet_count)
+  prove every rival: List<PacketCount> {
+    covers_rival(problem, merged, at + 1, cap, cap, rival)
+  } by {
+    if is_plan(problem, rival) {
+      narrower_at_higher(
+        problem.items[at].size,
+        min(rival[at], cap),
+        problem.packet_count,
+        problem.packet_count,
+      )
+      if rival[at] < cap {
+        prove capped_bytes(problem, rival, at + 1, cap)
+          == capped_bytes(problem, rival, at + 1, cap - 1)
+        prove covers_rival(problem, kept, at + 1, cap - 1, cap, rival)
+      } else {
+        prove covers_rival(problem, shorter, at, cap, cap, rival)
+        prove problem.at_least[rival[at]] <= problem.at_least[cap]
+        prove score_of(problem, rival[..at + 1]) <= score_of(problem, rival[..at]) + choice.gain
+      }
+    }
+  }
 }
 
 proof fn covers_every_plan(problem: Problem, frontier: [Partial]) {
-  require is_frontier(problem, frontier, problem.items.size, problem.packet_count)
+  require is_frontier(
+    problem, frontier, problem.items.size, problem.packet_count, problem.packet_count,
+  )
 
   claim every partial in frontier {
     is_plan(problem, listed(partial.path))
