@@ -1,7 +1,6 @@
 // The chances of receiving each number of packets.
 
 import ./layout { PacketCount }
-import ./search { Chance }
 
 pub type Probability = F64 where 0.0 <= it <= 1.0
 
@@ -31,18 +30,4 @@ pub fn shares(weights: [F64]) -> List<F64> {
   var total = 0.0
   for weight in weights { total += weight / largest }
   weights.map(weight => weight / largest / total)
-}
-
-// For each count, returns the chance that at least so many packets arrive, in parts of 2^56.
-//
-// Each count gets one extra part, so that none is impossible. Among plans that would otherwise tie,
-// the search then picks the one that does best if the forecast turns out wrong.
-pub fn at_least_in_parts(chances: [F64]) -> List<Chance> {
-  var at_least = List<Chance>(), total = 0
-  for chance in reverse chances {
-    total += 1 + ((chance * F64(1 << 56)).to_int() else panic("a chance is at most 1"))
-    at_least.push(total)
-  }
-
-  at_least.reversed()
 }

@@ -23,7 +23,3 @@ test "huge and tiny weights are scaled too" {
   weight = each(F64.max_value(), 5e-324)
   expect shares([weight, 0.0, weight]) == [0.5, 0.0, 0.5]
 }
-
-test "even an impossible count has one part" {
-  expect at_least_in_parts([0.5, 0.5, 0.0]) == [(1 << 56) + 3, (1 << 55) + 2, 1]
-}

@@ -5,8 +5,10 @@ import ./layout {
   LayerSize, Layout, PacketCount, Stripe, max_layer_size, max_layers, max_packets,
   narrower_at_higher, overhead, stripe_width, total_width,
 }
+import ./ranking
 import ./search
 import ./striping
+import ./weights { is_weight }
 
 // `worth` is what this layer adds to the ones before it, in any unit. The bytes are borrowed.
 pub data Layer { bytes: [u8], worth: F64 }
@@ -88,11 +90,11 @@ pub fn plan(layers: [Layer], packet_count: Int, packet_size: Int, chances: [F64]
 
   count = PacketCount.of(packet_count) else fail :bad_packet_count
   shares = checked_shares(chances, count)
-  items = checked_items(layers)
-  size = checked_packet_size(packet_size, items, count)
-  at_least = forecast.at_least_in_parts(shares)
-  room = size - overhead(items.size)
-  layout = best_layout(search.Problem { items, packet_count: count, at_least, room }, size)
+  sizes = checked_sizes(layers)
+  size = checked_packet_size(packet_size, sizes, count)
+  worths = layers.map(layer => layer.worth)
+  problem = ranking.problem_of(sizes, worths, chances, count, size - overhead(sizes.size))
+  layout = best_layout(problem, size)
 
   var expected_worth = 0.0, reached = 0.0, lowest = shares.size
   for at, stripe in reverse layout.stripes {
@@ -104,8 +106,6 @@ pub fn plan(layers: [Layer], packet_count: Int, packet_size: Int, chances: [F64]
   Plan { layout, expected_worth }
 }
 
-fn is_weight(number: F64) -> Bool { number.is_finite() and number >= 0.0 }
-
 fn checked_shares(chances: [F64], packet_count: PacketCount) -> List<F64> fails PlanError {
   if chances.size != packet_count + 1 { fail :wrong_number_of_chances }
   if chances.find_where(chance => not is_weight(chance)) is some(at) { fail :bad_chance(at) }
@@ -113,45 +113,39 @@ fn checked_shares(chances: [F64], packet_count: PacketCount) -> List<F64> fails 
   forecast.shares(chances)
 }
 
-// Gives each worth in parts of the largest, which has 2^51. Each gets one extra part, so that room
-// which no other layer can use goes even to a layer that's worth nothing.
-fn checked_items(layers: [Layer]) -> List<search.Item> fails PlanError {
+fn checked_sizes(layers: [Layer]) -> List<LayerSize> fails PlanError {
   claim if succeeds {
-    result.size == layers.size and every at, layer in layers { result[at].size == layer.bytes.size }
+    result.size == layers.size and every at, layer in layers { result[at] == layer.bytes.size }
   }
 
   if layers.size > max_layers { fail :too_many_layers }
   if layers.find_where(layer => not is_weight(layer.worth)) is some(at) { fail :bad_worth(at) }
 
-  largest = layers.map(layer => layer.worth).max() else return []
-  var items = List<search.Item>()
+  var sizes = List<LayerSize>()
   for at, layer in layers {
-    size = LayerSize.of(layer.bytes.size) else fail :layer_too_large(at)
-    share = if largest == 0.0 { 0.0 } else { layer.worth / largest }
-    parts = (share * F64(1 << 51)).to_int(0, 1 << 51) else panic("a share is at most 1")
-    items.push(search.Item { size, worth: parts + 1 })
+    sizes.push(LayerSize.of(layer.bytes.size) else fail :layer_too_large(at))
   }
 
-  items
+  sizes
 }
 
-fn checked_packet_size(packet_size: Int, items: [search.Item], packet_count: PacketCount) -> Size
+fn checked_packet_size(packet_size: Int, sizes: [LayerSize], packet_count: PacketCount) -> Size
     fails PlanError {
-  claim if succeeds { result == packet_size and result >= overhead(items.size) }
+  claim if succeeds { result == packet_size and result >= overhead(sizes.size) }
 
   // Layers are only refused if no layout of them would fit.
   claim if fails :needs_packet_size(needed) {
     needed > packet_size and every rival: Layout {
-      if carries(rival, items, packet_count) { rival.packet_size >= needed }
+      if carries(rival, sizes, packet_count) { rival.packet_size >= needed }
     }
   }
 
   smallest =
-    overhead(items.size) + items.sum(item => stripe_width(item.size, packet_count, packet_count))
+    overhead(sizes.size) + sizes.sum(size => stripe_width(size, packet_count, packet_count))
   prove every rival: Layout {
-    if carries(rival, items, packet_count) { rival.packet_size >= smallest }
+    if carries(rival, sizes, packet_count) { rival.packet_size >= smallest }
   } by {
-    highest_thresholds_are_narrowest(rival, items, packet_count, items.size)
+    highest_thresholds_are_narrowest(rival, sizes, packet_count, sizes.size)
   }
 
   if packet_size < smallest { fail :needs_packet_size(smallest) }
@@ -159,7 +153,8 @@ fn checked_packet_size(packet_size: Int, items: [search.Item], packet_count: Pac
 }
 
 fn best_layout(problem: search.Problem, packet_size: Size) -> Layout {
-  claim carries(result, problem.items, problem.packet_count) and result.packet_size == packet_size
+  claim carries(result, problem.items.map(item => item.size), problem.packet_count)
+    and result.packet_size == packet_size
   claim every rival: List<PacketCount> {
     if search.is_plan(problem, rival) {
       search.score_of(problem, result.stripes.map(stripe => stripe.threshold))
@@ -178,25 +173,25 @@ fn best_layout(problem: search.Problem, packet_size: Size) -> Layout {
 }
 
 // Whether a layout has a stripe for each of these layers, in so many packets.
-spec fn carries(layout: Layout, items: [search.Item], packet_count: Int) -> Bool {
+spec fn carries(layout: Layout, sizes: [LayerSize], packet_count: Int) -> Bool {
   layout.packet_count == packet_count
-    and layout.stripes.size == items.size
-    and every at, item in items { layout.stripes[at].size == item.size }
+    and layout.stripes.size == sizes.size
+    and every at, size in sizes { layout.stripes[at].size == size }
 }
 
 proof fn highest_thresholds_are_narrowest(
   rival: Layout,
-  items: [search.Item],
+  sizes: [LayerSize],
   count: PacketCount,
   size: Int,
 ) {
-  require carries(rival, items, count), 0 <= size <= items.size
+  require carries(rival, sizes, count), 0 <= size <= sizes.size
 
-  claim items[..size].sum(item => stripe_width(item.size, count, count))
+  claim sizes[..size].sum(bytes => stripe_width(bytes, count, count))
     <= total_width(rival.stripes[..size], count)
 
   if size > 0 {
-    highest_thresholds_are_narrowest(rival, items, count, size - 1)
+    highest_thresholds_are_narrowest(rival, sizes, count, size - 1)
     last = rival.stripes[size - 1]
     narrower_at_higher(last.size, last.threshold, count, count)
   }

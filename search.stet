@@ -7,24 +7,21 @@
 
 part proofs/search
 
+import big { Nat }
 import ./layout { LayerSize, PacketCount, max_layers, narrower_at_higher, stripe_width }
 
-// These ranges let the scores of all the layers add up in an i128.
-pub type Worth = Int where 0 <= it <= 1 << 52
-pub type Chance = Int where 0 <= it <= 1 << 57
-
-pub data Item { size: LayerSize, worth: Worth }
+pub data Item { size: LayerSize, worth: Nat }
 
 pub data Problem {
   items: List<Item>,
   packet_count: PacketCount,
   // The chance that at least so many packets arrive, from 0 to all of them.
-  at_least: List<Chance>,
+  at_least: List<Nat>,
   room: Size,  // The bytes in each packet that the stripes may use.
 }
   where items.size <= max_layers,
     at_least.size == packet_count + 1,
-    every count in 1..at_least.size { at_least[count - 1] >= at_least[count] }
+    every count in 1..at_least.size { at_least[count - 1].compare(at_least[count]) >= 0 }
 
 // Whether the thresholds are a plan: one for each layer, in order, and with stripes that fit.
 pub spec fn is_plan(problem: Problem, thresholds: [PacketCount]) -> Bool {
@@ -47,19 +44,26 @@ pub spec fn bytes_of(problem: Problem, thresholds: [PacketCount]) -> Int {
     + stripe_width(problem.items[last].size, thresholds[last], problem.packet_count)
 }
 
-// The expected worth of the leading layers, at these thresholds.
+// The expected worth of the leading layers, at these thresholds, and a point for each packet that
+// each of them can do without.
 pub spec fn score_of(problem: Problem, thresholds: [PacketCount]) -> Int {
   last = thresholds.size - 1
   if not (0 <= last < problem.items.size) or thresholds[last] > problem.packet_count { return 0 }
-  score_of(problem, thresholds[..last])
-    + problem.items[last].worth * problem.at_least[thresholds[last]]
+  score_of(problem, thresholds[..last]) + gain_of(problem, last, thresholds[last])
+}
+
+pub spec fn gain_of(problem: Problem, at: Int, threshold: Int) -> Int {
+  require 0 <= at < problem.items.size, 0 <= threshold <= problem.packet_count
+
+  problem.items[at].worth.value() * problem.at_least[threshold].value()
+    + (problem.packet_count - threshold)
 }
 
 // A partial plan's thresholds, last first. Plans that begin alike share their beginning.
 type Path = start | step(Frozen<Step>)
 type Step { threshold: PacketCount, earlier: Path }
 
-type Partial { bytes: Size, score: i128, path: Path }
+type Partial { bytes: Size, score: Frozen<Nat>, path: Path }
 
 // Returns a threshold for each item, or none if they can't all fit.
 pub fn best_thresholds(problem: Problem) -> List<PacketCount>? {
@@ -71,7 +75,7 @@ pub fn best_thresholds(problem: Problem) -> List<PacketCount>? {
   }
 
   var frontiers = List.filled(problem.items.size + 1, List<Partial>())
-  frontiers[0].push(Partial { bytes: 0, score: 0, path: :start })
+  frontiers[0].push(Partial { bytes: 0, score: Frozen.of(Nat.zero()), path: :start })
 
   // A partial plan has to leave room for the later layers at their narrowest.
   limits = budgets_at(problem, problem.packet_count)
@@ -109,7 +113,8 @@ pub fn best_thresholds(problem: Problem) -> List<PacketCount>? {
         continue
       }
 
-      gain = i128(item.worth) * problem.at_least[threshold]
+      spare = Nat.from_u64(u64(problem.packet_count - threshold))
+      gain = item.worth.mul(problem.at_least[threshold]).add(spare)
       choice = Choice { threshold, width, gain }
       kept = from_best_within(frontiers[at + 1], budgets[at + 1])
       shorter = from_best_within(frontiers[at], budgets[at])
@@ -125,8 +130,32 @@ pub fn best_thresholds(problem: Problem) -> List<PacketCount>? {
   }
 
   proof covers_every_plan(problem, frontiers[problem.items.size])
-  best = try frontiers[problem.items.size].max_by(partial => partial.score)
+  plans = frontiers[problem.items.size]
+  best = plans[try find_best(plans)]
   thresholds_of(best.path)
+}
+
+fn find_best(plans: [Partial]) -> Size? {
+  claim if result is some(best) {
+    best < plans.size and every plan in plans { plan.score.value() <= plans[best].score.value() }
+  } else {
+    plans.size == 0
+  }
+
+  if plans.is_empty() { return none }
+
+  var best: Size = 0
+  for at, plan in plans {
+    if not is_at_least(plans[best].score, plan.score) { best = at }
+  }
+
+  best
+}
+
+fn is_at_least(a: Nat, b: Nat) -> Bool {
+  claim result == (a.value() >= b.value())
+
+  a.compare(b) >= 0
 }
 
 // For each number of leading layers, the bytes that they may take if all the later layers have
@@ -154,9 +183,11 @@ fn from_best_within(frontier: [Partial], budget: Int) -> [Partial] {
   var at = 0
   while at + 1 < frontier.size
       and frontier[at + 1].bytes <= budget
-      and frontier[at + 1].score >= frontier[at].score {
+      and is_at_least(frontier[at + 1].score, frontier[at].score) {
     invariant at == 0 or (at < frontier.size and frontier[at].bytes <= budget)
-    invariant every earlier in 0..at { frontier[earlier].score <= frontier[at].score }
+    invariant every earlier in 0..at {
+      frontier[earlier].score.value() <= frontier[at].score.value()
+    }
 
     at += 1
   }
@@ -165,7 +196,7 @@ fn from_best_within(frontier: [Partial], budget: Int) -> [Partial] {
 }
 
 // A threshold for one layer, with what it costs and what it adds to the score.
-type Choice { threshold: PacketCount, width: Size, gain: i128 }
+type Choice { threshold: PacketCount, width: Size, gain: Nat }
 
 // Returns the frontier of the plans in `kept`, and of those in `shorter` with `choice` added, where
 // that fits. All three are in order of their bytes.
@@ -178,7 +209,7 @@ fn merge(kept: [Partial], shorter: [Partial], choice: Choice, room: Int) -> List
     bytes = partial.bytes + choice.width
     if bytes > room { continue }
 
-    score = partial.score + choice.gain
+    score = partial.score.add(choice.gain)
     while next < kept.size and comes_first(kept[next], bytes, score) {
       // No plan that has been passed over is better than all those that were kept.
       invariant covers_all(merged, kept[..next])
@@ -190,7 +221,7 @@ fn merge(kept: [Partial], shorter: [Partial], choice: Choice, room: Int) -> List
 
     if not is_beaten(merged, bytes, score) {
       step = Frozen.of(Step { threshold: choice.threshold, earlier: partial.path })
-      merged.push(Partial { bytes, score, path: :step(step) })
+      merged.push(Partial { bytes, score: Frozen.of(score), path: :step(step) })
     }
   }
 
@@ -201,13 +232,13 @@ fn merge(kept: [Partial], shorter: [Partial], choice: Choice, room: Int) -> List
   merged
 }
 
-fn comes_first(partial: Partial, bytes: Size, score: i128) -> Bool {
-  partial.bytes < bytes or (partial.bytes == bytes and partial.score >= score)
+fn comes_first(partial: Partial, bytes: Size, score: Nat) -> Bool {
+  partial.bytes < bytes or (partial.bytes == bytes and is_at_least(partial.score, score))
 }
 
 // Only the last plan has to be compared, since it has the best score so far.
-fn is_beaten(frontier: [Partial], bytes: Size, score: i128) -> Bool {
-  frontier.last() is some(last) and last.bytes <= bytes and last.score >= score
+fn is_beaten(frontier: [Partial], bytes: Size, score: Nat) -> Bool {
+  frontier.last() is some(last) and last.bytes <= bytes and is_at_least(last.score, score)
 }
 
 fn thresholds_of(path: Path) -> List<PacketCount> {

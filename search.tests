@@ -1,16 +1,22 @@
 import random
 
-fn problem_of(items: [(LayerSize, Worth)], at_least: [Chance], room: Size) -> Problem {
+fn nat(number: Int) -> Nat { Nat.from_u64(u64(number)) }
+
+fn int(number: Nat) -> Int {
+  Int(number.to_u64() else panic("a test's numbers are small"))
+}
+
+fn problem_of(items: [(LayerSize, Int)], at_least: [Int], room: Size) -> Problem {
   Problem {
-    items: items.map(((size, worth)) => Item { size, worth }),
+    items: items.map(((size, worth)) => Item { size, worth: nat(worth) }),
     packet_count: at_least.size - 1,
-    at_least,
+    at_least: at_least.map(nat),
     room,
   }
 }
 
 test "the room goes to the layer where it adds the most worth" {
-  at_least: List<Chance> = [10, 10, 8, 5, 1]
+  at_least: List<Int> = [10, 10, 8, 5, 1]
   expect best_thresholds(problem_of([(12, 100), (12, 1)], at_least, 15)) == [1, 4]
   expect best_thresholds(problem_of([(12, 1), (12, 1)], at_least, 15)) == [2, 2]
 }
@@ -39,6 +45,10 @@ fn model_width(size: Int, threshold: Int, packet_count: Int) -> Int {
   width
 }
 
+fn model_score(problem: Problem, item: Item, threshold: Int) -> Int {
+  int(item.worth) * int(problem.at_least[threshold]) + (problem.packet_count - threshold)
+}
+
 // Tries every ordered choice of thresholds for the layers from `at` on.
 fn model_best(problem: Problem, at: Int, lowest: Int, room: Int) -> Int? {
   if room < 0 { return none }
@@ -48,7 +58,7 @@ fn model_best(problem: Problem, at: Int, lowest: Int, room: Int) -> Int? {
   for threshold in lowest..=problem.packet_count {
     left = room - model_width(item.size, threshold, problem.packet_count)
     if model_best(problem, at + 1, threshold, left) is some(rest) {
-      scores.push(item.worth * problem.at_least[threshold] + rest)
+      scores.push(model_score(problem, item, threshold) + rest)
     }
   }
 
@@ -56,13 +66,14 @@ fn model_best(problem: Problem, at: Int, lowest: Int, room: Int) -> Int? {
 }
 
 fn random_problem(seed: u64, layer_count: Int, packet_count: Int, max_size: Int) -> Problem {
-  var rng = random.new(seed), at_least = List<Chance>(), chance = 0
+  var rng = random.new(seed), at_least = List<Nat>(), chance = 0
   for _ in 0..=packet_count {
     chance += rng.below(2) * rng.below(20)
-    at_least.push(chance)
+    at_least.push(nat(chance))
   }
 
-  items = List.filled_by(layer_count, _ => Item { size: rng.below(max_size), worth: rng.below(9) })
+  items =
+    List.filled_by(layer_count, _ => Item { size: rng.below(max_size), worth: nat(rng.below(9)) })
   Problem { items, packet_count, at_least: at_least.reversed(), room: rng.below(50) }
 }
 
@@ -75,7 +86,7 @@ fn expect_the_best(problem: Problem) {
   var bytes = 0, score = 0
   for at, item in problem.items {
     bytes += model_width(item.size, thresholds[at], problem.packet_count)
-    score += item.worth * problem.at_least[thresholds[at]]
+    score += model_score(problem, item, thresholds[at])
   }
 
   expect thresholds.size == problem.items.size and thresholds.is_sorted()

@@ -20,11 +20,11 @@ spec fn is_real(problem: Problem, partial: Partial, size: Int, cap: Int) -> Bool
     and is_ordered(thresholds, cap)
     and partial.bytes == bytes_of(problem, thresholds)
     and partial.bytes <= problem.room
-    and partial.score == score_of(problem, thresholds)
+    and partial.score.value() == score_of(problem, thresholds)
 }
 
 spec fn covers(frontier: [Partial], bytes: Int, score: Int) -> Bool {
-  any partial in frontier { partial.bytes <= bytes and partial.score >= score }
+  any partial in frontier { partial.bytes <= bytes and partial.score.value() >= score }
 }
 
 spec fn capped_bytes(problem: Problem, rival: [PacketCount], size: Int, cap: Int) -> Int {
@@ -102,7 +102,7 @@ spec fn saves_nothing(problem: Problem, at: Int, threshold: PacketCount) -> Bool
 
 spec fn extends(partial: Partial, base: Partial, choice: Choice) -> Bool {
   partial.bytes == base.bytes + choice.width
-    and partial.score == base.score + choice.gain
+    and partial.score.value() == base.score.value() + choice.gain.value()
     and listed(partial.path) == listed(base.path) + [choice.threshold]
 }
 
@@ -120,20 +120,23 @@ spec fn comes_from(
 }
 
 spec fn covers_all(merged: [Partial], kept: [Partial]) -> Bool {
-  every partial in kept { covers(merged, partial.bytes, partial.score) }
+  every partial in kept { covers(merged, partial.bytes, partial.score.value()) }
 }
 
 spec fn covers_extended(merged: [Partial], shorter: [Partial], choice: Choice, room: Int) -> Bool {
   every base in shorter {
     base.bytes + choice.width > room
-      or covers(merged, base.bytes + choice.width, base.score + choice.gain)
+      or covers(merged, base.bytes + choice.width, base.score.value() + choice.gain.value())
   }
 }
 
 spec fn is_trimmed(trimmed: [Partial], frontier: [Partial], bytes: Int) -> Bool {
   (every partial in trimmed {
     any same in frontier { identical(same, partial) }
-  }) and every partial in frontier { covers(trimmed, max(partial.bytes, bytes), partial.score) }
+  })
+    and every partial in frontier {
+      covers(trimmed, max(partial.bytes, bytes), partial.score.value())
+    }
 }
 
 proof fn trim_keeps_frontier(
@@ -168,7 +171,7 @@ spec fn is_choice(problem: Problem, at: Int, choice: Choice) -> Bool {
   0 <= at < problem.items.size
     and choice.threshold <= problem.packet_count
     and choice.width == stripe_width(problem.items[at].size, choice.threshold, problem.packet_count)
-    and choice.gain == problem.items[at].worth * problem.at_least[choice.threshold]
+    and choice.gain.value() == gain_of(problem, at, choice.threshold)
 }
 
 proof fn merge_makes_frontier(
@@ -213,8 +216,9 @@ proof fn merge_makes_frontier(
         prove covers_rival(problem, kept, at + 1, cap - 1, cap, rival)
       } else {
         prove covers_rival(problem, shorter, at, cap, cap, rival)
-        prove problem.at_least[rival[at]] <= problem.at_least[cap]
-        prove score_of(problem, rival[..at + 1]) <= score_of(problem, rival[..at]) + choice.gain
+        prove problem.at_least[rival[at]].value() <= problem.at_least[cap].value()
+        prove score_of(problem, rival[..at + 1])
+          <= score_of(problem, rival[..at]) + choice.gain.value()
       }
     }
   }
@@ -227,7 +231,7 @@ proof fn covers_every_plan(problem: Problem, frontier: [Partial]) {
 
   claim every partial in frontier {
     is_plan(problem, listed(partial.path))
-      and partial.score == score_of(problem, listed(partial.path))
+      and partial.score.value() == score_of(problem, listed(partial.path))
   }
 
   claim every rival: List<PacketCount> {

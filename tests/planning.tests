@@ -27,6 +27,26 @@ test "spare room lowers thresholds, even where the forecast or the worth says th
   expect plan(two_layers(1.0, worth), 4, 1 << 50, chances).thresholds() == [1, 1]
 }
 
+test "a tie goes to the plan that does best if every count is equally likely" {
+  // [1, 4] and [2, 2] are both worth 1 unit. If all counts were equal, they'd be worth 1.6 and 3.
+  unit = each(1.0, 0.1, 3e-300, 5e-324, 7e300)
+  chance = each(1.0, 0.2, 3e-300, 5e-324, 7e300)
+  zeros = List.filled(24, u8(0))
+  layers = [Layer { bytes: zeros[..11], worth: unit }, Layer { bytes: zeros, worth: 4.0 * unit }]
+  chances = [each(0.0, 1.0, 1e308), 4.0 * chance, 0.0, chance, 0.0]
+  expect plan(layers, 4, 49, chances).thresholds() == [2, 2]
+}
+
+test "the smallest gain in expected worth comes before the rule for ties" {
+  zeros = List.filled(24, u8(0))
+  layers = [
+    Layer { bytes: zeros[..11], worth: each(1.0, 5e-324) },
+    Layer { bytes: zeros, worth: each(4.0, 1e300) },
+  ]
+  chances = [0.0, each(1e-20, 5e-324), 0.0, 0.0, each(1.0, 1e300)]
+  expect plan(layers, 4, 49, chances).thresholds() == [1, 4]
+}
+
 test "an empty layer needs no more packets than the one before it" {
   empty = Layer { bytes: "", worth: 1.0 }
   layers = [empty, Layer { bytes: twelve, worth: 1.0 }, empty]
