@@ -60,6 +60,15 @@ pub spec fn total_width(stripes: [Stripe], packet_count: PacketCount) -> Int {
   stripes.sum(stripe => stripe_width(stripe.size, stripe.threshold, packet_count))
 }
 
+pub spec fn is_layout(packet_count: PacketCount, packet_size: Size, stripes: [Stripe]) -> Bool {
+  stripes.size <= max_layers
+    and (every at, stripe in stripes {
+      stripe.threshold <= packet_count
+        and every earlier in 0..at { stripes[earlier].threshold <= stripe.threshold }
+    })
+    and overhead(stripes.size) + total_width(stripes, packet_count) <= packet_size
+}
+
 // Returns none unless the thresholds are in order and within reach, and the stripes fit.
 pub fn Layout.of(
   packet_count: PacketCount,
@@ -71,6 +80,8 @@ pub fn Layout.of(
       and layout.packet_size == packet_size
       and layout.stripes == old stripes
   }
+
+  claim (result is not none) == is_layout(packet_count, packet_size, old stripes)
 
   if stripes.size > max_layers { return none }
 

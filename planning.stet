@@ -1,5 +1,7 @@
 // Checks what the sender asks for, and makes a plan of it.
 
+part proofs/planning
+
 import ./chances as forecast
 import ./layout {
   LayerSize, Layout, PacketCount, Stripe, max_layer_size, max_layers, max_packets,
@@ -79,6 +81,47 @@ PlanError is Shown {
   }
 }
 
+// Whether `plan` takes these, given a packet size that's large enough.
+pub spec fn is_request(layers: [Layer], packet_count: Int, chances: [F64]) -> Bool {
+  1 <= packet_count <= 65_535
+    and layers.size <= 65_535
+    and (every layer in layers {
+      layer.bytes.size < 1 << 32 and layer.worth.is_finite() and layer.worth >= 0.0
+    })
+    and chances.size == packet_count + 1
+    and (every chance in chances { chance.is_finite() and chance >= 0.0 })
+    and any chance in chances { chance != 0.0 }
+}
+
+// Whether there's a threshold for each layer, they're in order and within reach, and a packet of
+// this size holds a header and a share of each layer.
+pub spec fn fits(thresholds: [Int], layers: [Layer], packet_count: Int, packet_size: Int) -> Bool {
+  thresholds.size == layers.size
+    and (every at, threshold in thresholds {
+      every earlier in 0..at { thresholds[earlier] <= threshold }
+    })
+    and (every threshold in thresholds { 1 <= threshold <= packet_count })
+    and 19 + 6 * layers.size + shares_size(thresholds, layers, packet_count) <= packet_size
+}
+
+// Each layer's size divided by its threshold, and rounded up to whole symbols.
+spec fn shares_size(thresholds: [Int], layers: [Layer], packet_count: Int) -> Int {
+  last = thresholds.size - 1
+  if not (0 <= last < layers.size) or thresholds[last] < 1 { return 0 }
+  share = (layers[last].bytes.size + thresholds[last] - 1) / thresholds[last]
+  padding = if packet_count > 256 { share % 2 } else { 0 }
+  shares_size(thresholds[..last], layers, packet_count) + share + padding
+}
+
+pub spec fn is_smallest_size(size: Int, layers: [Layer], packet_count: Int) -> Bool {
+  opaque
+
+  fits(layers.map(_ => packet_count), layers, packet_count, size)
+    and every rival: List<PacketCount> { not fits(rival, layers, packet_count, size - 1) }
+}
+
+pub spec fn worths_of(layers: [Layer]) -> [F64] { layers.map(layer => layer.worth) }
+
 pub fn plan(layers: [Layer], packet_count: Int, packet_size: Int, chances: [F64]) -> Plan
     fails PlanError {
   claim if succeeds {
@@ -88,22 +131,60 @@ pub fn plan(layers: [Layer], packet_count: Int, packet_size: Int, chances: [F64]
       and every at, layer in layers { result.layout.stripes[at].size == layer.bytes.size }
   }
 
+  // The plan fits the caller's packets.
+  claim if succeeds {
+    is_request(layers, packet_count, chances)
+      and fits(result.thresholds(), layers, packet_count, packet_size)
+  }
+
+  // No plan that fits them is better, by the caller's own worths and chances.
+  claim every rival: List<PacketCount> {
+    if succeeds and fits(rival, layers, packet_count, packet_size) {
+      ranking.is_no_worse(result.thresholds(), rival, worths_of(layers), chances)
+    }
+  }
+
+  // A good request is only refused if no plan fits, and with the smallest size at which one would.
+  claim if is_request(layers, packet_count, chances) and packet_size <= 1 << 56 {
+    succeeds or fails :needs_packet_size(_)
+  }
+
+  claim if fails :needs_packet_size(needed) {
+    needed > packet_size and is_smallest_size(needed, layers, packet_count)
+  }
+
   count = PacketCount.of(packet_count) else fail :bad_packet_count
   shares = checked_shares(chances, count)
   sizes = checked_sizes(layers)
-  size = checked_packet_size(packet_size, sizes, count)
+  smallest = overhead(sizes.size) + sizes.sum(size => stripe_width(size, count, count))
+  proof highest_thresholds_are_smallest(layers, sizes, count, smallest)
+  if packet_size < smallest { fail :needs_packet_size(smallest) }
+
+  size = Size.of(packet_size) else fail :packet_too_large
   worths = layers.map(layer => layer.worth)
   problem = ranking.problem_of(sizes, worths, chances, count, size - overhead(sizes.size))
+  proof fits_is_plan(problem, layers, layers.map(_ => count), size)
   layout = best_layout(problem, size)
+  spec found: List<PacketCount> = layout.stripes.map(stripe => stripe.threshold)
+  proof fits_is_plan(problem, layers, found, size)
+  prove every rival: List<PacketCount> {
+    if fits(rival, layers, count, size) { ranking.is_no_worse(found, rival, worths, chances) }
+  } by {
+    fits_is_plan(problem, layers, rival, size)
+  }
 
-  var expected_worth = 0.0, reached = 0.0, lowest = shares.size
+  Plan { layout, expected_worth: mean_worth(layout, worths, shares) }
+}
+
+fn mean_worth(layout: Layout, worths: [F64], shares: [F64]) -> F64 {
+  var mean = 0.0, reached = 0.0, lowest = shares.size
   for at, stripe in reverse layout.stripes {
     for share in shares[stripe.threshold..lowest] { reached += share }
     lowest = stripe.threshold
-    expected_worth += layers[at].worth * reached
+    mean += worths[at] * reached
   }
 
-  Plan { layout, expected_worth }
+  mean
 }
 
 fn checked_shares(chances: [F64], packet_count: PacketCount) -> List<F64> fails PlanError {
@@ -129,32 +210,13 @@ fn checked_sizes(layers: [Layer]) -> List<LayerSize> fails PlanError {
   sizes
 }
 
-fn checked_packet_size(packet_size: Int, sizes: [LayerSize], packet_count: PacketCount) -> Size
-    fails PlanError {
-  claim if succeeds { result == packet_size and result >= overhead(sizes.size) }
-
-  // Layers are only refused if no layout of them would fit.
-  claim if fails :needs_packet_size(needed) {
-    needed > packet_size and every rival: Layout {
-      if carries(rival, sizes, packet_count) { rival.packet_size >= needed }
-    }
-  }
-
-  smallest =
-    overhead(sizes.size) + sizes.sum(size => stripe_width(size, packet_count, packet_count))
-  prove every rival: Layout {
-    if carries(rival, sizes, packet_count) { rival.packet_size >= smallest }
-  } by {
-    highest_thresholds_are_narrowest(rival, sizes, packet_count, sizes.size)
-  }
-
-  if packet_size < smallest { fail :needs_packet_size(smallest) }
-  Size.of(packet_size) else fail :packet_too_large
-}
-
 fn best_layout(problem: search.Problem, packet_size: Size) -> Layout {
-  claim carries(result, problem.items.map(item => item.size), problem.packet_count)
-    and result.packet_size == packet_size
+  proved require overhead(problem.items.size) + problem.room == packet_size
+  proved require any some_plan: List<PacketCount> { search.is_plan(problem, some_plan) }
+  claim result.packet_count == problem.packet_count and result.packet_size == packet_size
+  claim result.stripes.size == problem.items.size
+    and every at, item in problem.items { result.stripes[at].size == item.size }
+  claim search.is_plan(problem, result.stripes.map(stripe => stripe.threshold))
   claim every rival: List<PacketCount> {
     if search.is_plan(problem, rival) {
       search.score_of(problem, result.stripes.map(stripe => stripe.threshold))
@@ -162,37 +224,16 @@ fn best_layout(problem: search.Problem, packet_size: Size) -> Layout {
     }
   }
 
-  thresholds = search.best_thresholds(problem) else panic("the highest thresholds fit")
+  best = search.best_thresholds(problem)
+  prove best is not none  // The search never gives up.
+  thresholds = best else panic("the highest thresholds fit")
   stripes = List.filled_by(thresholds.size, at => Stripe {
     size: problem.items[at].size,
     threshold: thresholds[at],
   })
 
-  Layout.of(problem.packet_count, packet_size, stripes)
-    else panic("the search's thresholds are in order, and fit")
-}
-
-// Whether a layout has a stripe for each of these layers, in so many packets.
-spec fn carries(layout: Layout, sizes: [LayerSize], packet_count: Int) -> Bool {
-  layout.packet_count == packet_count
-    and layout.stripes.size == sizes.size
-    and every at, size in sizes { layout.stripes[at].size == size }
-}
-
-proof fn highest_thresholds_are_narrowest(
-  rival: Layout,
-  sizes: [LayerSize],
-  count: PacketCount,
-  size: Int,
-) {
-  require carries(rival, sizes, count), 0 <= size <= sizes.size
-
-  claim sizes[..size].sum(bytes => stripe_width(bytes, count, count))
-    <= total_width(rival.stripes[..size], count)
-
-  if size > 0 {
-    highest_thresholds_are_narrowest(rival, sizes, count, size - 1)
-    last = rival.stripes[size - 1]
-    narrower_at_higher(last.size, last.threshold, count, count)
-  }
+  proof widths_agree(problem, stripes, thresholds, stripes.size)
+  layout = Layout.of(problem.packet_count, packet_size, stripes)
+  prove layout is not none  // The check in `Layout.of` always passes.
+  layout else panic("the search's thresholds are in order, and fit")
 }

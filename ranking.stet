@@ -5,10 +5,48 @@
 //
 // The search compares just one score, so each of them is scaled to outweigh all that come after it.
 
+part proofs/ranking
+
 import big { Nat }
 import ./layout { LayerSize, PacketCount, max_layers }
-import ./search { Item, Problem }
-import ./weights
+import ./search { Item, Problem, is_ordered, is_plan, score_of }
+import ./weights { exact }
+
+// Whether the thresholds in `found` are at least as good as the rival's, with no rounding at all.
+pub spec fn is_no_worse(found: [Int], rival: [Int], worths: [F64], chances: [F64]) -> Bool {
+  opaque
+
+  is_at_least(
+    rank(found, worths.map(exact), chances.map(exact)),
+    rank(rival, worths.map(exact), chances.map(exact)),
+  )
+}
+
+spec data Rank { worth: Int, even_worth: Int, needed: Int }
+
+spec fn is_at_least(a: Rank, b: Rank) -> Bool {
+  if a.worth != b.worth { return a.worth > b.worth }
+  if a.even_worth != b.even_worth { return a.even_worth > b.even_worth }
+  a.needed <= b.needed
+}
+
+spec fn rank(thresholds: [Int], worths: [Int], chances: [Int]) -> Rank {
+  Rank {
+    worth: expected_worth(thresholds, worths, chances),
+    even_worth: expected_worth(thresholds, worths, even(chances)),
+    needed: thresholds.sum(),
+  }
+}
+
+spec fn even(chances: [Int]) -> [Int] { chances.map(_ => 1) }
+
+// Each layer's worth, times the chance of as many packets as its threshold, or more.
+spec fn expected_worth(thresholds: [Int], worths: [Int], chances: [Int]) -> Int {
+  last = thresholds.size - 1
+  if not (0 <= last < worths.size and 0 <= thresholds[last] <= chances.size) { return 0 }
+  expected_worth(thresholds[..last], worths, chances)
+    + worths[last] * chances[thresholds[last]..].sum()
+}
 
 // Returns a problem whose scores put plans in that order.
 pub fn problem_of(
@@ -20,6 +58,19 @@ pub fn problem_of(
 ) -> Problem {
   require sizes.size == worths.size, sizes.size <= max_layers, chances.size == packet_count + 1
 
+  claim result.packet_count == packet_count and result.room == room
+  claim result.items.size == sizes.size
+    and every at, size in sizes { result.items[at].size == size }
+  claim every found: List<PacketCount> {
+    every rival: List<PacketCount> {
+      if is_plan(result, found)
+          and is_plan(result, rival)
+          and score_of(result, found) >= score_of(result, rival) {
+        is_no_worse(found, rival, worths, chances)
+      }
+    }
+  }
+
   whole_worths = weights.scaled(worths)
   whole_chances = weights.scaled(chances)
   items =
@@ -29,20 +80,71 @@ pub fn problem_of(
   most_even_worth = total(whole_worths.numbers).mul(Nat.from_u64(u64(packet_count)))
   scale = most_even_worth.add(Nat.from_u64(1)).mul(even_scale)
   at_least = at_least_of(whole_chances.numbers, scale, even_scale)
-  Problem { items, packet_count, at_least, room }
+  problem = Problem { items, packet_count, at_least, room }
+
+  spec scoring = Scoring {
+    worths: values(whole_worths.numbers),
+    chances: values(whole_chances.numbers),
+    scale: scale.value(),
+    even_scale: even_scale.value(),
+  }
+
+  prove is_scored(problem, scoring)
+  prove is_scaled(worths.map(exact), scoring.worths, 2.power(whole_worths.exponent))
+  prove is_scaled(chances.map(exact), scoring.chances, 2.power(whole_chances.exponent))
+  prove every found: List<PacketCount> {
+    every rival: List<PacketCount> {
+      if is_plan(problem, found)
+          and is_plan(problem, rival)
+          and score_of(problem, found) >= score_of(problem, rival) {
+        is_no_worse(found, rival, worths, chances)
+      }
+    }
+  } by {
+    scores_rank(problem, scoring, found, rival)
+    units_keep_ranks(
+      found,
+      rival,
+      worths,
+      chances,
+      scoring,
+      2.power(whole_worths.exponent),
+      2.power(whole_chances.exponent),
+    )
+  }
+
+  problem
 }
 
 fn total(numbers: [Nat]) -> Nat {
+  claim result.value() == values(numbers).sum()
+
   var sum = Nat.zero()
-  for number in numbers { sum = sum.add(number) }
+  for at, number in numbers {
+    invariant sum.value() == values(numbers)[..at].sum()
+
+    sum = sum.add(number)
+  }
+
   sum
 }
 
 // For each count, returns the weight of getting at least so many packets. A count weighs its chance
 // times `scale`, and `even_scale` more.
 fn at_least_of(chances: [Nat], scale: Nat, even_scale: Nat) -> List<Nat> {
+  claim result.size == chances.size
+  claim every count, weight in result {
+    weight.value() == weight_from(count, values(chances), scale.value(), even_scale.value())
+  }
+
   var at_least = List.filled(chances.size, Nat.zero()), sum = Nat.zero()
   for count, chance in reverse chances {
+    invariant sum.value() == weight_from(count, values(chances), scale.value(), even_scale.value())
+    invariant every done in count..chances.size {
+      at_least[done].value()
+        == weight_from(done, values(chances), scale.value(), even_scale.value())
+    }
+
     sum = sum.add(chance.mul(scale).add(even_scale))
     at_least[count] = sum
   }

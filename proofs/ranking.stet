@@ -1,0 +1,211 @@
+// Why a higher score means a plan that's no worse.
+
+part of ranking
+
+spec fn values(numbers: [Nat]) -> [Int] { numbers.map(number => number.value()) }
+
+// What `at_least_of` gives for a count.
+spec fn weight_from(count: Int, chances: [Int], scale: Int, even_scale: Int) -> Int {
+  decreases chances.size - count
+
+  if not (0 <= count < chances.size) { return 0 }
+  weight_from(count + 1, chances, scale, even_scale) + chances[count] * scale + even_scale
+}
+
+proof fn weight_has_two_parts(count: Int, chances: [Int], scale: Int, even_scale: Int) {
+  require 0 <= count <= chances.size
+  decreases chances.size - count
+
+  claim even(chances)[count..].sum() == chances.size - count
+  claim weight_from(count, chances, scale, even_scale)
+    == chances[count..].sum() * scale + (chances.size - count) * even_scale
+
+  if count < chances.size {
+    weight_has_two_parts(count + 1, chances, scale, even_scale)
+    prove chances[count..].sum() == chances[count] + chances[count + 1..].sum()
+  }
+}
+
+// The whole numbers that a problem was made from.
+spec data Scoring { worths: List<Int>, chances: List<Int>, scale: Int, even_scale: Int }
+
+spec fn is_scored(problem: Problem, scoring: Scoring) -> Bool {
+  scoring.worths.size == problem.items.size
+    and scoring.chances.size == problem.packet_count + 1
+    and scoring.even_scale == problem.items.size * problem.packet_count + 1
+    and scoring.scale == (scoring.worths.sum() * problem.packet_count + 1) * scoring.even_scale
+    and (every at, item in problem.items { item.worth.value() == scoring.worths[at] })
+    and every count, weight in problem.at_least {
+      weight.value() == weight_from(count, scoring.chances, scoring.scale, scoring.even_scale)
+    }
+}
+
+// A score is a number with three digits, which are the parts of the plan's rank.
+proof fn score_has_digits(problem: Problem, scoring: Scoring, thresholds: [PacketCount]) {
+  spec digits = rank(thresholds, scoring.worths, scoring.chances)
+  spec count = problem.packet_count
+
+  require is_scored(problem, scoring)
+  require thresholds.size <= problem.items.size, is_ordered(thresholds, count)
+
+  claim 0 <= digits.needed <= thresholds.size * count
+  claim 0 <= digits.even_worth <= scoring.worths[..thresholds.size].sum() * count
+  claim score_of(problem, thresholds)
+    == digits.worth * scoring.scale
+      + digits.even_worth * scoring.even_scale
+      + (thresholds.size * count - digits.needed)
+
+  last = thresholds.size - 1
+  if last >= 0 {
+    score_has_digits(problem, scoring, thresholds[..last])
+    threshold = thresholds[last]
+    worth = scoring.worths[last]
+    weight_has_two_parts(threshold, scoring.chances, scoring.scale, scoring.even_scale)
+    earlier = rank(thresholds[..last], scoring.worths, scoring.chances)
+    prove worth == problem.items[last].worth.value()
+    prove digits.needed == earlier.needed + threshold
+    prove digits.even_worth == earlier.even_worth + worth * (count + 1 - threshold)
+    prove digits.worth == earlier.worth + worth * scoring.chances[threshold..].sum()
+    prove 0 <= worth * (count + 1 - threshold) <= worth * count
+    prove scoring.worths[..thresholds.size].sum() == scoring.worths[..last].sum() + worth
+    prove problem.at_least[threshold].value()
+      == scoring.chances[threshold..].sum() * scoring.scale
+        + (count + 1 - threshold) * scoring.even_scale
+  }
+}
+
+proof fn high_digit_decides(high: Int, low: Int, other_high: Int, other_low: Int, base: Int) {
+  require 0 <= low < base, 0 <= other_low < base, high * base + low >= other_high * base + other_low
+
+  claim high > other_high or (high == other_high and low >= other_low)
+}
+
+proof fn scores_rank(
+  problem: Problem,
+  scoring: Scoring,
+  found: [PacketCount],
+  rival: [PacketCount],
+) {
+  spec a = rank(found, scoring.worths, scoring.chances)
+  spec b = rank(rival, scoring.worths, scoring.chances)
+
+  require is_scored(problem, scoring), is_plan(problem, found), is_plan(problem, rival)
+  require score_of(problem, found) >= score_of(problem, rival)
+
+  claim is_at_least(a, b)
+
+  score_has_digits(problem, scoring, found)
+  score_has_digits(problem, scoring, rival)
+  base = scoring.worths.sum() * problem.packet_count + 1
+  most = problem.items.size * problem.packet_count
+  high_digit_decides(
+    a.worth * base + a.even_worth,
+    most - a.needed,
+    b.worth * base + b.even_worth,
+    most - b.needed,
+    scoring.even_scale,
+  )
+  high_digit_decides(a.worth, a.even_worth, b.worth, b.even_worth, base)
+}
+
+spec fn is_scaled(large: [Int], small: [Int], unit: Int) -> Bool {
+  unit > 0 and large.size == small.size and every at, number in small { large[at] == number * unit }
+}
+
+proof fn sum_scales(large: [Int], small: [Int], unit: Int, from: Int) {
+  require is_scaled(large, small, unit), 0 <= from <= small.size
+  decreases small.size - from
+
+  claim large[from..].sum() == small[from..].sum() * unit
+
+  if from < small.size {
+    sum_scales(large, small, unit, from + 1)
+    prove large[from..].sum() == large[from] + large[from + 1..].sum()
+    prove small[from..].sum() == small[from] + small[from + 1..].sum()
+  }
+}
+
+proof fn worth_scales(
+  thresholds: [Int],
+  worths: [Int],
+  small_worths: [Int],
+  worth_unit: Int,
+  chances: [Int],
+  small_chances: [Int],
+  chance_unit: Int,
+) {
+  require is_scaled(worths, small_worths, worth_unit),
+    is_scaled(chances, small_chances, chance_unit)
+
+  claim expected_worth(thresholds, worths, chances)
+    == expected_worth(thresholds, small_worths, small_chances) * (worth_unit * chance_unit)
+
+  last = thresholds.size - 1
+  if 0 <= last < worths.size and 0 <= thresholds[last] <= chances.size {
+    worth_scales(
+      thresholds[..last],
+      worths,
+      small_worths,
+      worth_unit,
+      chances,
+      small_chances,
+      chance_unit,
+    )
+    sum_scales(chances, small_chances, chance_unit, thresholds[last])
+    prove worths[last] == small_worths[last] * worth_unit
+  }
+}
+
+proof fn unit_keeps_order(a: Int, b: Int, unit: Int) {
+  require unit > 0
+
+  claim (a * unit > b * unit) == (a > b) and (a * unit == b * unit) == (a == b)
+}
+
+proof fn units_keep_ranks(
+  found: [Int],
+  rival: [Int],
+  worths: [F64],
+  chances: [F64],
+  scoring: Scoring,
+  worth_unit: Int,
+  chance_unit: Int,
+) {
+  spec a = rank(found, scoring.worths, scoring.chances)
+  spec b = rank(rival, scoring.worths, scoring.chances)
+  spec exact_worths = worths.map(exact)
+  spec exact_chances = chances.map(exact)
+
+  require is_scaled(exact_worths, scoring.worths, worth_unit)
+  require is_scaled(exact_chances, scoring.chances, chance_unit)
+  require is_at_least(a, b)
+
+  claim is_no_worse(found, rival, worths, chances)
+
+  worth_scales(
+    found, exact_worths, scoring.worths, worth_unit, exact_chances, scoring.chances, chance_unit,
+  )
+  worth_scales(
+    rival, exact_worths, scoring.worths, worth_unit, exact_chances, scoring.chances, chance_unit,
+  )
+  unit_keeps_order(a.worth, b.worth, worth_unit * chance_unit)
+  worth_scales(
+    found,
+    exact_worths,
+    scoring.worths,
+    worth_unit,
+    even(exact_chances),
+    even(scoring.chances),
+    1,
+  )
+  worth_scales(
+    rival,
+    exact_worths,
+    scoring.worths,
+    worth_unit,
+    even(exact_chances),
+    even(scoring.chances),
+    1,
+  )
+  unit_keeps_order(a.even_worth, b.even_worth, worth_unit)
+}
