@@ -4,16 +4,22 @@
 // and y * y = y + 0x20. So the elements below 256 are a field of their own, and a code of up to 256
 // packets stays within single bytes.
 
+part proofs/field
+
 const y_squared_low: u8 = 0x20
 
 // The number of elements that aren't 0, at which logarithms wrap around.
 pub const order = 65_535
 
+fn doubled(byte: u8) -> u8 {
+  (byte <<% 1) ^ (if byte >= 0x80 { 0x1d } else { 0 })
+}
+
 fn byte_product(a: u8, b: u8) -> u8 {
   var product: u8 = 0, shifted = a
   for bit in 0..8 {
     if (b >> bit) & 1 == 1 { product ^= shifted }
-    shifted = (shifted <<% 1) ^ (if shifted >= 0x80 { 0x1d } else { 0 })
+    shifted = doubled(shifted)
   }
 
   product
@@ -22,7 +28,14 @@ fn byte_product(a: u8, b: u8) -> u8 {
 // For each factor, its products with each value of a byte's low four bits, and of its high four.
 type Nibbles { low: [u8; 16], high: [u8; 16] }
 
-const nibbles: List<Nibbles> = List.filled_by(256, factor => nibbles_of(u8(factor)))
+// The build checks each table here against its type, and that's all that the proofs know of it.
+type NibbleTable = List<Nibbles>
+  where it.size == 256,
+    every a in 0..256 {
+      every b in 0..256 { it[a].times(u8(b)) == byte_product(u8(a), u8(b)) }
+    }
+
+const nibbles: NibbleTable = List.filled_by(256, factor => nibbles_of(u8(factor)))
 
 fn nibbles_of(factor: u8) -> Nibbles {
   var products = Nibbles { low: [0; 16], high: [0; 16] }
@@ -34,7 +47,9 @@ fn nibbles_of(factor: u8) -> Nibbles {
   products
 }
 
-fn times(a: u8, b: u8) -> u8 { nibbles[a].low[b & 15] ^ nibbles[a].high[b >> 4] }
+fn Nibbles.times(self, byte: u8) -> u8 { @low[byte & 15] ^ @high[byte >> 4] }
+
+fn times(a: u8, b: u8) -> u8 { nibbles[a].times(b) }
 
 fn product(a: u16, b: u16) -> u16 {
   [a_low, a_high] = a.le_bytes()
@@ -48,7 +63,12 @@ fn product(a: u16, b: u16) -> u16 {
 const generator: u16 = 0x0104
 
 // The generator's powers, by their logarithms.
-pub const powers: List<u16> = list_powers()
+pub const powers: Powers = list_powers()
+
+pub type Powers = List<u16>
+  where it.size == order,
+    it[0] == 1,
+    every log in 0..order { it[(log + 1) % order] == product(it[log], generator) }
 
 fn list_powers() -> List<u16> {
   var list: List<u16> = [1]
@@ -64,22 +84,51 @@ const basis: [u16; 16] = [
 
 // The element that stands for each packet's index, which is the sum of the basis elements that the
 // index's bits pick. So `points[i] ^ points[j]` is `points[i ^ j]`, and the first 256 are bytes.
-pub const points: List<u16> = list_points()
+pub const points: Points = list_points()
+
+pub type Points = List<u16>
+  where it.size == 65_536,
+    every index in 0..65_536 {
+      it[index] == basis_sum(u16(index))
+        and (it[index] == 0) == (index == 0)
+        and (index >= 256 or it[index] < 256)
+        and product(it[index], it[index] ^ 1) == it[index / 2]
+    }
+
+fn basis_sum(index: u16) -> u16 {
+  var sum: u16 = 0
+  for bit in 0..16 {
+    if (index >> bit) & 1 == 1 { sum ^= basis[bit] }
+  }
+
+  sum
+}
 
 fn list_points() -> List<u16> {
   var list: List<u16> = [0]
-  for element in basis { list.append(list.map(point => point ^ element)) }
+  for element in basis { list.append(list.map(sum => sum ^ element)) }
+  list
+}
+
+const logs: Logs = list_logs()
+
+type Logs = List<u16>
+  where it.size == 65_536,
+    every element in 1..65_536 { powers[Int(it[element]) % order] == element }
+
+fn list_logs() -> List<u16> {
+  var list = List.filled(order + 1, u16(0))
+  for log, element in powers { list[element] = u16(log) }
   list
 }
 
 // The logarithm of each point. Point 0 has none, and gets 0 so that products leave it out.
-pub const point_logs: List<u16> = list_point_logs()
+pub const point_logs: PointLogs = points.map(element => logs[element])
 
-fn list_point_logs() -> List<u16> {
-  var logs = List.filled(order + 1, u16(0))
-  for log, element in powers { logs[element] = u16(log) }
-  points.map(point => logs[point])
-}
+pub type PointLogs = List<u16>
+  where it.size == 65_536,
+    it[0] == 0,
+    every index in 1..65_536 { powers[Int(it[index]) % order] == points[index] }
 
 // Adds `factor` times each row of `from` to the same row of `to`. A row is `width` bytes. Where its
 // symbols are pairs, it has all their low bytes and then all their high bytes.

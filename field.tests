@@ -17,7 +17,7 @@ test "the basis is a Cantor basis" {
 }
 
 test "the points are all different, and the first 256 are bytes" {
-  expect Set.of(points).size == 65_536 and points[..256].all(point => point < 256)
+  expect Set.of(points).size == 65_536 and points[..256].all(element => element < 256)
   for at in 1..points.size { expect powers[point_logs[at]] == points[at] }
 }
 
