@@ -4,7 +4,11 @@
 // and y * y = y + 0x20. So the elements below 256 are a field of their own, and a code of up to 256
 // packets stays within single bytes.
 
-part proofs/field
+part proofs/field, proofs/field_rows
+
+import ./proofs/columns {
+  Lane, added_by_rows, is_added, is_row_added, other_rows_stay, row_is_inside, row_of, symbol,
+}
 
 const y_squared_low: u8 = 0x20
 
@@ -134,24 +138,81 @@ pub type PointLogs = List<u16>
 // symbols are pairs, it has all their low bytes and then all their high bytes.
 pub fn add_multiple(edit to: [u8], from: [u8], factor: u16, width: Size) {
   require to.size == from.size, width > 0
+  require to.size % width == 0, factor < 256 or width % 2 == 0
+
+  claim never panics
+  claim is_added(to, old to, from, factor, width)
 
   [low, high] = factor.le_bytes()
-  if high == 0 { return add_byte_multiple(edit to, from, low) }
-
-  for start in 0..to.size by width {
-    middle = start + width / 2
-    end = start + width
-    add_byte_multiple(edit to[start..middle], from[start..middle], low)
-    add_byte_multiple(edit to[start..middle], from[middle..end], times(high, y_squared_low))
-    add_byte_multiple(edit to[middle..end], from[start..middle], high)
-    add_byte_multiple(edit to[middle..end], from[middle..end], low ^ high)
+  if high == 0 {
+    add_byte_multiple(edit to, from, low)
+    proof bytes_are_added(to, old to, from, low, width)
+    return
   }
+
+  count = to.size / width
+  prove to.size == count * width
+  for row in 0..count {
+    invariant every at in row..count { row_of(to, at, width) == row_of(old to, at, width) }
+    invariant every at in 0..row {
+      is_row_added(
+        row_of(to, at, width),
+        row_of(old to, at, width),
+        row_of(from, at, width),
+        factor,
+        width,
+      )
+    }
+
+    spec before = to
+    proof {
+      row_is_inside(to, count, row, width)
+      row_is_inside(from, count, row, width)
+    }
+
+    start = row * width
+    add_pair_multiple(edit to[start..start + width], from[start..start + width], low, high)
+    proof {
+      other_rows_stay(to, before, count, row, width)
+      row_is_added(
+        row_of(to, row, width),
+        row_of(before, row, width),
+        row_of(from, row, width),
+        factor,
+      )
+    }
+  }
+
+  proof added_by_rows(to, old to, from, factor, count, width)
+}
+
+fn add_pair_multiple(edit to: [u8], from: [u8], low: u8, high: u8) {
+  require to.size == from.size, to.size % 2 == 0
+
+  claim never panics
+  claim has_pairs_added(to, old to, from, low, high)
+
+  half = to.size / 2
+  add_byte_multiple(edit to[..half], from[..half], low)
+  add_byte_multiple(edit to[..half], from[half..], times(high, y_squared_low))
+  add_byte_multiple(edit to[half..], from[..half], high)
+  add_byte_multiple(edit to[half..], from[half..], low ^ high)
+  proof times_is_mul(high, y_squared_low)
 }
 
 simd fn add_byte_multiple(edit to: [u8], from: [u8], factor: u8) {
   require to.size == from.size
 
+  claim never panics
+  claim has_bytes_added(to, old to, from, factor)
+
   low = nibbles[factor].low
   high = nibbles[factor].high
-  for at in 0..to.size { to[at] ^= low[from[at] & 15] ^ high[from[at] >> 4] }
+  for at in 0..to.size {
+    invariant every done in 0..at { to[done] == (old to)[done] ^ byte_mul(factor, from[done]) }
+    invariant every later in at..to.size { to[later] == (old to)[later] }
+
+    proof times_is_mul(factor, from[at])
+    to[at] ^= low[from[at] & 15] ^ high[from[at] >> 4]
+  }
 }
