@@ -68,7 +68,7 @@ fn by_transform(
     add_row(edit sums, index, rows, from, -spreads[index], width)
   }
 
-  transform.differentiate_at_zeros(edit sums, width)
+  transform.differentiate_at_zeros(edit sums, width, point_count.trailing_zeros())
 
   var found = List.filled(wanted.size * width, u8(0))
   for at, index in wanted { add_row(edit found, at, sums, index, spreads[index], width) }

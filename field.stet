@@ -134,6 +134,21 @@ pub type PointLogs = List<u16>
     it[0] == 0,
     every index in 1..65_536 { powers[Int(it[index]) % order] == points[index] }
 
+pub simd fn add(edit to: [u8], from: [u8]) {
+  require to.size == from.size
+
+  claim never panics
+  claim is_sum(to, old to, from)
+
+  for at in 0..to.size { to[at] ^= from[at] }
+}
+
+pub spec fn is_sum(sum: [u8], a: [u8], b: [u8]) -> Bool {
+  opaque
+
+  sum.size == a.size and b.size == a.size and every at in 0..sum.size { sum[at] == a[at] ^ b[at] }
+}
+
 // Adds `factor` times each row of `from` to the same row of `to`. A row is `width` bytes. Where its
 // symbols are pairs, it has all their low bytes and then all their high bytes.
 pub fn add_multiple(edit to: [u8], from: [u8], factor: u16, width: Size) {

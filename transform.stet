@@ -5,57 +5,114 @@
 // basis, in n passes. The points come from a Cantor basis, which makes each block's factor a point
 // too, and leaves no factors at all in the derivative.
 
-import ./field { add_multiple, points }
+part proofs/transform
 
-// Takes a polynomial's value at each of the first 2^n points. Wherever that's 0, it leaves the
+import ./field { add, add_multiple, is_sum, sum_is_added, mul, point, points, units }
+import ./proofs/blocks { span, span_is_shift }
+import ./proofs/columns { Lane, added, added_in_lane, column, columns_join, is_added }
+import ./proofs/fourier {
+  coefficients_of, fraction_sum, halves_are_blocks, is_block, lower, passes_sum_fractions,
+  plus_derivative, upper, values_of,
+}
+
+// An index has 16 bits, so no recursion here goes deeper than that.
+pub type Level = Int where 0 <= it <= 16
+
+// Takes a polynomial's value at each of the first 2^level points. Wherever that's 0, it leaves the
 // value of the polynomial's derivative. The other rows are left with nothing of use.
-pub fn differentiate_at_zeros(edit rows: [u8], width: Size) {
-  require width > 0, (rows.size / width).is_power_of_two(), rows.size % width == 0
+pub fn differentiate_at_zeros(edit rows: [u8], width: Size, level: Level) {
+  require width > 0, rows.size == (1 << level) * width, width % 2 == 0 or level <= 8
 
-  to_coefficients(edit rows, width, 0)
-
-  // This adds the derivative to the polynomial, which is easier to do in place than to replace it.
-  for row in 1..rows.size / width {
-    size = (1 << row.trailing_zeros()) * width
-    at = row * width
-    add(edit rows[at - size..at], rows[at..at + size])
+  claim never panics except ["deep recursion"]
+  claim every lane: Lane {
+    if lane.suits(width, span(level) - 1) {
+      has_fraction_sums(column(rows, lane), column(old rows, lane))
+    }
   }
 
-  to_values(edit rows, width, 0)
+  proof span_is_shift(level)
+  to_coefficients(edit rows, width, level, 0)
+  spec coefficients = rows
+  add_derivative(edit rows, width, level)
+  spec derived = rows
+  to_values(edit rows, width, level, 0)
+  proof passes_follow(old rows, coefficients, derived, rows, width, level)
+}
+
+// Whether `sums` has the sum of weight / (x - p) at each point x whose own weight is 0.
+pub spec fn has_fraction_sums(sums: [u16], weights: [u16]) -> Bool {
+  sums.size == weights.size and every x: u16 {
+    if x < weights.size and weights[x] == 0 { sums[x] == fraction_sum(weights, 0, x) }
+  }
+}
+
+// Whether so many bytes are a block's rows, with symbols that are large enough for its points.
+spec fn are_rows(size: Int, width: Int, level: Int, block: Int) -> Bool {
+  width > 0
+    and is_block(level, block)
+    and size == span(level) * width
+    and (width % 2 == 0 or last_index(level, block) < 256)
 }
 
 // `block` is the position of `rows` among the blocks of its size. These go depth first, so that a
 // block is finished while it's in the cache.
-fn to_coefficients(edit rows: [u8], width: Size, block: Size) {
-  require width > 0
-  decreases rows.size
+fn to_coefficients(edit rows: [u8], width: Size, level: Level, block: u16) {
+  proved require are_rows(rows.size, width, level, block)
+  decreases level
 
-  if rows.size <= width { return }
+  claim never panics except ["deep recursion"]
+  claim are_coefficients(rows, old rows, width, level, block)
 
-  half = rows.size / 2
-  to_coefficients(edit rows[..half], width, 2 * block)
-  to_coefficients(edit rows[half..], width, 2 * block + 1)
-  add(edit rows[half..], rows[..half])
-  add_multiple(edit rows[..half], rows[half..], points[2 * block], width)
-}
-
-fn to_values(edit rows: [u8], width: Size, block: Size) {
-  require width > 0
-  decreases rows.size
-
-  if rows.size <= width { return }
+  if level == 0 { return }
 
   half = rows.size / 2
-  add_multiple(edit rows[..half], rows[half..], points[2 * block], width)
+  proof halves_are_rows(rows.size, width, level, block)
+  to_coefficients(edit rows[..half], width, level - 1, 2 * block)
+  spec left = rows[..half]
+  to_coefficients(edit rows[half..], width, level - 1, 2 * block + 1)
+  spec right = rows[half..]
   add(edit rows[half..], rows[..half])
-  to_values(edit rows[..half], width, 2 * block)
-  to_values(edit rows[half..], width, 2 * block + 1)
+  add_multiple(edit rows[..half], rows[half..], points[2 * block], width)
+  proof coefficients_join(rows, old rows, left, right, width, level, block)
 }
 
-simd fn add(edit to: [u8], from: [u8]) {
-  require to.size == from.size
+// This adds the derivative to the polynomial, which is easier to do in place than to replace it.
+fn add_derivative(edit rows: [u8], width: Size, level: Level) {
+  proved require width > 0, rows.size == span(level) * width
+  decreases level
 
-  for at in 0..to.size { to[at] ^= from[at] }
+  claim never panics except ["deep recursion"]
+  claim has_derivative(rows, old rows, width, level)
+
+  if level == 0 { return }
+
+  half = rows.size / 2
+  proof half_is_rows(rows.size, width, level)
+  add_derivative(edit rows[..half], width, level - 1)
+  spec low = rows[..half]
+  add(edit rows[..half], rows[half..])
+  add_derivative(edit rows[half..], width, level - 1)
+  proof derivatives_join(rows, old rows, low, width, level)
+}
+
+fn to_values(edit rows: [u8], width: Size, level: Level, block: u16) {
+  proved require are_rows(rows.size, width, level, block)
+  decreases level
+
+  claim never panics except ["deep recursion"]
+  claim are_values(rows, old rows, width, level, block)
+
+  if level == 0 { return }
+
+  half = rows.size / 2
+  proof halves_are_rows(rows.size, width, level, block)
+  add_multiple(edit rows[..half], rows[half..], points[2 * block], width)
+  spec left = rows[..half]
+  add(edit rows[half..], rows[..half])
+  spec right = rows[half..]
+  to_values(edit rows[..half], width, level - 1, 2 * block)
+  to_values(edit rows[half..], width, level - 1, 2 * block + 1)
+  proof values_join(rows, old rows, left, right, width, level, block)
 }
 
 // The Walsh-Hadamard transform, which turns a convolution over XOR into a product. Doing it twice

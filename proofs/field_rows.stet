@@ -97,3 +97,17 @@ proof fn bytes_are_added(sum: [u8], to: [u8], from: [u8], factor: u8, width: Int
 
   added_by_rows(sum, to, from, factor, count, width)
 }
+
+pub proof fn sum_is_added(sum: [u8], to: [u8], from: [u8], width: Int) {
+  require width > 0, sum.size % width == 0, is_sum(sum, to, from)
+
+  claim is_added(sum, to, from, 1, width)
+
+  unfold is_sum(sum, to, from)
+  prove every byte in from { byte_mul(1, byte) == byte } by {
+    bytes_commute(1, byte)
+    byte_units(byte)
+  }
+
+  bytes_are_added(sum, to, from, 1, width)
+}

@@ -1,0 +1,212 @@
+// Why each pass over the rows does to every column what proofs/fourier.stet says.
+
+part of transform
+
+spec fn last_index(level: Int, block: Int) -> Int { (block + 1) * span(level) - 1 }
+
+spec fn front(rows: [u8]) -> [u8] { rows[..rows.size / 2] }
+spec fn back(rows: [u8]) -> [u8] { rows[rows.size / 2..] }
+
+spec fn are_coefficients(after: [u8], before: [u8], width: Int, level: Int, block: u16) -> Bool {
+  opaque
+
+  every lane: Lane {
+    if lane.suits(width, last_index(level, block)) {
+      column(after, lane) == coefficients_of(column(before, lane), level, block)
+    }
+  }
+}
+
+spec fn has_derivative(after: [u8], before: [u8], width: Int, level: Int) -> Bool {
+  opaque
+
+  every lane: Lane {
+    if lane.suits(width, 1) {
+      column(after, lane) == plus_derivative(column(before, lane), level)
+    }
+  }
+}
+
+spec fn are_values(after: [u8], before: [u8], width: Int, level: Int, block: u16) -> Bool {
+  opaque
+
+  every lane: Lane {
+    if lane.suits(width, last_index(level, block)) {
+      column(after, lane) == values_of(column(before, lane), level, block)
+    }
+  }
+}
+
+proof fn half_is_rows(size: Int, width: Int, level: Int) {
+  require width > 0, level > 0, size == span(level) * width
+
+  claim size % 2 == 0 and size / 2 == span(level - 1) * width and size / 2 % width == 0
+
+  prove size == 2 * (span(level - 1) * width)
+}
+
+proof fn halves_are_rows(size: Int, width: Int, level: Int, block: u16) {
+  require level > 0, are_rows(size, width, level, block)
+
+  claim size % 2 == 0 and size / 2 % width == 0
+  claim block <<% 1 == 2 * block and (block <<% 1) ^ 1 == 2 * block + 1
+  claim 2 * block <= last_index(level - 1, 2 * block) < last_index(level, block)
+  claim last_index(level - 1, 2 * block + 1) == last_index(level, block)
+  claim are_rows(size / 2, width, level - 1, 2 * block)
+  claim are_rows(size / 2, width, level - 1, 2 * block + 1)
+  claim points[block <<% 1] == point(block <<% 1)
+
+  half_is_rows(size, width, level)
+  halves_are_blocks(level, block)
+  prove span(level) == 2 * span(level - 1)
+  unfold point(block <<% 1)
+}
+
+proof fn column_halves(rows: [u8], level: Int, lane: Lane) {
+  require lane.width > 0, level > 0, rows.size == span(level) * lane.width
+
+  claim column(rows, lane) == column(front(rows), lane) + column(back(rows), lane)
+  claim lower(column(rows, lane)) == column(front(rows), lane)
+  claim upper(column(rows, lane)) == column(back(rows), lane)
+
+  half_is_rows(rows.size, lane.width, level)
+  prove rows == front(rows) + back(rows)
+  columns_join(front(rows), span(level - 1), back(rows), span(level - 1), lane)
+}
+
+proof fn coefficients_join(
+  after: [u8],
+  before: [u8],
+  left: [u8],
+  right: [u8],
+  width: Int,
+  level: Int,
+  block: u16,
+) {
+  spec left_block = block <<% 1
+
+  require level > 0, are_rows(before.size, width, level, block), after.size == before.size
+  require are_coefficients(left, front(before), width, level - 1, left_block)
+  require are_coefficients(right, back(before), width, level - 1, left_block ^ 1)
+  require is_sum(back(after), right, left)
+  require is_added(front(after), left, back(after), point(left_block), width)
+
+  claim are_coefficients(after, before, width, level, block)
+
+  halves_are_rows(before.size, width, level, block)
+  sum_is_added(back(after), right, left, width)
+  unfold are_coefficients(left, front(before), width, level - 1, left_block)
+  unfold are_coefficients(right, back(before), width, level - 1, left_block ^ 1)
+  prove every lane: Lane {
+    if lane.suits(width, last_index(level, block)) {
+      column(after, lane) == coefficients_of(column(before, lane), level, block)
+    }
+  } by {
+    column_halves(before, level, lane)
+    column_halves(after, level, lane)
+    added_in_lane(back(after), right, left, 1, lane)
+    added_in_lane(front(after), left, back(after), point(left_block), lane)
+    unfold coefficients_of(column(before, lane), level, block)
+  }
+
+  unfold are_coefficients(after, before, width, level, block)
+}
+
+proof fn derivatives_join(after: [u8], before: [u8], low: [u8], width: Int, level: Int) {
+  require level > 0, width > 0, before.size == span(level) * width, after.size == before.size
+  require has_derivative(low, front(before), width, level - 1)
+  require is_sum(front(after), low, back(before))
+  require has_derivative(back(after), back(before), width, level - 1)
+
+  claim has_derivative(after, before, width, level)
+
+  half_is_rows(before.size, width, level)
+  sum_is_added(front(after), low, back(before), width)
+  unfold has_derivative(low, front(before), width, level - 1)
+  unfold has_derivative(back(after), back(before), width, level - 1)
+  prove every lane: Lane {
+    if lane.suits(width, 1) {
+      column(after, lane) == plus_derivative(column(before, lane), level)
+    }
+  } by {
+    column_halves(before, level, lane)
+    column_halves(after, level, lane)
+    added_in_lane(front(after), low, back(before), 1, lane)
+    unfold plus_derivative(column(before, lane), level)
+  }
+
+  unfold has_derivative(after, before, width, level)
+}
+
+proof fn values_join(
+  after: [u8],
+  before: [u8],
+  left: [u8],
+  right: [u8],
+  width: Int,
+  level: Int,
+  block: u16,
+) {
+  spec left_block = block <<% 1
+
+  require level > 0, are_rows(before.size, width, level, block), after.size == before.size
+  require is_added(left, front(before), back(before), point(left_block), width)
+  require is_sum(right, back(before), left), right.size == before.size / 2
+  require are_values(front(after), left, width, level - 1, left_block)
+  require are_values(back(after), right, width, level - 1, left_block ^ 1)
+
+  claim are_values(after, before, width, level, block)
+
+  halves_are_rows(before.size, width, level, block)
+  sum_is_added(right, back(before), left, width)
+  unfold are_values(front(after), left, width, level - 1, left_block)
+  unfold are_values(back(after), right, width, level - 1, left_block ^ 1)
+  prove every lane: Lane {
+    if lane.suits(width, last_index(level, block)) {
+      column(after, lane) == values_of(column(before, lane), level, block)
+    }
+  } by {
+    column_halves(before, level, lane)
+    column_halves(after, level, lane)
+    added_in_lane(left, front(before), back(before), point(left_block), lane)
+    added_in_lane(right, back(before), left, 1, lane)
+    unfold values_of(column(before, lane), level, block)
+  }
+
+  unfold are_values(after, before, width, level, block)
+}
+
+proof fn passes_follow(
+  before: [u8],
+  coefficients: [u8],
+  derived: [u8],
+  after: [u8],
+  width: Int,
+  level: Int,
+) {
+  require are_rows(before.size, width, level, 0)
+  require are_coefficients(coefficients, before, width, level, 0)
+  require has_derivative(derived, coefficients, width, level)
+  require are_values(after, derived, width, level, 0)
+
+  claim every lane: Lane {
+    if lane.suits(width, span(level) - 1) {
+      has_fraction_sums(column(after, lane), column(before, lane))
+    }
+  } by {
+    unfold are_coefficients(coefficients, before, width, level, 0)
+    unfold has_derivative(derived, coefficients, width, level)
+    unfold are_values(after, derived, width, level, 0)
+    weights = column(before, lane)
+    columns.column_size(before, span(level), lane)
+    prove column(after, lane)
+      == values_of(plus_derivative(coefficients_of(weights, level, 0), level), level, 0)
+    prove every x: u16 {
+      if x < weights.size and weights[x] == 0 {
+        column(after, lane)[x] == fraction_sum(weights, 0, x)
+      }
+    } by {
+      passes_sum_fractions(weights, level, x)
+    }
+  }
+}
