@@ -6,8 +6,9 @@
 //     spread(x) * (the sum over each known point p of row(p) / spread(p) / (x - p)),
 // where spread(x) is the product of x - p over all the known points but x itself.
 
+import ./convolution
 import ./field { add_multiple, order, point_logs, powers }
-import ./transform
+import ./transform { Level }
 
 // Roughly how many bytes of a row can be multiplied in the time that one term of a spread takes.
 const spread_cost = 16
@@ -27,7 +28,7 @@ pub fn interpolate(known: [u16], rows: [u8], wanted: [u16], width: Size) -> List
   if direct_cost <= transform_cost {
     by_direct_sums(known, rows, wanted, width)
   } else {
-    by_transform(known, rows, wanted, width, 1 << levels)
+    by_transform(known, rows, wanted, width, levels)
   }
 }
 
@@ -53,37 +54,20 @@ fn spread_log(known: [u16], index: u16) -> Int {
 
 // Takes the polynomial that is row(p) / spread(p) at each known point and 0 at the rest. At each of
 // those zeros, its derivative is the sum in Lagrange's formula.
-fn by_transform(
-  known: [u16],
-  rows: [u8],
-  wanted: [u16],
-  width: Size,
-  point_count: Size,
-) -> List<u8> {
+fn by_transform(known: [u16], rows: [u8], wanted: [u16], width: Size, level: Level) -> List<u8> {
   require rows.size == known.size * width
 
-  spreads = spread_logs(known, point_count)
-  var sums = List.filled(point_count * width, u8(0))
+  spreads = convolution.sums_over(known, point_logs[..1 << level], level)
+  var sums = List.filled((1 << level) * width, u8(0))
   for from, index in known {
     add_row(edit sums, index, rows, from, -spreads[index], width)
   }
 
-  transform.differentiate_at_zeros(edit sums, width, point_count.trailing_zeros())
+  transform.differentiate_at_zeros(edit sums, width, level)
 
   var found = List.filled(wanted.size * width, u8(0))
   for at, index in wanted { add_row(edit found, at, sums, index, spreads[index], width) }
   found
-}
-
-// Returns `spread_log` for every point at once.
-fn spread_logs(known: [u16], point_count: Size) -> List<Int> {
-  var sums = List.filled(point_count, 0), logs = point_logs[..point_count].map(log => Int(log))
-  for index in known { sums[index] = 1 }
-  transform.hadamard(edit sums)
-  transform.hadamard(edit logs)
-  for at, log in logs { sums[at] *= log }
-  transform.hadamard(edit sums)
-  sums.map(sum => sum / point_count)
 }
 
 // Adds one of `source`'s rows to one of `target`'s, times the element whose logarithm is `log`.

@@ -35,7 +35,7 @@ fn expect_interpolation(seed: u64, packet_count: Int, known_count: Int, wanted_c
   width = 3 * symbol_size
   expect interpolate(known, rows, wanted, width) == expected
   expect by_direct_sums(known, rows, wanted, width) == expected
-  expect by_transform(known, rows, wanted, width, 1 << (packet_count - 1).bit_width()) == expected
+  expect by_transform(known, rows, wanted, width, (packet_count - 1).bit_width()) == expected
 }
 
 test "any rows give all the others, in a small code" (seed: u64) {

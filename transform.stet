@@ -114,19 +114,3 @@ fn to_values(edit rows: [u8], width: Size, level: Level, block: u16) {
   to_values(edit rows[half..], width, level - 1, 2 * block + 1)
   proof values_join(rows, old rows, left, right, width, level, block)
 }
-
-// The Walsh-Hadamard transform, which turns a convolution over XOR into a product. Doing it twice
-// multiplies each number by the size of the list.
-pub fn hadamard(edit numbers: [Int]) {
-  require numbers.size.is_power_of_two()
-
-  for level in 0..numbers.size.trailing_zeros() {
-    half = 1 << level
-    for start in 0..numbers.size by 2 * half {
-      for at in start..start + half {
-        (numbers[at], numbers[at + half]) =
-          (numbers[at] + numbers[at + half], numbers[at] - numbers[at + half])
-      }
-    }
-  }
-}
