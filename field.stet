@@ -13,7 +13,7 @@ import ./proofs/columns {
 const y_squared_low: u8 = 0x20
 
 // The number of elements that aren't 0, at which logarithms wrap around.
-pub const order = 65_535
+const order = 65_535
 
 fn doubled(byte: u8) -> u8 {
   (byte <<% 1) ^ (if byte >= 0x80 { 0x1d } else { 0 })
@@ -67,9 +67,9 @@ fn product(a: u16, b: u16) -> u16 {
 const generator: u16 = 0x0104
 
 // The generator's powers, by their logarithms.
-pub const powers: Powers = list_powers()
+const powers: Powers = list_powers()
 
-pub type Powers = List<u16>
+type Powers = List<u16>
   where it.size == order,
     it[0] == 1,
     every log in 0..order { it[(log + 1) % order] == product(it[log], generator) }
@@ -127,12 +127,27 @@ fn list_logs() -> List<u16> {
 }
 
 // The logarithm of each point. Point 0 has none, and gets 0 so that products leave it out.
-pub const point_logs: PointLogs = points.map(element => logs[element])
+const point_logs: PointLogs = points.map(element => logs[element])
 
-pub type PointLogs = List<u16>
+type PointLogs = List<u16>
   where it.size == 65_536,
     it[0] == 0,
     every index in 1..65_536 { powers[Int(it[index]) % order] == points[index] }
+
+pub fn point_log(index: u16) -> u16 {
+  claim never panics
+  claim result == log_at(index)
+
+  point_logs[index]
+}
+
+// Returns the element with this logarithm.
+pub fn power(log: Int) -> u16 {
+  claim never panics
+  claim result == antilog(log)
+
+  powers[log.floor_mod(order)]
+}
 
 pub simd fn add(edit to: [u8], from: [u8]) {
   require to.size == from.size

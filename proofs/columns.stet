@@ -220,3 +220,16 @@ pub proof fn other_rows_stay(after: [u8], before: [u8], count: Int, at: Int, wid
     prove other * width + width <= at * width or at * width + width <= other * width
   }
 }
+
+pub proof fn column_of_zeros(rows: [u8], count: Int, lane: Lane) {
+  require lane.width > 0, rows.size == count * lane.width, every byte in rows { byte == 0 }
+
+  claim column(rows, lane).size == count and every item in column(rows, lane) { item == 0 }
+
+  column_size(rows, count, lane)
+  prove every at in 0..count { column(rows, lane)[at] == 0 } by {
+    column_item(rows, lane, at)
+    row_is_inside(rows, count, at, lane.width)
+    unfold symbol(row_of(rows, at, lane.width), lane)
+  }
+}

@@ -455,6 +455,17 @@ pub proof fn neighbors_multiply(index: u16) {
   product_is_mul(point(index), point(index) ^ 1)
 }
 
+pub spec fn log_at(index: u16) -> u16 {
+  opaque
+
+  point_logs[index]
+}
+
 pub proof fn log_of_point(index: u16) {
-  claim antilog(point_logs[index]) == if index == 0 { 1 } else { point(index) }
+  claim antilog(log_at(index)) == if index == 0 { 1 } else { point(index) }
+
+  unfold log_at(index)
+  unfold point(index)
+  unfold antilog(log_at(index))
+  prove index == 0 or powers[Int(point_logs[index]) % order] == points[index]
 }
