@@ -55,6 +55,27 @@ pub type Layout {
   }
   claim overhead(@stripes.size) + total_width(@stripes, @packet_count) <= @packet_size
   claim @stripes.size <= max_layers and @offsets.size == @stripes.size
+  // Each stripe starts where the one before it ends.
+  claim every at, offset in @offsets { offset == total_width(@stripes[..at], @packet_count) }
+
+// The bytes of each packet between its header and its checksum.
+pub spec fn Layout.payload_size(self) -> Int { @packet_size - overhead(@stripes.size) }
+
+pub spec fn Layout.width(self, at: Int) -> Int {
+  stripe = @stripes.get(at) else return 0
+  stripe_width(stripe.size, stripe.threshold, @packet_count)
+}
+
+pub proof fn stripe_is_inside(layout: Layout, at: Int, end: Int) {
+  require 0 <= at < end <= layout.stripes.size
+  decreases end
+
+  claim 0 <= layout.offsets[at]
+  claim layout.offsets[at] + layout.width(at)
+    <= total_width(layout.stripes[..end], layout.packet_count)
+
+  if at < end - 1 { stripe_is_inside(layout, at, end - 1) }
+}
 
 pub spec fn total_width(stripes: [Stripe], packet_count: PacketCount) -> Int {
   stripes.sum(stripe => stripe_width(stripe.size, stripe.threshold, packet_count))
@@ -86,7 +107,10 @@ pub fn Layout.of(
   if stripes.size > max_layers { return none }
 
   var offsets = List<Int>(), used = 0, lowest = 1
-  for stripe in stripes {
+  for at, stripe in stripes {
+    invariant used == total_width(stripes[..at], packet_count)
+    invariant every done, offset in offsets { offset == total_width(stripes[..done], packet_count) }
+
     if not (lowest <= stripe.threshold <= packet_count) { return none }
     lowest = stripe.threshold
     offsets.push(used)

@@ -9,6 +9,8 @@
 //     ...       this packet's row of each layer's stripe, and then zeros
 //     4 bytes   the CRC-32C of all the rest
 
+part proofs/packet
+
 import crc
 import cursor
 import ./layout { Layout, PacketCount, Stripe }
@@ -33,33 +35,111 @@ PacketError is Shown {
   }
 }
 
+// The packet's bytes, as the table above gives them.
+pub spec fn bytes_of(header: Header, index: u16, payload: [u8]) -> [u8] {
+  sealed(header_bytes(header, index) + payload)
+}
+
+pub spec fn sealed(body: [u8]) -> [u8] { body + big_endian_bytes(crc.crc32c_of(0, body), 4) }
+
+pub spec fn header_bytes(header: Header, index: u16) -> [u8] {
+  opaque
+
+  claim result.size == 15 + 6 * header.layout.stripes.size
+
+  [format] + fields_bytes(header, index)
+}
+
+spec fn fields_bytes(header: Header, index: u16) -> [u8] {
+  big_endian_bytes(header.id, 8)
+    + big_endian_bytes(header.layout.packet_count, 2)
+    + big_endian_bytes(header.layout.stripes.size, 2)
+    + stripes_bytes(header.layout.stripes)
+    + big_endian_bytes(index, 2)
+}
+
+spec fn stripes_bytes(stripes: [Stripe]) -> [u8] {
+  claim result.size == 6 * stripes.size
+
+  last = stripes.last() else return []
+  stripes_bytes(stripes[..stripes.size - 1])
+    + big_endian_bytes(last.size, 4)
+    + big_endian_bytes(last.threshold, 2)
+}
+
+// Whether the index and the payload's size are ones that the layout allows.
+pub spec fn is_well_formed(layout: Layout, index: u16, payload: [u8]) -> Bool {
+  index < layout.packet_count and payload.size == layout.payload_size()
+}
+
 // Returns a packet as far as its index. Add its rows, and then call `finish`.
 pub fn start(header: Header, index: u16) -> List<u8> {
+  claim result == header_bytes(header, index)
+
   var bytes: List<u8> = [format]
   bytes.reserve(header.layout.packet_size)
   bytes.put_be64(header.id)
   bytes.put_be16(u16(header.layout.packet_count))
   bytes.put_be16(u16(header.layout.stripes.size))
-  for stripe in header.layout.stripes {
+  put_stripes(edit bytes, header.layout.stripes)
+  bytes.put_be16(index)
+  bytes
+}
+
+fn put_stripes(edit bytes: List<u8>, stripes: [Stripe]) {
+  claim bytes == old bytes + stripes_bytes(stripes)
+
+  for at, stripe in stripes {
+    invariant bytes == old bytes + stripes_bytes(stripes[..at])
+
     bytes.put_be32(u32(stripe.size))
     bytes.put_be16(u16(stripe.threshold))
   }
-
-  bytes.put_be16(index)
-  bytes
 }
 
 pub fn finish(edit bytes: List<u8>, packet_size: Size) {
   require bytes.size + checksum_size <= packet_size
 
   claim bytes.size == packet_size
+  claim bytes == sealed(old bytes + repeated_byte(0, packet_size - checksum_size - old bytes.size))
 
   bytes.grow_to(packet_size - checksum_size, 0)
+  prove bytes == old bytes + repeated_byte(0, packet_size - checksum_size - old bytes.size)
   bytes.put_be32(crc.crc32c(0, bytes))
+}
+
+pub spec data Written { header: Header, index: u16, payload: List<u8> }
+  where is_well_formed(header.layout, index, payload)
+
+pub spec fn Written.is_read_as(self, packet: Packet) -> Bool {
+  packet.header == @header and packet.index == @index and packet.payload == @payload
 }
 
 pub fn parse(bytes: [u8]) -> Packet fails PacketError {
   claim never panics
+  claim if succeeds {
+    is_well_formed(result.header.layout, result.index, result.payload)
+  }
+
+  // Nothing is accepted unless its checksum is right.
+  claim if succeeds {
+    bytes.size > 4 and bytes.be32(bytes.size - 4) == crc.crc32c_of(0, bytes[..bytes.size - 4])
+  }
+
+  // A packet reads back as it was written.
+  claim every written: Written {
+    if bytes == bytes_of(written.header, written.index, written.payload) {
+      succeeds and written.is_read_as(result)
+    }
+  }
+
+  prove every written: Written {
+    if bytes == bytes_of(written.header, written.index, written.payload) {
+      is_framed(bytes, written)
+    }
+  } by {
+    written_is_framed(bytes, written)
+  }
 
   if bytes.size <= checksum_size { fail :damaged }
   body = bytes[..bytes.size - checksum_size]
@@ -71,17 +151,73 @@ pub fn parse(bytes: [u8]) -> Packet fails PacketError {
 
 // Anyone can make a checksum match, so nothing here is taken on trust.
 fn parse_fields(fields: [u8], packet_size: Size) -> Packet {
-  var input = cursor.new(fields), stripes = List<Stripe>()
-  id = input.be64()
-  packet_count = PacketCount.of(input.be16()) else fail PacketError.damaged
-  for _ in 0..input.be16() {
-    size = input.be32()
-    threshold = PacketCount.of(input.be16()) else fail PacketError.damaged
-    stripes.push(Stripe { size, threshold })
+  claim never panics
+  claim if succeeds and packet_size == fields.size + 5 {
+    is_well_formed(result.header.layout, result.index, result.payload)
   }
 
+  claim every written: Written {
+    if has_fields(fields, written) and packet_size == written.header.layout.packet_size {
+      succeeds and written.is_read_as(result)
+    }
+  }
+
+  var input = cursor.new(fields)
+  id = input.be64()
+  packet_count = PacketCount.of(input.be16()) else fail PacketError.damaged
+  stripe_count = input.be16()
+  prove input.rest == fields[12..]
+  stripes = read_stripes(edit input, stripe_count)
   index = input.be16()
   if index >= packet_count { fail PacketError.damaged }
   layout = Layout.of(packet_count, packet_size, stripes) else fail PacketError.damaged
+  prove every other: Layout {
+    if other.packet_count == packet_count
+        and other.packet_size == packet_size
+        and other.stripes == layout.stripes {
+      other == layout
+    }
+  } by {
+    same_layouts(other, layout)
+  }
+
   Packet { header: Header { id, layout }, index, payload: input.rest }
+}
+
+fn read_stripes(edit input: cursor.Cursor, count: u16) -> List<Stripe> {
+  claim never panics
+  claim if succeeds {
+    result.size == count
+      and 6 * count <= old input.rest.size
+      and input.rest == (old input.rest)[6 * count..]
+  }
+
+  claim every written: List<Stripe> {
+    if written.size == count and has_stripes(old input.rest, written) {
+      succeeds and result == written
+    }
+  }
+
+  var stripes = List<Stripe>()
+  for at in 0..Int(count) {
+    invariant 6 * at <= old input.rest.size and input.rest == (old input.rest)[6 * at..]
+    invariant every done, stripe in stripes { has_stripe(old input.rest, done, stripe) }
+
+    size = input.be32()
+    threshold = input.be16()
+    prove size == number_at(old input.rest, 6 * at, 4)
+      and threshold == number_at(old input.rest, 6 * at + 4, 2)
+    prove every written: List<Stripe> {
+      if written.size == count and has_stripes(old input.rest, written) {
+        written[at].threshold == threshold
+      }
+    }
+
+    stripes.push(Stripe {
+      size,
+      threshold: PacketCount.of(threshold) else fail PacketError.damaged,
+    })
+  }
+
+  stripes
 }
