@@ -7,6 +7,7 @@ import xxh
 import ./erasure
 import ./layout { Layout, stripe_width }
 import ./packet { Header }
+import ./recovery
 
 pub fn encode(layout: Layout, layers: [[u8]]) -> List<List<u8>> {
   require layers.size == layout.stripes.size
@@ -64,29 +65,10 @@ pub fn decode(layout: Layout, at: Size, arrivals: [Arrival]) -> List<u8> {
   width = stripe_width(stripe.size, stripe.threshold, layout.packet_count)
   if width == 0 { return [] }
 
-  var rows = List<u8>(), layer = List.filled(stripe.threshold * width, u8(0))
-  var has_arrived = List.filled(stripe.threshold, false)
-  for arrival in arrivals {
-    row = arrival.payload[start..start + width]
-    rows.extend(row)
-    if arrival.index < stripe.threshold {
-      put_row(edit layer, arrival.index, row)
-      has_arrived[arrival.index] = true
-    }
-  }
+  var rows = List<u8>()
+  for arrival in arrivals { rows.extend(arrival.payload[start..start + width]) }
 
-  missing =
-    List.filled_by(stripe.threshold, index => u16(index)).filter(index => not has_arrived[index])
-  found = erasure.interpolate(arrivals.map(arrival => arrival.index), rows, missing, width)
-  for from, index in missing {
-    put_row(edit layer, index, found[from * width..(from + 1) * width])
-  }
-
+  var layer = recovery.recover(arrivals.map(arrival => arrival.index), rows, width)
   layer.truncate(stripe.size)
   layer
-}
-
-fn put_row(edit rows: [u8], index: u16, row: [u8]) {
-  start = Int(index) * row.size
-  rows[start..start + row.size].copy_from(row)
 }
