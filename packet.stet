@@ -99,6 +99,7 @@ fn put_stripes(edit bytes: List<u8>, stripes: [Stripe]) {
 
 pub fn finish(edit bytes: List<u8>, packet_size: Size) {
   require bytes.size + checksum_size <= packet_size
+  proved require bytes.size + checksum_size <= packet_size
 
   claim bytes.size == packet_size
   claim bytes == sealed(old bytes + repeated_byte(0, packet_size - checksum_size - old bytes.size))

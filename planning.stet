@@ -45,12 +45,23 @@ pub fn Plan.encode(self, layers: [Layer]) -> List<List<u8>> fails WrongSizes {
       and every bytes in result { bytes.size == @layout.packet_size }
   }
 
+  claim if succeeds {
+    any message: striping.Message {
+      is_message_of(message, self, layers) and message.has_packets(result)
+    }
+  }
+
   if layers.size != @layout.stripes.size { fail WrongSizes {} }
   for at, stripe in @layout.stripes {
     if layers[at].bytes.size != stripe.size { fail WrongSizes {} }
   }
 
   striping.encode(@layout, layers.map(layer => layer.bytes))
+}
+
+// Whether the message is these layers, with this plan in its header.
+pub spec fn is_message_of(message: striping.Message, found: Plan, layers: [Layer]) -> Bool {
+  message.header.layout == found.layout and message.layers == layers.map(layer => layer.bytes)
 }
 
 // `bad_worth`, `layer_too_large` and `bad_chance` hold a position in their list, from 0.

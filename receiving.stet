@@ -1,7 +1,7 @@
 // Collects the packets of one message, and restores each layer as soon as it can.
 
 import ./packet { Header, PacketError }
-import ./striping { Arrival }
+import ./striping { Arrival, Message, are_arrivals }
 
 pub type Progress =
   | no_packets  // The thresholds are unknown until a packet arrives.
@@ -20,16 +20,49 @@ pub type Receiver {
       (at < @layers.size) == (stripe.threshold <= @seen.size)
     }
   } else {
-    @layers.size == 0 and @seen.size == 0
+    @layers.size == 0 and @seen.size == 0 and @arrivals.size == 0
   }
+  // Until the last layer is restored, each packet that has been taken is kept, once.
+  claim every arrival in @arrivals { @seen.has(arrival.index) }
+  claim if @header is some(header) {
+    are_arrivals(@arrivals, header.layout)
+      and (@arrivals.size == @seen.size or @layers.size == header.layout.stripes.size)
+  }
+  claim @arrivals.size <= @seen.size
+
+// Whether all that the receiver has is from this message, so that its layers are the ones sent.
+pub spec fn follows(receiver: Receiver, message: Message) -> Bool {
+  (receiver.header is none or receiver.header == message.header)
+    and receiver.layers.is_prefix_of(message.layers)
+    and message.has_arrivals(receiver.arrivals)
+}
 
 pub fn Receiver.new() -> Receiver {
+  claim every message: Message { follows(result, message) }
+
   Receiver { header: none, seen: Set(), arrivals: [], layers: [] }
 }
 
 // Takes a packet, in any order. The first good one decides which message this receiver is for. A
 // repeat is ignored, and a packet that's refused changes nothing.
 pub fn Receiver.add(edit self, bytes: [u8]) fails PacketError {
+  // No bytes cause a panic, whatever came before them. Each recursion has at most 16 levels.
+  claim never panics except ["deep recursion"]
+
+  // Each packet of the message is taken, and the layers that it unlocks are the ones sent.
+  claim every message: Message {
+    every index: u16 {
+      if follows(old self, message) and message.has_packet(index, bytes) {
+        succeeds and follows(self, message) and packet.parse(bytes).index == index
+      }
+    }
+  }
+
+  // A packet is refused if it's damaged, or its header isn't that of the packets before it.
+  claim succeeds
+    == (packet.parse(bytes) returns parsed
+      and (old @header is none or old @header == parsed.header))
+
   claim if fails { identical(self, old self) }
   claim if succeeds {
     index = packet.parse(bytes).index
@@ -45,9 +78,20 @@ pub fn Receiver.add(edit self, bytes: [u8]) fails PacketError {
   claim if old @header is not none { @header == old @header }
 
   arrived = packet.parse(bytes)
+  prove every message: Message {
+    every index: u16 {
+      if message.has_packet(index, bytes) {
+        arrived.header == message.header
+          and arrived.index == index
+          and message.has_payload(index, arrived.payload, message.layers.size)
+      }
+    }
+  }
+
   if @header is some(header) and header != arrived.header { fail :other_message }
   if @seen.has(arrived.index) { return }
 
+  proof pigeonhole_in_range(@seen.keys(), index => Int(index), 0, 65_536)
   if @header is none { @header = arrived.header }
   @seen.add(arrived.index)
   @arrivals.push(Arrival { index: arrived.index, payload: arrived.payload })
@@ -56,6 +100,14 @@ pub fn Receiver.add(edit self, bytes: [u8]) fails PacketError {
   while layout.stripes.get(@layers.size) is some(next) and next.threshold <= @seen.size {
     decreases layout.stripes.size - @layers.size
     invariant every at in 0..@layers.size { layout.stripes[at].threshold <= @seen.size }
+    invariant @layers.size >= old @layers.size
+    invariant every message: Message {
+      if follows(old self, message)
+          and message.header == arrived.header
+          and message.has_arrivals(@arrivals) {
+        @layers.is_prefix_of(message.layers)
+      }
+    }
 
     @layers.push(striping.decode(layout, @layers.size, @arrivals))
   }
