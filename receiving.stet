@@ -132,3 +132,5 @@ pub fn Receiver.progress(self) -> Progress {
   next = header.layout.stripes.get(@layers.size) else return :complete
   :needs(next.threshold - @seen.size)
 }
+
+pub spec fn has_taken(receiver: Receiver, index: u16) -> Bool { receiver.seen.has(index) }

@@ -1,0 +1,88 @@
+// The rules that take several calls to state, proved of the same calls that a user makes.
+
+import ./layercast { Layer, PacketCount, Plan, Receiver }
+import ./planning { fits, is_message_of, is_request, worths_of }
+import ./ranking { is_no_worse }
+import ./receiving { follows, has_taken }
+import ./striping { Message }
+
+// If any thresholds fit, there's a plan. It fits too, and it's no worse than they are.
+pub proof fn no_plan_is_better(
+  layers: [Layer],
+  packet_count: PacketCount,
+  packet_size: Size,
+  chances: [F64],
+  rival: List<PacketCount>,
+) {
+  require is_request(layers, packet_count, chances), fits(rival, layers, packet_count, packet_size)
+
+  claim fits(
+    layercast.plan(layers, packet_count, packet_size, chances).thresholds(),
+    layers,
+    packet_count,
+    packet_size,
+  )
+  claim is_no_worse(
+    layercast.plan(layers, packet_count, packet_size, chances).thresholds(),
+    rival,
+    worths_of(layers),
+    chances,
+  )
+}
+
+// Encodes the layers, and gives a new receiver the packets in `arrivals`. They may be any of them,
+// in any order, and may repeat.
+pub fn deliver(plan: Plan, layers: [Layer], arrivals: [u16]) -> Receiver {
+  spec count = different(arrivals)
+  spec thresholds = plan.thresholds()
+
+  // No packet is refused.
+  claim never fails layercast.PacketError
+
+  // The receiver has just the layers whose thresholds were reached, each exactly as it was sent.
+  claim if succeeds {
+    result.layers.size <= layers.size and every at, layer in layers {
+      if count >= thresholds[at] {
+        at < result.layers.size and result.layers[at] == layer.bytes
+      } else {
+        at >= result.layers.size
+      }
+    }
+  }
+
+  // It says just how many more would reach the next threshold.
+  claim if succeeds {
+    result.packets_received() == count and match result.progress() {
+      :no_packets => count == 0
+      :needs(more) => count + more == thresholds.get(result.layers.size)
+      :complete => result.layers.size == layers.size
+    }
+  }
+
+  packets = plan.encode(layers)
+  var receiver = Receiver()
+  for done, index in arrivals {
+    invariant every message: Message {
+      if message.has_packets(packets) { follows(receiver, message) }
+    }
+
+    invariant every other: u16 { has_taken(receiver, other) == arrivals[..done].has(other) }
+    invariant receiver.packets_received() == different(arrivals[..done])
+
+    bytes = packets[index]
+    prove every message: Message {
+      if message.has_packets(packets) { message.has_packet(index, bytes) }
+    }
+
+    receiver.add(bytes)
+  }
+
+  receiver
+}
+
+// How many different indexes there are.
+spec fn different(indexes: [u16]) -> Int {
+  last = indexes.last() else return 0
+  earlier = indexes[..indexes.size - 1]
+  different(earlier) + if earlier.has(last) { 0 } else { 1 }
+}
