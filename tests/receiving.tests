@@ -118,6 +118,26 @@ test "a message's packets share an id, which depends on the data and the plan" {
   expect message_id("not a packet") fails :damaged
 }
 
+test "a message that differs in any one byte is another message" {
+  message = random_message(4, [5, 30, 9], 6, 25)
+  var receiver = Receiver()
+  receiver.add(message.packets[5])
+  for layer, contents in message.layers {
+    for at in 0..contents.size {
+      var changed = copy message.layers
+      changed[layer][at] ^= 1
+      expect receiver.add(message_of(changed, 6, 25).packets[0]) fails :other_message
+    }
+  }
+}
+
+test "a message that's sent again completes the first copy" {
+  message = random_message(4, [5, 30, 60], 6, 25)
+  again = message_of(message.layers, 6, 25)
+  mixed = Message { ..message, packets: message.packets[..3] + again.packets[3..] }
+  expect_delivery(mixed, [0, 5, 1, 4, 2, 3])
+}
+
 test "a forged message doesn't cause a panic" (edits: List<(u8, u8)>) {
   var receiver = Receiver()
   for packet in random_message(7, [2, 9, 14], 4, 30).packets {

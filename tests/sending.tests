@@ -1,5 +1,6 @@
 import codec
 import layercast { Layer, independent_loss, plan }
+import xxh
 
 fn layers_of(texts: [Str]) -> List<Layer> { texts.map(text => Layer { bytes: text, worth: 1.0 }) }
 
@@ -24,4 +25,23 @@ test "a plan serves other layers of the same sizes, and no others" {
   expect found.encode(layers_of(["vw", "xyz"])) succeeds
   expect found.encode(layers_of(["vwx", "yz"])) fails layercast.WrongSizes {}
   expect found.encode(layers_of(["vw"])) fails layercast.WrongSizes {}
+}
+
+test "room that no stripe uses is filled with zeros" {
+  layers = layers_of(["ab", "cde"])
+  for packet in plan(layers, 3, 50, [1.0, 1.0, 1.0, 1.0]).encode(layers) {
+    expect packet[27..46] == "abcde".bytes + List.filled(14, u8(0))
+  }
+}
+
+// A sender and a receiver that changed alike would still agree, but not with an earlier release.
+test "the packets stay the same from one release to the next" {
+  (count, digest) =
+    each((5, "2e7c6e48f9c172b4"), (256, "b88dfc8c71e38514"), (600, "e8cd2bc8487aa86b"))
+  data = List.filled_by(count * 20, at => u8.wrap(at * at / 7))
+  layers = [Layer { bytes: data[..count * 3], worth: 1.0 }, Layer { bytes: data, worth: 1.0 }]
+  packets = plan(layers, count, 71, List.filled(count + 1, 1.0)).encode(layers)
+  var hash = xxh.Xxh64.new()
+  for packet in packets { hash.add(packet) }
+  expect hash.digest().hex(16) == digest
 }
