@@ -63,7 +63,7 @@ pub spec fn gain_of(problem: Problem, at: Int, threshold: Int) -> Int {
 type Path = start | step(Frozen<Step>)
 type Step { threshold: PacketCount, earlier: Path }
 
-type Partial { bytes: Size, score: Frozen<Nat>, path: Path }
+type Partial { bytes: Size, score: Nat, path: Path }
 
 // Returns a threshold for each item, or none if they can't all fit.
 pub fn best_thresholds(problem: Problem) -> List<PacketCount>? {
@@ -75,7 +75,7 @@ pub fn best_thresholds(problem: Problem) -> List<PacketCount>? {
   }
 
   var frontiers = List.filled(problem.items.size + 1, List<Partial>())
-  frontiers[0].push(Partial { bytes: 0, score: Frozen.of(Nat.zero()), path: :start })
+  frontiers[0].push(Partial { bytes: 0, score: Nat.zero(), path: :start })
 
   // A partial plan has to leave room for the later layers at their narrowest.
   limits = budgets_at(problem, problem.packet_count)
@@ -205,6 +205,7 @@ fn merge(kept: [Partial], shorter: [Partial], choice: Choice, room: Int) -> List
   claim covers_all(result, kept) and covers_extended(result, shorter, choice, room)
 
   var merged = List<Partial>(), next = 0
+  merged.reserve(max(kept.size, shorter.size))
   for at, partial in shorter {
     bytes = partial.bytes + choice.width
     if bytes > room { continue }
@@ -221,7 +222,7 @@ fn merge(kept: [Partial], shorter: [Partial], choice: Choice, room: Int) -> List
 
     if not is_beaten(merged, bytes, score) {
       step = Frozen.of(Step { threshold: choice.threshold, earlier: partial.path })
-      merged.push(Partial { bytes, score: Frozen.of(score), path: :step(step) })
+      merged.push(Partial { bytes, score, path: :step(step) })
     }
   }
 
