@@ -108,6 +108,11 @@ pub fn Layout.of(
 
   var offsets = List<Int>(), used = 0, lowest = 1
   for at, stripe in stripes {
+    invariant every done in 0..at {
+      stripes[done].threshold <= min(lowest, packet_count)
+        and every earlier in 0..done { stripes[earlier].threshold <= stripes[done].threshold }
+    }
+
     invariant used == total_width(stripes[..at], packet_count)
     invariant every done, offset in offsets { offset == total_width(stripes[..done], packet_count) }
 
