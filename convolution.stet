@@ -82,7 +82,7 @@ fn hadamard(edit numbers: [Int], level: Level) {
   if level == 0 { return }
 
   half = numbers.size / 2
-  proof halves_fit(numbers, level)
+  proof halves_fit(numbers, level)  // No step overflows, since the answer doesn't.
   hadamard(edit numbers[..half], level - 1)
   hadamard(edit numbers[half..], level - 1)
   add_and_subtract(edit numbers[..half], edit numbers[half..])

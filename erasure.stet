@@ -10,14 +10,13 @@ part proofs/erasure
 
 import ./convolution { sum_over }
 import ./field {
-  add_multiple, antilog, associates, commutes, distributes, inverse, inverse_of_antilog,
-  inverse_of_byte, log_at, log_of_point, logs_add, mul, point, point_log, power, product_of_bytes,
-  swaps, units,
+  add_multiple, antilog, associates, distributes, inverse, inverse_of_antilog, inverse_of_byte,
+  log_at, log_of_point, logs_add, mul, point, point_log, power, product_of_bytes, units,
 }
 import ./proofs/blocks { span, span_is_shift, sum_stays_in_block }
 import ./proofs/columns {
   Lane, added_in_lane, added_item, column, column_item, column_of_zeros, column_size, is_added,
-  other_rows_stay, row_is_inside, row_of, symbol,
+  other_rows_stay, row_of, symbol,
 }
 import ./proofs/fourier { fraction, fraction_sum }
 import ./proofs/polynomials {
@@ -115,6 +114,7 @@ fn by_direct_sums(known: [u16], rows: [u8], wanted: [u16], width: Size) -> List<
   proof sums_start(job, found)
   known_spreads = spread_logs(known)
   for at, index in wanted {
+    // The rows before this one are finished, and the rest are still zeros.
     invariant has_sums(job, found, at, 0)
 
     own_spread = spread_log(known, index)
@@ -166,7 +166,6 @@ fn by_transform(known: [u16], rows: [u8], wanted: [u16], width: Size, level: Lev
   claim is_interpolated(result, known, rows, wanted, width)
 
   spec job = Job { known, rows, wanted, width }
-  proof span_is_shift(level)
   spreads = all_spread_logs(known, level)
   var sums = List.filled(spreads.size * width, u8(0))
   proof weights_start(job, sums, spreads.size)
@@ -228,11 +227,6 @@ fn add_row(edit target: [u8], to: Size, source: [u8], from: Size, log: Int, widt
 
   claim never panics
   claim has_row_added(target, old target, to, source, from, antilog(log), width)
-
-  proof {
-    row_is_inside(target, target.size / width, to, width)
-    row_is_inside(source, source.size / width, from, width)
-  }
 
   row = source[from * width..from * width + width]
   add_multiple(edit target[to * width..to * width + width], row, power(log), width)

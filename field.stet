@@ -7,7 +7,7 @@
 part proofs/field, proofs/field_rows
 
 import ./proofs/columns {
-  Lane, added_by_rows, is_added, is_row_added, other_rows_stay, row_is_inside, row_of, symbol,
+  Lane, added_by_rows, is_added, is_row_added, other_rows_stay, row_of, symbol,
 }
 
 const y_squared_low: u8 = 0x20
@@ -181,25 +181,10 @@ pub fn add_multiple(edit to: [u8], from: [u8], factor: u16, width: Size) {
   }
 
   count = to.size / width
-  prove to.size == count * width
   for row in 0..count {
     invariant every at in row..count { row_of(to, at, width) == row_of(old to, at, width) }
-    invariant every at in 0..row {
-      is_row_added(
-        row_of(to, at, width),
-        row_of(old to, at, width),
-        row_of(from, at, width),
-        factor,
-        width,
-      )
-    }
 
     spec before = to
-    proof {
-      row_is_inside(to, count, row, width)
-      row_is_inside(from, count, row, width)
-    }
-
     start = row * width
     add_pair_multiple(edit to[start..start + width], from[start..start + width], low, high)
     proof {
@@ -238,11 +223,5 @@ simd fn add_byte_multiple(edit to: [u8], from: [u8], factor: u8) {
 
   low = nibbles[factor].low
   high = nibbles[factor].high
-  for at in 0..to.size {
-    invariant every done in 0..at { to[done] == (old to)[done] ^ byte_mul(factor, from[done]) }
-    invariant every later in at..to.size { to[later] == (old to)[later] }
-
-    proof times_is_mul(factor, from[at])
-    to[at] ^= low[from[at] & 15] ^ high[from[at] >> 4]
-  }
+  for at in 0..to.size { to[at] ^= low[from[at] & 15] ^ high[from[at] >> 4] }
 }

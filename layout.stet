@@ -114,7 +114,6 @@ pub fn Layout.of(
     }
 
     invariant used == total_width(stripes[..at], packet_count)
-    invariant every done, offset in offsets { offset == total_width(stripes[..done], packet_count) }
 
     if not (lowest <= stripe.threshold <= packet_count) { return none }
     lowest = stripe.threshold

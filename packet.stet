@@ -89,9 +89,7 @@ pub fn start(header: Header, index: u16) -> List<u8> {
 fn put_stripes(edit bytes: List<u8>, stripes: [Stripe]) {
   claim bytes == old bytes + stripes_bytes(stripes)
 
-  for at, stripe in stripes {
-    invariant bytes == old bytes + stripes_bytes(stripes[..at])
-
+  for stripe in stripes {
     bytes.put_be32(u32(stripe.size))
     bytes.put_be16(u16(stripe.threshold))
   }
@@ -105,7 +103,6 @@ pub fn finish(edit bytes: List<u8>, packet_size: Size) {
   claim bytes == sealed(old bytes + repeated_byte(0, packet_size - checksum_size - old bytes.size))
 
   bytes.grow_to(packet_size - checksum_size, 0)
-  prove bytes == old bytes + repeated_byte(0, packet_size - checksum_size - old bytes.size)
   bytes.put_be32(crc.crc32c(0, bytes))
 }
 
@@ -167,20 +164,10 @@ fn parse_fields(fields: [u8], packet_size: Size) -> Packet {
   id = input.be64()
   packet_count = PacketCount.of(input.be16()) else fail PacketError.damaged
   stripe_count = input.be16()
-  prove input.rest == fields[12..]
   stripes = read_stripes(edit input, stripe_count)
   index = input.be16()
   if index >= packet_count { fail PacketError.damaged }
   layout = Layout.of(packet_count, packet_size, stripes) else fail PacketError.damaged
-  prove every other: Layout {
-    if other.packet_count == packet_count
-        and other.packet_size == packet_size
-        and other.stripes == layout.stripes {
-      other == layout
-    }
-  } by {
-    same_layouts(other, layout)
-  }
 
   Packet { header: Header { id, layout }, index, payload: input.rest }
 }
@@ -206,13 +193,6 @@ fn read_stripes(edit input: cursor.Cursor, count: u16) -> List<Stripe> {
 
     size = input.be32()
     threshold = input.be16()
-    prove size == number_at(old input.rest, 6 * at, 4)
-      and threshold == number_at(old input.rest, 6 * at + 4, 2)
-    prove every written: List<Stripe> {
-      if written.size == count and has_stripes(old input.rest, written) {
-        written[at].threshold == threshold
-      }
-    }
 
     stripes.push(Stripe {
       size,

@@ -5,7 +5,7 @@ part proofs/planning
 import ./chances as forecast
 import ./layout {
   LayerSize, Layout, PacketCount, Stripe, max_layer_size, max_layers, max_packets,
-  narrower_at_higher, overhead, stripe_width, total_width,
+  narrower_at_higher, overhead, stripe_width,
 }
 import ./ranking
 import ./search
@@ -243,7 +243,6 @@ fn best_layout(problem: search.Problem, packet_size: Size) -> Layout {
     threshold: thresholds[at],
   })
 
-  proof widths_agree(problem, stripes, thresholds, stripes.size)
   layout = Layout.of(problem.packet_count, packet_size, stripes)
   prove layout is not none  // The check in `Layout.of` always passes.
   layout else panic("the search's thresholds are in order, and fit")

@@ -1,7 +1,7 @@
 // The rules that take several calls to state, proved of the same calls that a user makes.
 
 import ./layercast { Layer, PacketCount, Plan, Receiver }
-import ./planning { fits, is_message_of, is_request, worths_of }
+import ./planning { fits, is_request, worths_of }
 import ./ranking { is_no_worse }
 import ./receiving { follows, has_taken }
 import ./striping { Message }

@@ -89,9 +89,6 @@ pub fn problem_of(
     even_scale: even_scale.value(),
   }
 
-  prove is_scored(problem, scoring)
-  prove is_scaled(worths.map(exact), scoring.worths, 2.power(whole_worths.exponent))
-  prove is_scaled(chances.map(exact), scoring.chances, 2.power(whole_chances.exponent))
   prove every found: List<PacketCount> {
     every rival: List<PacketCount> {
       if is_plan(problem, found)
@@ -120,11 +117,7 @@ fn total(numbers: [Nat]) -> Nat {
   claim result.value() == values(numbers).sum()
 
   var sum = Nat.zero()
-  for at, number in numbers {
-    invariant sum.value() == values(numbers)[..at].sum()
-
-    sum = sum.add(number)
-  }
+  for number in numbers { sum = sum.add(number) }
 
   sum
 }
@@ -140,10 +133,6 @@ fn at_least_of(chances: [Nat], scale: Nat, even_scale: Nat) -> List<Nat> {
   var at_least = List.filled(chances.size, Nat.zero()), sum = Nat.zero()
   for count, chance in reverse chances {
     invariant sum.value() == weight_from(count, values(chances), scale.value(), even_scale.value())
-    invariant every done in count..chances.size {
-      at_least[done].value()
-        == weight_from(done, values(chances), scale.value(), even_scale.value())
-    }
 
     sum = sum.add(chance.mul(scale).add(even_scale))
     at_least[count] = sum

@@ -37,6 +37,8 @@ pub spec fn follows(receiver: Receiver, message: Message) -> Bool {
     and message.has_arrivals(receiver.arrivals)
 }
 
+pub spec fn has_taken(receiver: Receiver, index: u16) -> Bool { receiver.seen.has(index) }
+
 pub fn Receiver.new() -> Receiver {
   claim every message: Message { follows(result, message) }
 
@@ -132,5 +134,3 @@ pub fn Receiver.progress(self) -> Progress {
   next = header.layout.stripes.get(@layers.size) else return :complete
   :needs(next.threshold - @seen.size)
 }
-
-pub spec fn has_taken(receiver: Receiver, index: u16) -> Bool { receiver.seen.has(index) }

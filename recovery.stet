@@ -4,11 +4,9 @@ part proofs/recovery
 
 import ./erasure { can_interpolate, is_interpolated }
 import ./field { pair }
-import ./proofs/columns {
-  Lane, column, column_item, column_size, other_rows_stay, row_is_inside, row_of, symbol,
-}
+import ./proofs/columns { Lane, column, column_item, column_size, row_is_inside, row_of, symbol }
 import ./proofs/polynomials {
-  are_distinct, lagrange, lagrange_is_right, polynomial_has_data, polynomial_of, value_at,
+  are_distinct, lagrange_is_right, polynomial_has_data, polynomial_of, value_at,
 }
 
 // The code that spreads `threshold` rows of data over some packets.
@@ -98,10 +96,6 @@ fn missing_from(known: [u16]) -> List<u16> {
   }
 
   for at, is_known in has_arrived {
-    invariant are_distinct(missing)
-      and every index in missing { index < at and not has_arrived[index] }
-    invariant every done in 0..at { has_arrived[done] or missing.has(u16(done)) }
-
     if not is_known { missing.push(u16(at)) }
   }
 
@@ -120,22 +114,9 @@ fn put_rows(edit data: [u8], count: Size, indexes: [u16], rows: [u8], width: Siz
   }
 
   for from, to in indexes {
-    invariant has_copies(data, count, indexes[..from], rows, width)
-    invariant every at in 0..count {
-      (any index in indexes { index == at })
-        or row_of(data, at, width) == row_of(old data, at, width)
-    }
-
     if to >= count { continue }
-
-    spec before = data
-    proof {
-      row_is_inside(data, count, to, width)
-      row_is_inside(rows, indexes.size, from, width)
-    }
 
     start = Int(to) * width
     data[start..start + width].copy_from(rows[from * width..from * width + width])
-    proof other_rows_stay(data, before, count, to, width)
   }
 }

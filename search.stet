@@ -15,7 +15,7 @@ pub data Item { size: LayerSize, worth: Nat }
 pub data Problem {
   items: List<Item>,
   packet_count: PacketCount,
-  // The chance that at least so many packets arrive, from 0 to all of them.
+  // The weight of getting at least so many packets, from 0 to all of them. See ranking.stet.
   at_least: List<Nat>,
   room: Size,  // The bytes in each packet that the stripes may use.
 }
@@ -87,8 +87,6 @@ pub fn best_thresholds(problem: Problem) -> List<PacketCount>? {
     // A higher threshold is only of use if it saves bytes, in this layer or an earlier one.
     var saves_bytes = false
     for at, item in problem.items {
-      invariant every cap: PacketCount { is_frontier(problem, frontiers[0], 0, cap, cap) }
-
       // The frontiers up to this layer have had this round, and the rest have had the last one.
       invariant every size in 0..at + 1 {
         is_frontier(problem, frontiers[size], size, threshold, threshold)
@@ -168,8 +166,6 @@ fn budgets_at(problem: Problem, threshold: PacketCount) -> List<Int> {
 
   var budgets = List<Int>.filled(problem.items.size + 1, problem.room)
   for at, item in reverse problem.items {
-    invariant every size in at..budgets.size { budgets[size] == budget(problem, size, threshold) }
-
     budgets[at] = budgets[at + 1] - stripe_width(item.size, threshold, problem.packet_count)
   }
 
@@ -184,11 +180,6 @@ fn from_best_within(frontier: [Partial], budget: Int) -> [Partial] {
   while at + 1 < frontier.size
       and frontier[at + 1].bytes <= budget
       and is_at_least(frontier[at + 1].score, frontier[at].score) {
-    invariant at == 0 or (at < frontier.size and frontier[at].bytes <= budget)
-    invariant every earlier in 0..at {
-      frontier[earlier].score.value() <= frontier[at].score.value()
-    }
-
     at += 1
   }
 

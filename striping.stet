@@ -9,7 +9,7 @@ import xxh
 import ./erasure
 import ./layout { Layout, stripe_is_inside, stripe_width, total_width }
 import ./packet { Header, Written }
-import ./proofs/columns { row_is_inside, row_of, row_of_join }
+import ./proofs/columns { row_of }
 import ./recovery { Code }
 
 // What a sender sends, and a receiver should get.
@@ -147,10 +147,7 @@ fn add_rows(edit packets: [List<u8>], rows: [u8], width: Size) {
 
   claim every at, bytes in packets { bytes == (old packets)[at] + row_of(rows, at, width) }
 
-  for at in 0..packets.size {
-    proof row_is_inside(rows, packets.size, at, width)
-    packets[at].extend(rows[at * width..at * width + width])
-  }
+  for at in 0..packets.size { packets[at].extend(rows[at * width..at * width + width]) }
 }
 
 // A hash of the plan and the data, so that a sender has no ids to keep track of.
@@ -227,16 +224,6 @@ fn gather(arrivals: [Arrival], start: Size, width: Size) -> List<u8> {
   }
 
   var rows = List<u8>()
-  for at, arrival in arrivals {
-    invariant rows.size == at * width
-    invariant every done in 0..at {
-      row_of(rows, done, width) == arrivals[done].payload[start..start + width]
-    }
-
-    row = arrival.payload[start..start + width]
-    proof rows_grow(rows, at, row)
-    rows.extend(row)
-  }
-
+  for arrival in arrivals { rows.extend(arrival.payload[start..start + width]) }
   rows
 }

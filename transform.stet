@@ -7,9 +7,9 @@
 
 part proofs/transform
 
-import ./field { add, add_multiple, is_sum, sum_is_added, mul, point, points, units }
+import ./field { add, add_multiple, is_sum, sum_is_added, point, points }
 import ./proofs/blocks { span, span_is_shift }
-import ./proofs/columns { Lane, added, added_in_lane, column, columns_join, is_added }
+import ./proofs/columns { Lane, added_in_lane, column, columns_join, is_added }
 import ./proofs/fourier {
   coefficients_of, fraction_sum, halves_are_blocks, is_block, lower, passes_sum_fractions,
   plus_derivative, upper, values_of,
@@ -87,7 +87,6 @@ fn add_derivative(edit rows: [u8], width: Size, level: Level) {
   if level == 0 { return }
 
   half = rows.size / 2
-  proof half_is_rows(rows.size, width, level)
   add_derivative(edit rows[..half], width, level - 1)
   spec low = rows[..half]
   add(edit rows[..half], rows[half..])

@@ -31,11 +31,7 @@ pub proof fn span_is_shift(level: Int) {
 proof fn index_splits(index: u16, level: Int) {
   claim index == block_of(index, level) * span(level) + offset(index, level)
 
-  if level > 0 {
-    index_splits(index, level - 1)
-    block = block_of(index, level - 1)
-    prove block == 2 * (block >> 1) + (block & 1)
-  }
+  if level > 0 { index_splits(index, level - 1) }
 }
 
 pub proof fn in_first_block(index: u16, level: Int) {

@@ -45,33 +45,12 @@ pub proof fn column_size(rows: [u8], count: Int, lane: Lane) {
   require lane.width > 0, rows.size == count * lane.width
 
   claim column(rows, lane).size == count
-
-  prove rows.size / lane.width == count
 }
 
 pub proof fn column_item(rows: [u8], lane: Lane, at: Int) {
   require 0 <= at < column(rows, lane).size
 
   claim column(rows, lane)[at] == symbol(row_of(rows, at, lane.width), lane)
-
-  unfold column(rows, lane)
-}
-
-pub proof fn row_of_join(a: [u8], a_count: Int, b: [u8], b_count: Int, at: Int, width: Int) {
-  require width > 0,
-    a.size == a_count * width,
-    b.size == b_count * width,
-    0 <= at < a_count + b_count
-
-  claim row_of(a + b, at, width)
-    == if at < a_count { row_of(a, at, width) } else { row_of(b, at - a_count, width) }
-
-  row_is_inside(a + b, a_count + b_count, at, width)
-  if at < a_count {
-    row_is_inside(a, a_count, at, width)
-  } else {
-    row_is_inside(b, b_count, at - a_count, width)
-  }
 }
 
 pub proof fn columns_join(a: [u8], a_count: Int, b: [u8], b_count: Int, lane: Lane) {
@@ -83,13 +62,6 @@ pub proof fn columns_join(a: [u8], a_count: Int, b: [u8], b_count: Int, lane: La
   column_size(a, a_count, lane)
   column_size(b, b_count, lane)
   column_size(a + b, a_count + b_count, lane)
-  prove every at in 0..a_count + b_count {
-    column(a + b, lane)[at] == (column(a, lane) + column(b, lane))[at]
-  } by {
-    row_of_join(a, a_count, b, b_count, at, lane.width)
-    column_item(a + b, lane, at)
-    if at < a_count { column_item(a, lane, at) } else { column_item(b, lane, at - a_count) }
-  }
 }
 
 // Each symbol of `to`, plus `factor` times the same one of `from`.
@@ -105,26 +77,12 @@ pub proof fn added_item(to: [u16], from: [u16], factor: u16, at: Int) {
   require 0 <= at < to.size, from.size == to.size
 
   claim added(to, from, factor)[at] == to[at] ^ mul(factor, from[at])
-
-  unfold added(to, from, factor)
 }
 
 pub proof fn added_joins(a: [u16], from_a: [u16], b: [u16], from_b: [u16], factor: u16) {
   require a.size == from_a.size, b.size == from_b.size
 
   claim added(a + b, from_a + from_b, factor) == added(a, from_a, factor) + added(b, from_b, factor)
-
-  prove every at in 0..a.size + b.size {
-    added(a + b, from_a + from_b, factor)[at]
-      == (added(a, from_a, factor) + added(b, from_b, factor))[at]
-  } by {
-    added_item(a + b, from_a + from_b, factor, at)
-    if at < a.size {
-      added_item(a, from_a, factor, at)
-    } else {
-      added_item(b, from_b, factor, at - a.size)
-    }
-  }
 }
 
 // Whether every column of `sum` is that of `to`, plus `factor` times that of `from`.
@@ -142,8 +100,6 @@ pub proof fn added_in_lane(sum: [u8], to: [u8], from: [u8], factor: u16, lane: L
   require is_added(sum, to, from, factor, lane.width), lane.suits(lane.width, factor)
 
   claim column(sum, lane) == added(column(to, lane), column(from, lane), factor)
-
-  unfold is_added(sum, to, from, factor, lane.width)
 }
 
 // The same, for one row.
@@ -177,26 +133,7 @@ pub proof fn added_by_rows(sum: [u8], to: [u8], from: [u8], factor: u16, count: 
     }
   } by {
     column_size(sum, count, lane)
-    column_size(to, count, lane)
-    column_size(from, count, lane)
-    prove every at in 0..count {
-      column(sum, lane)[at] == added(column(to, lane), column(from, lane), factor)[at]
-    } by {
-      column_item(sum, lane, at)
-      column_item(to, lane, at)
-      column_item(from, lane, at)
-      added_item(column(to, lane), column(from, lane), factor, at)
-      unfold is_row_added(
-        row_of(sum, at, width),
-        row_of(to, at, width),
-        row_of(from, at, width),
-        factor,
-        width,
-      )
-    }
   }
-
-  unfold is_added(sum, to, from, factor, width)
 }
 
 // An edit that stays inside one row leaves the others as they were.
@@ -210,26 +147,10 @@ pub proof fn other_rows_stay(after: [u8], before: [u8], count: Int, at: Int, wid
   claim every other in 0..count {
     other == at or row_of(after, other, width) == row_of(before, other, width)
   }
-
-  row_is_inside(after, count, at, width)
-  prove every other in 0..count {
-    other == at or row_of(after, other, width) == row_of(before, other, width)
-  } by {
-    row_is_inside(after, count, other, width)
-    row_is_inside(before, count, other, width)
-    prove other * width + width <= at * width or at * width + width <= other * width
-  }
 }
 
 pub proof fn column_of_zeros(rows: [u8], count: Int, lane: Lane) {
   require lane.width > 0, rows.size == count * lane.width, every byte in rows { byte == 0 }
 
   claim column(rows, lane).size == count and every item in column(rows, lane) { item == 0 }
-
-  column_size(rows, count, lane)
-  prove every at in 0..count { column(rows, lane)[at] == 0 } by {
-    column_item(rows, lane, at)
-    row_is_inside(rows, count, at, lane.width)
-    unfold symbol(row_of(rows, at, lane.width), lane)
-  }
 }

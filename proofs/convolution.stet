@@ -100,7 +100,6 @@ proof fn walsh_is_linear(a: [Int], b: [Int], is_sum: Bool, c: [Int], d: [Int], l
   walsh_is_linear(upper(a), upper(b), is_sum, upper(c), upper(d), level - 1, at)
   walsh_item(a, level, at)
   walsh_item(b, level, at)
-  walsh_item(c, level, at)
   walsh_item(d, level, at)
 }
 
@@ -171,14 +170,12 @@ proof fn convolves_at(a: [Int], b: [Int], level: Int, x: Int) {
     }
 
     walsh_is_linear(lower(whole), upper(whole), is_low, c, d, below, at)
-    walsh_item(whole, level, at)
   }
 
   convolves_at(lower(a), first, below, at)
   convolves_at(upper(a), second, below, at)
   prove convolved(a, b, level, x)
     == convolved(lower(a), first, below, at) + convolved(upper(a), second, below, at)
-  prove span(level) == 2 * span(below)
 }
 
 proof fn convolves(product: [Int], a: [Int], b: [Int], level: Int) {
@@ -211,8 +208,6 @@ proof fn item_stays_within(numbers: [Int], limit: Int, level: Int, x: Int) {
   at = if x < span(level - 1) { x } else { x - span(level - 1) }
   item_stays_within(lower(numbers), limit, level - 1, at)
   item_stays_within(upper(numbers), limit, level - 1, at)
-  walsh_item(numbers, level, at)
-  prove span(level) * limit == 2 * (span(level - 1) * limit)
 }
 
 proof fn stays_within(numbers: [Int], limit: Int, level: Int) {
@@ -220,8 +215,6 @@ proof fn stays_within(numbers: [Int], limit: Int, level: Int) {
 
   claim are_within(walsh(numbers, level), 65_536 * limit)
 
-  span_is_shift(level)
-  prove span(level) * limit <= 65_536 * limit
   prove every x in 0..numbers.size {
     -65_536 * limit <= walsh(numbers, level)[x] <= 65_536 * limit
   } by {
@@ -269,7 +262,6 @@ proof fn convolution_fits(a: [Int], b: [Int], level: Int) {
     -(1 << 48) <= span(level) * convolved(a, b, level, x) <= 1 << 48
   } by {
     convolved_is_within(a, b, level, x)
-    prove -(1 << 32) <= convolved(a, b, level, x) <= 1 << 32
   }
 }
 
@@ -321,10 +313,8 @@ proof fn a_mark_selects_one(before: [Int], after: [Int], b: [Int], level: Int, p
   selected = if p_is_high == x_is_high { lower(b) } else { upper(b) }
   prove b[offset(x ^ p, level)] == selected[offset(x ^ p, below)]
   if p_is_high {
-    prove lower(after) == lower(before)
     a_mark_selects_one(upper(before), upper(after), selected, below, p, x)
   } else {
-    prove upper(after) == upper(before)
     a_mark_selects_one(lower(before), lower(after), selected, below, p, x)
   }
 }
@@ -341,8 +331,6 @@ proof fn marks_select(known: [u16], numbers: [u16], b: [Int], level: Int, x: u16
     marks_select(earlier, numbers, b, level, x)
     sum_stays_in_block(x, p, level)
     in_first_block(x, level)
-    in_first_block(p, level)
-    in_first_block(x ^ p, level)
     a_mark_selects_one(marks(earlier, b.size), marks(known, b.size), b, level, p, x)
   } else {
     zeros_select_nothing(marks(known, b.size), b, level, x)

@@ -26,8 +26,6 @@ proof fn nothing_is_wanted(known: [u16], rows: [u8], wanted: [u16], width: Int) 
     if lane.suits(width, reach(known, wanted)) {
       column([], lane) == interpolated(known, column(rows, lane), wanted)
     }
-  } by {
-    column_size([], 0, lane)
   }
 }
 
@@ -64,10 +62,6 @@ proof fn column_of_one_row(row: [u8], lane: Lane) {
   require lane.width > 0, row.size == lane.width
 
   claim column(row, lane) == [symbol(row, lane)]
-
-  column_size(row, 1, lane)
-  column_item(row, lane, 0)
-  row_is_inside(row, 1, 0, lane.width)
 }
 
 proof fn one_row_changes(after: [u8], before: [u8], count: Int, to: Int, lane: Lane, term: u16) {
@@ -81,15 +75,6 @@ proof fn one_row_changes(after: [u8], before: [u8], count: Int, to: Int, lane: L
   require symbol(row_of(after, to, width), lane) == symbol(row_of(before, to, width), lane) ^ term
 
   claim column(after, lane) == with_added(column(before, lane), to, term)
-
-  column_size(after, count, lane)
-  column_size(before, count, lane)
-  prove every at in 0..count {
-    column(after, lane)[at] == with_added(column(before, lane), to, term)[at]
-  } by {
-    column_item(after, lane, at)
-    column_item(before, lane, at)
-  }
 }
 
 proof fn one_row_is_added(
@@ -121,8 +106,6 @@ proof fn one_row_is_added(
   count = before.size / width
   row = row_of(source, from, width)
   other_rows_stay(after, before, count, to, width)
-  row_is_inside(before, count, to, width)
-  row_is_inside(source, source.size / width, from, width)
   prove every lane: Lane {
     if lane.suits(width, factor) {
       column(after, lane)
@@ -133,17 +116,12 @@ proof fn one_row_is_added(
         == symbol(row_of(before, to, width), lane) ^ mul(factor, symbol(row, lane)) by {
       added_in_lane(row_of(after, to, width), row_of(before, to, width), row, factor, lane)
       column_of_one_row(row_of(after, to, width), lane)
-      column_of_one_row(row_of(before, to, width), lane)
-      column_of_one_row(row, lane)
       added_item(column(row_of(before, to, width), lane), column(row, lane), factor, 0)
     }
 
-    column_size(source, source.size / width, lane)
     column_item(source, lane, from)
     one_row_changes(after, before, count, to, lane, mul(factor, symbol(row, lane)))
   }
-
-  unfold has_row_added(after, before, to, source, from, factor, width)
 }
 
 // ## The factors
@@ -157,13 +135,9 @@ proof fn logs_give_spread(known: [u16], x: u16) {
   if known.last() is some(p) {
     earlier = known[..known.size - 1]
     logs_give_spread(earlier, x)
-    prove logs_sum(known, x) == log_at(x ^ p) + logs_sum(earlier, x)
     prove (x ^ p == 0) == (x == p)
-    unfold spread(known, x)
     log_of_point(x ^ p)
     logs_add(log_at(x ^ p), logs_sum(earlier, x))
-  } else {
-    prove antilog(0) == 1
   }
 }
 
@@ -285,8 +259,6 @@ proof fn sums_start(job: Job, found: [u8]) {
   } by {
     column_of_zeros(found, job.wanted.size, lane)
   }
-
-  unfold has_sums(job, found, 0, 0)
 }
 
 proof fn sums_grow(job: Job, before: [u8], after: [u8], at: Int, from: Int, factor: u16) {
@@ -296,8 +268,6 @@ proof fn sums_grow(job: Job, before: [u8], after: [u8], at: Int, from: Int, fact
 
   claim has_sums(job, after, at, from + 1)
 
-  unfold has_sums(job, before, at, from)
-  unfold has_row_added(after, before, at, job.rows, from, factor, job.width)
   prove every lane: Lane {
     if job.has(lane) { has_lane_sums(job, after, at, from + 1, lane) }
   } by {
@@ -307,8 +277,6 @@ proof fn sums_grow(job: Job, before: [u8], after: [u8], at: Int, from: Int, fact
       == with_added(column(before, lane), at, mul(factor, column(job.rows, lane)[from]))
     partial_row_grows(job.known, column(job.rows, lane), from, job.wanted[at])
   }
-
-  unfold has_sums(job, after, at, from + 1)
 }
 
 proof fn sums_move_on(job: Job, found: [u8], at: Int) {
@@ -316,14 +284,11 @@ proof fn sums_move_on(job: Job, found: [u8], at: Int) {
 
   claim has_sums(job, found, at + 1, 0)
 
-  unfold has_sums(job, found, at, job.known.size)
   prove every lane: Lane {
     if job.has(lane) { has_lane_sums(job, found, at + 1, 0, lane) }
   } by {
     prove has_lane_sums(job, found, at, job.known.size, lane)
   }
-
-  unfold has_sums(job, found, at + 1, 0)
 }
 
 proof fn sums_end(job: Job, found: [u8]) {
@@ -331,7 +296,6 @@ proof fn sums_end(job: Job, found: [u8]) {
 
   claim is_interpolated(found, job.known, job.rows, job.wanted, job.width)
 
-  unfold has_sums(job, found, job.wanted.size, 0)
   prove every lane: Lane {
     if job.has(lane) {
       column(found, lane) == interpolated(job.known, column(job.rows, lane), job.wanted)
@@ -339,8 +303,6 @@ proof fn sums_end(job: Job, found: [u8]) {
   } by {
     prove has_lane_sums(job, found, job.wanted.size, 0, lane)
   }
-
-  unfold is_interpolated(found, job.known, job.rows, job.wanted, job.width)
 }
 
 // ## The transform's rows
@@ -447,8 +409,6 @@ proof fn weights_start(job: Job, weights: [u8], size: Size) {
   } by {
     column_of_zeros(weights, size, lane)
   }
-
-  unfold has_weights(job, weights, size, 0)
 }
 
 proof fn weights_grow(job: Job, before: [u8], after: [u8], size: Size, from: Int) {
@@ -467,8 +427,6 @@ proof fn weights_grow(job: Job, before: [u8], after: [u8], size: Size, from: Int
   claim has_weights(job, after, size, from + 1)
 
   p = job.known[from]
-  unfold has_weights(job, before, size, from)
-  unfold has_row_added(after, before, p, job.rows, from, inverse(spread(job.known, p)), job.width)
   prove every lane: Lane {
     if job.has(lane) { has_lane_weights(job, after, size, from + 1, lane) }
   } by {
@@ -477,8 +435,6 @@ proof fn weights_grow(job: Job, before: [u8], after: [u8], size: Size, from: Int
     prove column(after, lane)
       == with_added(column(before, lane), p, weight(job.known, p, column(job.rows, lane)[from]))
   }
-
-  unfold has_weights(job, after, size, from + 1)
 }
 
 spec fn has_lagrange_sums(job: Job, sums: [u8]) -> Bool {
@@ -510,7 +466,6 @@ proof fn transform_sums_weights(job: Job, weights: [u8], sums: [u8], level: Leve
 
   size = 1 << level
   span_is_shift(level)
-  unfold has_weights(job, weights, size, job.known.size)
   prove every lane: Lane {
     if job.has(lane) {
       are_lagrange_sums(job, column(sums, lane), column(job.rows, lane))
@@ -527,8 +482,6 @@ proof fn transform_sums_weights(job: Job, weights: [u8], sums: [u8], level: Leve
       scattering_keeps_sum(job.known, values, size, job.known.size, x)
     }
   }
-
-  unfold has_lagrange_sums(job, sums)
 }
 
 proof fn whole_sum_is_added(job: Job, sums: [u8], before: [u8], after: [u8], at: Int) {

@@ -10,11 +10,7 @@ spec fn byte_mul(a: u8, b: u8) -> u8 {
   byte_product(a, b)
 }
 
-proof fn times_is_mul(a: u8, b: u8) {
-  claim times(a, b) == byte_mul(a, b)
-
-  prove nibbles[a].times(b) == byte_product(a, b)
-}
+proof fn times_is_mul(a: u8, b: u8) { claim times(a, b) == byte_mul(a, b) }
 
 proof fn bytes_commute(a: u8, b: u8) {
   claim byte_mul(a, b) == byte_mul(b, a)
@@ -30,29 +26,17 @@ proof fn bytes_double(a: u8, b: u8) {
 
 proof fn byte_units(a: u8) {
   claim byte_mul(a, 0) == 0 and byte_mul(0, a) == 0 and byte_mul(a, 1) == a
-
-  prove byte_product(a, 0) == 0 and byte_product(0, a) == 0 and byte_product(a, 1) == a by bits
 }
 
 proof fn bytes_distribute(a: u8, b: u8, c: u8) {
   claim byte_mul(a, b ^ c) == byte_mul(a, b) ^ byte_mul(a, c)
   claim byte_mul(b ^ c, a) == byte_mul(b, a) ^ byte_mul(c, a)
 
-  prove byte_product(a, b ^ c) == byte_product(a, b) ^ byte_product(a, c) by bits
-
   bytes_commute(a, b ^ c)
-  bytes_commute(a, b)
-  bytes_commute(a, c)
 }
 
 proof fn byte_mul_by_halves(a: u8, b: u8) {
   claim byte_mul(a, b) == doubled(byte_mul(a, b >> 1)) ^ (if b & 1 == 1 { a } else { 0 })
-
-  prove b == doubled(b >> 1) ^ (b & 1) by bits
-
-  bytes_distribute(a, doubled(b >> 1), b & 1)
-  bytes_double(a, b >> 1)
-  byte_units(a)
 }
 
 proof fn bytes_associate(a: u8, b: u8, c: u8) {
@@ -67,7 +51,6 @@ proof fn bytes_associate(a: u8, b: u8, c: u8) {
   } else {
     bytes_associate(a, b, c >> 1)
     byte_mul_by_halves(byte_mul(a, b), c)
-    byte_mul_by_halves(b, c)
     bytes_distribute(a, doubled(byte_mul(b, c >> 1)), if c & 1 == 1 { b } else { 0 })
     bytes_double(a, byte_mul(b, c >> 1))
   }
@@ -120,23 +103,14 @@ proof fn scaled_distributes(byte: u8, b: u16, c: u16) {
   bytes_of_sum(scaled(byte, b), scaled(byte, c))
   bytes_distribute(byte, low_of(b), low_of(c))
   bytes_distribute(byte, high_of(b), high_of(c))
-  same_bytes(scaled(byte, b ^ c), scaled(byte, b) ^ scaled(byte, c))
 }
 
-proof fn times_y_distributes(b: u16, c: u16) {
-  claim times_y(b ^ c) == times_y(b) ^ times_y(c)
-
-  bytes_of_sum(b, c)
-  bytes_of_sum(times_y(b), times_y(c))
-  bytes_distribute(y_squared_low, high_of(b), high_of(c))
-  same_bytes(times_y(b ^ c), times_y(b) ^ times_y(c))
-}
+proof fn times_y_distributes(b: u16, c: u16) { claim times_y(b ^ c) == times_y(b) ^ times_y(c) }
 
 proof fn bytes_swap(a: u8, b: u8, c: u8) {
   claim byte_mul(a, byte_mul(b, c)) == byte_mul(b, byte_mul(a, c))
 
   bytes_associate(a, b, c)
-  bytes_associate(b, a, c)
   bytes_commute(a, b)
 }
 
@@ -145,7 +119,6 @@ proof fn scales_swap(a: u8, b: u8, c: u16) {
 
   bytes_swap(a, b, low_of(c))
   bytes_swap(a, b, high_of(c))
-  same_bytes(scaled(a, scaled(b, c)), scaled(b, scaled(a, c)))
 }
 
 proof fn scale_and_y_swap(a: u8, c: u16) {
@@ -153,28 +126,21 @@ proof fn scale_and_y_swap(a: u8, c: u16) {
 
   bytes_swap(a, y_squared_low, high_of(c))
   bytes_distribute(a, low_of(c), high_of(c))
-  same_bytes(scaled(a, times_y(c)), times_y(scaled(a, c)))
 }
 
 proof fn scale_and_mul_swap(byte: u8, b: u16, c: u16) {
   claim scaled(byte, mul(b, c)) == mul(b, scaled(byte, c))
 
-  unfold mul(b, c)
-  unfold mul(b, scaled(byte, c))
   scaled_distributes(byte, scaled(low_of(b), c), scaled(high_of(b), times_y(c)))
   scales_swap(byte, low_of(b), c)
-  scales_swap(byte, high_of(b), times_y(c))
   scale_and_y_swap(byte, c)
 }
 
 proof fn y_and_mul_swap(b: u16, c: u16) {
   claim times_y(mul(b, c)) == mul(b, times_y(c))
 
-  unfold mul(b, c)
-  unfold mul(b, times_y(c))
   times_y_distributes(scaled(low_of(b), c), scaled(high_of(b), times_y(c)))
   scale_and_y_swap(low_of(b), c)
-  scale_and_y_swap(high_of(b), times_y(c))
 }
 
 // A product's bytes, as `product` and `add_multiple` work them out.
@@ -184,8 +150,6 @@ proof fn bytes_of_product(a: u16, b: u16) {
   claim high_of(mul(a, b))
     == byte_mul(high_of(a), low_of(b)) ^ byte_mul(low_of(a) ^ high_of(a), high_of(b))
 
-  unfold mul(a, b)
-  bytes_of_sum(scaled(low_of(a), b), scaled(high_of(a), times_y(b)))
   bytes_associate(high_of(a), y_squared_low, high_of(b))
   bytes_distribute(high_of(a), low_of(b), high_of(b))
   bytes_distribute(high_of(b), low_of(a), high_of(a))
@@ -200,7 +164,6 @@ proof fn product_is_mul(a: u16, b: u16) {
   times_is_mul(byte_mul(high_of(a), y_squared_low), high_of(b))
   times_is_mul(high_of(a), low_of(b))
   times_is_mul(low_of(a) ^ high_of(a), high_of(b))
-  same_bytes(product(a, b), mul(a, b))
 }
 
 pub proof fn commutes(a: u16, b: u16) {
@@ -208,7 +171,6 @@ pub proof fn commutes(a: u16, b: u16) {
 
   bytes_of_product(a, b)
   bytes_of_product(b, a)
-  bytes_distribute(high_of(b), low_of(a), high_of(a))
   bytes_distribute(high_of(a), low_of(b), high_of(b))
   bytes_commute(low_of(a), low_of(b))
   bytes_commute(low_of(a), high_of(b))
@@ -217,7 +179,6 @@ pub proof fn commutes(a: u16, b: u16) {
   bytes_commute(high_of(a), byte_mul(high_of(b), y_squared_low))
   bytes_commute(high_of(b), byte_mul(high_of(a), y_squared_low))
   bytes_swap(high_of(a), high_of(b), y_squared_low)
-  same_bytes(mul(a, b), mul(b, a))
 }
 
 pub proof fn distributes(a: u16, b: u16, c: u16) {
@@ -234,17 +195,12 @@ pub proof fn distributes(a: u16, b: u16, c: u16) {
   }
 
   commutes(a, b ^ c)
-  commutes(a, b)
-  commutes(a, c)
 }
 
 pub proof fn swaps(a: u16, b: u16, c: u16) {
   claim mul(a, mul(b, c)) == mul(b, mul(a, c))
 
-  unfold mul(a, mul(b, c))
-  unfold mul(a, c)
   distributes(b, scaled(low_of(a), c), scaled(high_of(a), times_y(c)))
-  scale_and_mul_swap(low_of(a), b, c)
   scale_and_mul_swap(high_of(a), b, times_y(c))
   y_and_mul_swap(b, c)
 }
@@ -254,7 +210,6 @@ pub proof fn associates(a: u16, b: u16, c: u16) {
 
   commutes(mul(a, b), c)
   swaps(c, a, b)
-  commutes(b, c)
 }
 
 pub proof fn units(a: u16) {
@@ -262,14 +217,10 @@ pub proof fn units(a: u16) {
 
   bytes_of_product(a, 0)
   bytes_of_product(a, 1)
-  byte_units(low_of(a))
   byte_units(high_of(a))
   byte_units(low_of(a) ^ high_of(a))
-  byte_units(byte_mul(high_of(a), y_squared_low))
-  same_bytes(mul(a, 0), 0)
   same_bytes(mul(a, 1), a)
   commutes(a, 0)
-  commutes(a, 1)
 }
 
 // A byte multiplies each byte of a pair separately.
@@ -277,17 +228,11 @@ proof fn byte_times_pair(a: u8, b: u16) {
   claim low_of(mul(a, b)) == byte_mul(a, low_of(b))
     and high_of(mul(a, b)) == byte_mul(a, high_of(b))
 
-  bytes_of_product(a, b)
-  byte_units(y_squared_low)
   byte_units(low_of(b))
-  byte_units(high_of(b))
 }
 
 pub proof fn product_of_bytes(a: u16, b: u16) {
   claim if a < 256 and b < 256 { mul(a, b) < 256 }
-
-  byte_times_pair(low_of(a), b)
-  byte_units(low_of(a))
 }
 
 // ## Logarithms and inverses
@@ -302,10 +247,7 @@ proof fn next_antilog(log: Int) {
   claim antilog(log + 1) == mul(antilog(log), generator)
 
   at = log.floor_mod(order)
-  prove (log + 1).floor_mod(order) == (at + 1) % order
   prove powers[(at + 1) % order] == product(powers[at], generator)
-  unfold antilog(log)
-  unfold antilog(log + 1)
   product_is_mul(powers[at], generator)
 }
 
@@ -331,7 +273,6 @@ pub proof fn logs_add(a: Int, b: Int) {
 
   small = b.floor_mod(order)
   small_logs_add(a, small)
-  prove (a + b).floor_mod(order) == (a + small).floor_mod(order)
   prove antilog(b) == antilog(small)
   prove antilog(a + b) == antilog(a + small)
 }
@@ -358,7 +299,6 @@ pub spec fn inverse(a: u16) -> u16 {
 pub proof fn inverts(a: u16) {
   claim if a == 0 { inverse(a) == 0 } else { mul(a, inverse(a)) == 1 and mul(inverse(a), a) == 1 }
 
-  unfold inverse(a)
   if a != 0 {
     prove antilog(0) == 1
     logs_add(log_of(a), -log_of(a))
@@ -417,7 +357,6 @@ pub proof fn inverse_of_byte(a: u16) {
     byte_times_pair(low_of(a), inverse(a))
     byte_times_pair(low_of(a), high)
     byte_units(low_of(a))
-    same_bytes(mul(a, high), 0)
     cancels(a, high)
     units(inverse(a))
   }
@@ -449,8 +388,6 @@ pub proof fn neighbors_multiply(index: u16) {
   prove point(1) == 1
 
   points_add(index, 1)
-  unfold point(index)
-  unfold point(index >> 1)
   prove product(points[index], points[index] ^ 1) == points[index / 2]
   product_is_mul(point(index), point(index) ^ 1)
 }
@@ -464,8 +401,5 @@ pub spec fn log_at(index: u16) -> u16 {
 pub proof fn log_of_point(index: u16) {
   claim antilog(log_at(index)) == if index == 0 { 1 } else { point(index) }
 
-  unfold log_at(index)
-  unfold point(index)
-  unfold antilog(log_at(index))
   prove index == 0 or powers[Int(point_logs[index]) % order] == points[index]
 }

@@ -69,8 +69,6 @@ proof fn row_is_added(sum: [u8], to: [u8], from: [u8], factor: u16) {
   } by {
     symbol_is_added(sum, to, from, factor, lane)
   }
-
-  unfold is_row_added(sum, to, from, factor, sum.size)
 }
 
 proof fn bytes_are_added(sum: [u8], to: [u8], from: [u8], factor: u8, width: Int) {
@@ -79,7 +77,6 @@ proof fn bytes_are_added(sum: [u8], to: [u8], from: [u8], factor: u8, width: Int
   claim is_added(sum, to, from, factor, width)
 
   count = sum.size / width
-  prove sum.size == count * width
   prove every at in 0..count {
     is_row_added(
       row_of(sum, at, width),
@@ -89,9 +86,6 @@ proof fn bytes_are_added(sum: [u8], to: [u8], from: [u8], factor: u8, width: Int
       width,
     )
   } by {
-    row_is_inside(sum, count, at, width)
-    row_is_inside(to, count, at, width)
-    row_is_inside(from, count, at, width)
     row_is_added(row_of(sum, at, width), row_of(to, at, width), row_of(from, at, width), factor)
   }
 
@@ -102,12 +96,6 @@ pub proof fn sum_is_added(sum: [u8], to: [u8], from: [u8], width: Int) {
   require width > 0, sum.size % width == 0, is_sum(sum, to, from)
 
   claim is_added(sum, to, from, 1, width)
-
-  unfold is_sum(sum, to, from)
-  prove every byte in from { byte_mul(1, byte) == byte } by {
-    bytes_commute(1, byte)
-    byte_units(byte)
-  }
 
   bytes_are_added(sum, to, from, 1, width)
 }

@@ -5,11 +5,11 @@
 // derivative is 1.
 
 import ../field {
-  cancels, commutes, associates, distributes, inverse, mul, neighbors_multiply, point, points_add,
-  swaps, units,
+  cancels, associates, distributes, inverse, mul, neighbors_multiply, point, points_add, swaps,
+  units,
 }
-import ./blocks { block_of, in_first_block, offset, span, span_is_shift }
-import ./columns { added, added_item, added_joins }
+import ./blocks { block_of, in_first_block, offset, span }
+import ./columns { added, added_joins }
 
 // The sum of weight / (x - p), for the points p from `first` on, leaving out x itself.
 pub spec fn fraction_sum(weights: [u16], first: Int, x: u16) -> u16 {
@@ -106,14 +106,12 @@ proof fn is_linear(a: [u16], b: [u16], factor: u16, level: Int, x: u16) {
   claim slope(added(a, b, factor), level, x) == slope(a, level, x) ^ mul(factor, slope(b, level, x))
 
   if level == 0 {
-    added_item(a, b, factor, 0)
     units(factor)
     return
   }
 
   below = level - 1
   s = point(block_of(x, below))
-  prove a == lower(a) + upper(a) and b == lower(b) + upper(b)
   added_joins(lower(a), lower(b), upper(a), upper(b), factor)
   of_halves(added(lower(a), lower(b), factor), added(upper(a), upper(b), factor), below, x)
   is_linear(lower(a), lower(b), factor, below, x)
@@ -134,8 +132,6 @@ proof fn is_linear(a: [u16], b: [u16], factor: u16, level: Int, x: u16) {
     slope(lower(b), below, x),
     slope(upper(b), below, x),
   )
-  of_halves(lower(a), upper(a), below, x)
-  of_halves(lower(b), upper(b), below, x)
   slopes_are_linear(
     factor,
     slope(lower(a), below, x) ^ mul(s, slope(upper(a), below, x)),
@@ -153,11 +149,7 @@ proof fn fractions_split(weights: [u16], first: Int, at: Int, x: u16) {
   claim fraction_sum(weights, first, x)
     == fraction_sum(weights[..at], first, x) ^ fraction_sum(weights[at..], first + at, x)
 
-  if at < weights.size {
-    fractions_split(weights[..weights.size - 1], first, at, x)
-    prove weights[..weights.size - 1][at..] == weights[at..][..weights.size - at - 1]
-    prove weights[..weights.size - 1][..at] == weights[..at]
-  }
+  if at < weights.size { fractions_split(weights[..weights.size - 1], first, at, x) }
 }
 
 proof fn butterfly_blends(t: u16, s: u16, left: u16, right: u16) {
@@ -217,9 +209,6 @@ pub proof fn halves_are_blocks(level: Int, block: u16) {
 
   claim block <<% 1 == 2 * block and (block <<% 1) ^ 1 == 2 * block + 1
   claim is_block(level - 1, 2 * block + 1)
-
-  span_is_shift(17 - level)
-  prove block < 32_768
 }
 
 proof fn value_outside(values: [u16], level: Int, block: u16, x: u16) {
@@ -309,7 +298,6 @@ proof fn blend_picks(gap: u16, left: u16, right: u16) {
   neighbors_multiply(0)
   units(left)
   units(right)
-  cases gap == 0
 }
 
 proof fn slope_at_zero(values: [u16], level: Int, block: u16, x: u16) {

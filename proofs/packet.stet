@@ -48,11 +48,7 @@ proof fn stripes_read_back(bytes: [u8], stripes: [Stripe]) {
   claim has_stripes(bytes, stripes)
 
   last = stripes.size - 1
-  if last >= 0 {
-    stripes_read_back(bytes, stripes[..last])
-    number_reads_back(bytes, 6 * last, 4, stripes[last].size)
-    number_reads_back(bytes, 6 * last + 4, 2, stripes[last].threshold)
-  }
+  if last >= 0 { stripes_read_back(bytes, stripes[..last]) }
 }
 
 proof fn fields_read_back(fields: [u8], written: Written) {
@@ -61,11 +57,7 @@ proof fn fields_read_back(fields: [u8], written: Written) {
   claim has_fields(fields, written)
 
   layout = written.header.layout
-  number_reads_back(fields, 0, 8, written.header.id)
-  number_reads_back(fields, 8, 2, layout.packet_count)
-  number_reads_back(fields, 10, 2, layout.stripes.size)
   stripes_read_back(fields[12..], layout.stripes)
-  number_reads_back(fields, 12 + 6 * layout.stripes.size, 2, written.index)
 }
 
 proof fn written_is_framed(bytes: [u8], written: Written) {
@@ -76,14 +68,5 @@ proof fn written_is_framed(bytes: [u8], written: Written) {
   end = bytes.size - 4
   prove bytes[..end] == header_bytes(written.header, written.index) + written.payload
   number_reads_back(bytes, end, 4, crc.crc32c_of(0, bytes[..end]))
-  unfold header_bytes(written.header, written.index)
   fields_read_back(bytes[..end][1..], written)
-}
-
-proof fn same_layouts(a: Layout, b: Layout) {
-  require a.packet_count == b.packet_count, a.packet_size == b.packet_size, a.stripes == b.stripes
-
-  claim a == b
-
-  prove a.offsets == b.offsets
 }

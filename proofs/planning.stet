@@ -2,13 +2,6 @@
 
 part of planning
 
-proof fn width_is_share(size: LayerSize, threshold: PacketCount, packet_count: PacketCount) {
-  spec share = (size + threshold - 1) / threshold
-
-  claim stripe_width(size, threshold, packet_count)
-    == share + if packet_count > 256 { share % 2 } else { 0 }
-}
-
 spec fn are_sizes(sizes: [LayerSize], layers: [Layer]) -> Bool {
   sizes.size == layers.size and every at, layer in layers { sizes[at] == layer.bytes.size }
 }
@@ -32,7 +25,6 @@ proof fn highest_thresholds_are_narrowest(
   last = thresholds.size - 1
   if last >= 0 {
     highest_thresholds_are_narrowest(layers, sizes, count, thresholds[..last])
-    width_is_share(sizes[last], thresholds[last], count)
     narrower_at_higher(sizes[last], thresholds[last], count, count)
   }
 }
@@ -69,10 +61,7 @@ proof fn shares_agree(problem: search.Problem, layers: [Layer], thresholds: [Pac
     == search.bytes_of(problem, thresholds)
 
   last = thresholds.size - 1
-  if 0 <= last < layers.size {
-    shares_agree(problem, layers, thresholds[..last])
-    width_is_share(problem.items[last].size, thresholds[last], problem.packet_count)
-  }
+  if 0 <= last < layers.size { shares_agree(problem, layers, thresholds[..last]) }
 }
 
 proof fn fits_is_plan(
@@ -87,23 +76,4 @@ proof fn fits_is_plan(
     == search.is_plan(problem, thresholds)
 
   shares_agree(problem, layers, thresholds)
-}
-
-proof fn widths_agree(
-  problem: search.Problem,
-  stripes: [Stripe],
-  thresholds: [PacketCount],
-  size: Int,
-) {
-  require stripes.size == problem.items.size,
-    thresholds.size == stripes.size,
-    0 <= size <= stripes.size
-  require every at, stripe in stripes {
-    stripe.size == problem.items[at].size and stripe.threshold == thresholds[at]
-  }
-
-  claim total_width(stripes[..size], problem.packet_count)
-    == search.bytes_of(problem, thresholds[..size])
-
-  if size > 0 { widths_agree(problem, stripes, thresholds, size - 1) }
 }

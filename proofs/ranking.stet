@@ -20,10 +20,7 @@ proof fn weight_has_two_parts(count: Int, chances: [Int], scale: Int, even_scale
   claim weight_from(count, chances, scale, even_scale)
     == chances[count..].sum() * scale + (chances.size - count) * even_scale
 
-  if count < chances.size {
-    weight_has_two_parts(count + 1, chances, scale, even_scale)
-    prove chances[count..].sum() == chances[count] + chances[count + 1..].sum()
-  }
+  if count < chances.size { weight_has_two_parts(count + 1, chances, scale, even_scale) }
 }
 
 // The whole numbers that a problem was made from.
@@ -63,11 +60,7 @@ proof fn score_has_digits(problem: Problem, scoring: Scoring, thresholds: [Packe
     weight_has_two_parts(threshold, scoring.chances, scoring.scale, scoring.even_scale)
     earlier = rank(thresholds[..last], scoring.worths, scoring.chances)
     prove worth == problem.items[last].worth.value()
-    prove digits.needed == earlier.needed + threshold
     prove digits.even_worth == earlier.even_worth + worth * (count + 1 - threshold)
-    prove digits.worth == earlier.worth + worth * scoring.chances[threshold..].sum()
-    prove 0 <= worth * (count + 1 - threshold) <= worth * count
-    prove scoring.worths[..thresholds.size].sum() == scoring.worths[..last].sum() + worth
     prove problem.at_least[threshold].value()
       == scoring.chances[threshold..].sum() * scoring.scale
         + (count + 1 - threshold) * scoring.even_scale
@@ -118,11 +111,7 @@ proof fn sum_scales(large: [Int], small: [Int], unit: Int, from: Int) {
 
   claim large[from..].sum() == small[from..].sum() * unit
 
-  if from < small.size {
-    sum_scales(large, small, unit, from + 1)
-    prove large[from..].sum() == large[from] + large[from + 1..].sum()
-    prove small[from..].sum() == small[from] + small[from + 1..].sum()
-  }
+  if from < small.size { sum_scales(large, small, unit, from + 1) }
 }
 
 proof fn worth_scales(
@@ -152,7 +141,6 @@ proof fn worth_scales(
       chance_unit,
     )
     sum_scales(chances, small_chances, chance_unit, thresholds[last])
-    prove worths[last] == small_worths[last] * worth_unit
   }
 }
 

@@ -55,7 +55,6 @@ proof fn interpolation_gives_symbol(
     unfold code.has_row(index, row_of(rows, from, code.width))
   }
 
-  unfold is_interpolated(found, known, rows, wanted, code.width)
   prove column(found, lane) == erasure.interpolated(known, values, wanted)
   column_item(found, lane, at)
   lagrange_is_right(terms, known, values, wanted[at])
@@ -92,7 +91,6 @@ proof fn row_is_unique(code: Code, index: u16, a: [u8], b: [u8]) {
   claim a == b
 
   unfold code.has_row(index, a)
-  unfold code.has_row(index, b)
   half = code.width / 2
   is_pair = code.packet_count > 256
   prove every at in 0..code.width { a[at] == b[at] } by {
@@ -141,9 +139,5 @@ proof fn same_rows(a: [u8], b: [u8], count: Int, width: Int) {
 
   claim a == b
 
-  prove every at in 0..a.size { a[at] == b[at] } by {
-    row_is_inside(a, count, at / width, width)
-    row_is_inside(b, count, at / width, width)
-    prove row_of(a, at / width, width)[at % width] == row_of(b, at / width, width)[at % width]
-  }
+  prove every at in 0..a.size { a[at] == b[at] } by { row_is_inside(a, count, at / width, width) }
 }

@@ -53,10 +53,7 @@ proof fn budgets_grow(problem: Problem, size: Int, low: Int, high: Int) {
 
   claim budget(problem, size, low) <= budget(problem, size, high)
 
-  if size < problem.items.size {
-    budgets_grow(problem, size + 1, low, high)
-    narrower_at_higher(problem.items[size].size, low, high, problem.packet_count)
-  }
+  if size < problem.items.size { budgets_grow(problem, size + 1, low, high) }
 }
 
 spec fn covers_rival(
@@ -215,7 +212,6 @@ proof fn merge_makes_frontier(
           == capped_bytes(problem, rival, at + 1, cap - 1)
         prove covers_rival(problem, kept, at + 1, cap - 1, cap, rival)
       } else {
-        prove covers_rival(problem, shorter, at, cap, cap, rival)
         prove problem.at_least[rival[at]].value() <= problem.at_least[cap].value()
         prove score_of(problem, rival[..at + 1])
           <= score_of(problem, rival[..at]) + choice.gain.value()

@@ -37,9 +37,6 @@ proof fn payload_grows(message: Message, index: u16, payload: [u8], more: [u8], 
   } by {
     stripe_is_inside(layout, at, count)
   }
-
-  unfold message.has_payload(index, payload, count)
-  unfold message.has_payload(index, payload + more, count)
 }
 
 proof fn row_is_appended(message: Message, index: u16, before: [u8], after: [u8], at: Int) {
@@ -86,20 +83,6 @@ proof fn is_finished(message: Message, index: u16, started: [u8], bytes: [u8]) {
   prove started + zeros == start + written.payload
   prove bytes == packet.bytes_of(written.header, written.index, written.payload)
   unfold message.has_packet(index, bytes)
-}
-
-proof fn rows_grow(rows: [u8], count: Int, row: [u8]) {
-  require row.size > 0, rows.size == count * row.size
-
-  claim row_of(rows + row, count, row.size) == row
-  claim every at in 0..count {
-    row_of(rows + row, at, row.size) == row_of(rows, at, row.size)
-  } by {
-    row_of_join(rows, count, row, 1, at, row.size)
-  }
-
-  row_of_join(rows, count, row, 1, count, row.size)
-  row_is_inside(row, 1, 0, row.size)
 }
 
 proof fn arrivals_are_enough(message: Message, at: Int, arrivals: [Arrival], rows: [u8]) {

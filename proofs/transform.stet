@@ -37,14 +37,6 @@ spec fn are_values(after: [u8], before: [u8], width: Int, level: Int, block: u16
   }
 }
 
-proof fn half_is_rows(size: Int, width: Int, level: Int) {
-  require width > 0, level > 0, size == span(level) * width
-
-  claim size % 2 == 0 and size / 2 == span(level - 1) * width and size / 2 % width == 0
-
-  prove size == 2 * (span(level - 1) * width)
-}
-
 proof fn halves_are_rows(size: Int, width: Int, level: Int, block: u16) {
   require level > 0, are_rows(size, width, level, block)
 
@@ -56,10 +48,7 @@ proof fn halves_are_rows(size: Int, width: Int, level: Int, block: u16) {
   claim are_rows(size / 2, width, level - 1, 2 * block + 1)
   claim points[block <<% 1] == point(block <<% 1)
 
-  half_is_rows(size, width, level)
   halves_are_blocks(level, block)
-  prove span(level) == 2 * span(level - 1)
-  unfold point(block <<% 1)
 }
 
 proof fn column_halves(rows: [u8], level: Int, lane: Lane) {
@@ -69,8 +58,6 @@ proof fn column_halves(rows: [u8], level: Int, lane: Lane) {
   claim lower(column(rows, lane)) == column(front(rows), lane)
   claim upper(column(rows, lane)) == column(back(rows), lane)
 
-  half_is_rows(rows.size, lane.width, level)
-  prove rows == front(rows) + back(rows)
   columns_join(front(rows), span(level - 1), back(rows), span(level - 1), lane)
 }
 
@@ -95,8 +82,6 @@ proof fn coefficients_join(
 
   halves_are_rows(before.size, width, level, block)
   sum_is_added(back(after), right, left, width)
-  unfold are_coefficients(left, front(before), width, level - 1, left_block)
-  unfold are_coefficients(right, back(before), width, level - 1, left_block ^ 1)
   prove every lane: Lane {
     if lane.suits(width, last_index(level, block)) {
       column(after, lane) == coefficients_of(column(before, lane), level, block)
@@ -106,10 +91,7 @@ proof fn coefficients_join(
     column_halves(after, level, lane)
     added_in_lane(back(after), right, left, 1, lane)
     added_in_lane(front(after), left, back(after), point(left_block), lane)
-    unfold coefficients_of(column(before, lane), level, block)
   }
-
-  unfold are_coefficients(after, before, width, level, block)
 }
 
 proof fn derivatives_join(after: [u8], before: [u8], low: [u8], width: Int, level: Int) {
@@ -120,10 +102,7 @@ proof fn derivatives_join(after: [u8], before: [u8], low: [u8], width: Int, leve
 
   claim has_derivative(after, before, width, level)
 
-  half_is_rows(before.size, width, level)
   sum_is_added(front(after), low, back(before), width)
-  unfold has_derivative(low, front(before), width, level - 1)
-  unfold has_derivative(back(after), back(before), width, level - 1)
   prove every lane: Lane {
     if lane.suits(width, 1) {
       column(after, lane) == plus_derivative(column(before, lane), level)
@@ -131,11 +110,7 @@ proof fn derivatives_join(after: [u8], before: [u8], low: [u8], width: Int, leve
   } by {
     column_halves(before, level, lane)
     column_halves(after, level, lane)
-    added_in_lane(front(after), low, back(before), 1, lane)
-    unfold plus_derivative(column(before, lane), level)
   }
-
-  unfold has_derivative(after, before, width, level)
 }
 
 proof fn values_join(
@@ -159,8 +134,6 @@ proof fn values_join(
 
   halves_are_rows(before.size, width, level, block)
   sum_is_added(right, back(before), left, width)
-  unfold are_values(front(after), left, width, level - 1, left_block)
-  unfold are_values(back(after), right, width, level - 1, left_block ^ 1)
   prove every lane: Lane {
     if lane.suits(width, last_index(level, block)) {
       column(after, lane) == values_of(column(before, lane), level, block)
@@ -169,11 +142,7 @@ proof fn values_join(
     column_halves(before, level, lane)
     column_halves(after, level, lane)
     added_in_lane(left, front(before), back(before), point(left_block), lane)
-    added_in_lane(right, back(before), left, 1, lane)
-    unfold values_of(column(before, lane), level, block)
   }
-
-  unfold are_values(after, before, width, level, block)
 }
 
 proof fn passes_follow(
@@ -194,9 +163,6 @@ proof fn passes_follow(
       has_fraction_sums(column(after, lane), column(before, lane))
     }
   } by {
-    unfold are_coefficients(coefficients, before, width, level, 0)
-    unfold has_derivative(derived, coefficients, width, level)
-    unfold are_values(after, derived, width, level, 0)
     weights = column(before, lane)
     columns.column_size(before, span(level), lane)
     prove column(after, lane)
