@@ -2,6 +2,7 @@
 ## Open questions about the spec
 - **May a plan leave a layer out?** The spec gives every layer a threshold, so every layer is sent, and layers that can't all fit are refused. Leaving the last ones out can be worth more on a poor link, but it would lose data without being asked. A caller who wants that can plan fewer layers and compare the expected worths.
 - **Does the packet size include the header?** Here it does, so that the size can be a link's real limit. The header has the whole plan, and a receiver needs nothing but packets.
+- **Is a very near tie a tie?** Here it isn't. Plans are compared by the exact values of the F64s that were given, so even a gain of 1e-200 in expected worth comes before the rule for ties, and 0.1 + 0.2 isn't 0.3. A tolerance would favor sturdier plans, but would break rule 4. Whole numbers, such as counts from a log, tie just as they do on paper.
 
 ## Rules that must always hold
 1. Any set of packets as large as a layer's threshold restores that layer exactly.
@@ -13,7 +14,7 @@
 
 ## Other rules
 - A worth or a chance may be 0, but not negative, infinite or NaN. Chances that are all 0 are refused.
-- Where plans tie, the one that would do best if every count of packets were equally likely wins. So spare room lowers thresholds, even those of layers that are worth nothing.
+- Where plans tie, the one that would do best if every count of packets were equally likely wins. If they still tie, the one with the lowest sum of thresholds wins. So spare room lowers thresholds, even those of layers that are worth nothing.
 - A threshold is at least 1. A layer may be empty, and a message may have no layers.
 - Room that no stripe uses is filled with zeros.
 - The same layers and plan always give the same packets, so a message that's sent again helps to complete the first copy.

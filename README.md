@@ -59,21 +59,39 @@ These times are for one core of an x86-64 server:
 
 | Layers | Data | Packets | Plan | Encode | Receive |
 |-|-|-|-|-|-|
-| 20 | 189 KB | 256 of 1,400 bytes | 40 ms | 1 ms | 1 ms |
+| 20 | 189 KB | 256 of 1,400 bytes | 20 ms | 1 ms | 1 ms |
 | 10 | 50 MB | 65,535 of 1,400 bytes | 25 ms | 0.5 s | 0.6 s |
-| 8 | 36 MB | 64 of 1 MB | 6 ms | 75 ms | 150 ms |
+| 8 | 36 MB | 64 of 1 MB | 2 ms | 75 ms | 150 ms |
 
-Planning is an exact search, and at worst its time grows with layers × packets × packet size. That shows with many layers in large packets: 50 layers in 256 packets of 65 KB take 6 s, and 1,000 layers in 64 of them take 40 s and 3 GB.
+Planning is an exact search, and at worst its time grows with layers × packets × packet size. That shows with many layers in large packets: 50 layers in 256 packets of 65 KB take 3 to 8 s, depending on the chances, and 1,000 layers in 64 of them take 20 to 70 s and 2 GB. Worths and chances that span hundreds of powers of ten make it several times slower.
 
 ## What's proved
-These hold for every call that returns.
-- An earlier layer never needs more packets than a later one, or more than there are, and a plan's stripes fit its packet size.
-- The search finds the best expected worth among all such plans, and layers are only refused as not fitting if no plan would fit. The search works in whole numbers. Converting your worths and chances to those is only tested, and is designed to cost less than a billionth of the layers' total worth.
-- `encode` returns as many packets as you asked for, each of exactly the size that you asked for. That the rows leave room for the checksum is checked on every call.
-- A receiver has a layer exactly when it has taken as many different packets as that layer's threshold, and `progress` gives exactly how many are missing for the next.
-- A packet that's refused or repeated changes nothing, any other counts as one more, and a layer never changes once it's restored. No bytes can make the packet parser panic.
+proved.stet states the main rules, about the same calls that you make. The proofs assume that memory doesn't run out, and rely on Stet's own libraries.
+
+**Restoring**
+- Give a new receiver any of the packets that `encode` returned, in any order and with any repeats. It takes them all, and has just the layers whose thresholds they reach, each with exactly the bytes that were sent. That covers every step: the field, both ways of working out the erasure code, where the stripes start, and the packet format.
+- `progress` gives exactly how many more different packets unlock the next layer.
+
+**Planning and sending**
+- An earlier layer never needs more packets than a later one, or more than there are, and the plan fits your packet size.
+- No other such plan has a better expected worth, by the exact values of your worths and chances. Of those that tie, none would do better if every count were equally likely, and of those that still tie, none has a lower sum of thresholds.
+- `plan` refuses a request that has a bad number or is past the format's limits. It refuses any other, with a packet size of up to 2^56, only if no plan fits. `:needs_packet_size` then has the smallest size at which one does.
+- `encode` takes any layers of the plan's sizes, and no others. It returns as many packets as you asked for, each of exactly the size that you asked for.
+
+**Bad packets**
+- No bytes can make `Receiver.add` panic, even forged ones, whatever it took before. The proof leaves out running out of stack, and no recursion there has more than 16 levels below its first call.
+- A packet is refused if its checksum is wrong, or if its id, plan or size isn't that of the first one taken.
+- A packet that's refused or repeated changes nothing, any other counts as one more, and a layer never changes once it's restored.
+
+**Where the proofs stop**
+- What they say of `plan` and `encode` holds for the calls that return. That those two never panic is only tested. Each call of `plan` checks that the chance of at least n packets doesn't rise with n, as the search needs.
+- That any call finishes, and how soon, is only tested.
+- A damaged packet is only noticed if its 32-bit checksum or its header shows it, and another message's packet if its 64-bit id or its plan differs. One that gets past those, as a forgery can, may put wrong bytes in the layers that are restored after it.
 
 ## What's only tested
-- That a restored layer has exactly the bytes that were sent. The erasure code is compared with plain polynomial arithmetic. Whole messages are restored from every subset of 8 packets, and from random orders of up to 65,535.
-- That damaged packets and other messages' packets are refused and good ones aren't, and that a forged packet causes no panic after it's parsed.
+- That flipped bits and cut or lengthened packets are refused, and that a message which differs in any one byte gets another id.
+- That the same layers and plan give the same packets, from one release to the next too, and that their spare room is zeros.
+- Which error a bad request or packet gets, apart from `:needs_packet_size`.
 - `expected_worth`, `independent_loss` and `message_id`.
+
+Tests also check the terms that the proofs use. They compare `plan` with every rival plan in whole numbers, for up to 40 layers or 1,000 packets, and the erasure code with plain polynomial arithmetic.
