@@ -13,6 +13,17 @@ test "a plan has each layer's threshold, and the expected worth" {
   expect found.thresholds() == [1, 4] and found.expected_worth == 100.25
 }
 
+test "a layer that's sure to be restored is expected to be worth just its worth" {
+  worth = each(1.0, F64.max_value())
+  count = each(9, 11, 20)
+  chances = [0.0] + List.filled(count, 1.0)
+  expect plan([Layer { bytes: twelve, worth }], count, 99, chances).expected_worth == worth
+}
+
+test "a small chance of a large worth isn't lost from the expected worth" {
+  expect plan(two_layers(1e300, 0.0), 1, 99, [1e300, 1e-300]).expected_worth == 1e-300
+}
+
 test "the chances may be counts, and the worths may be in any unit" {
   unit = each(1.0, 1e-300, 1e300)
   found =
