@@ -15,6 +15,7 @@
 ## Other rules
 - A worth or a chance may be 0, but not negative, infinite or NaN. Chances that are all 0 are refused.
 - Where plans tie, the one that would do best if every count of packets were equally likely wins. If they still tie, the one with the lowest sum of thresholds wins. So spare room lowers thresholds, even those of layers that are worth nothing.
+- `expected_worth` is the F64 nearest to the exact mean, and is infinite only if that mean is too large for an F64.
 - A threshold is at least 1. A layer may be empty, and a message may have no layers.
 - Room that no stripe uses is filled with zeros.
 - The same layers and plan always give the same packets, so a message that's sent again helps to complete the first copy.

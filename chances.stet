@@ -24,7 +24,7 @@ pub fn independent_loss(packet_count: PacketCount, loss: Probability) -> List<F6
 }
 
 // Scales weights so that they add up to 1. They must be finite, none negative and not all 0.
-pub fn shares(weights: [F64]) -> List<F64> {
+fn shares(weights: [F64]) -> List<F64> {
   // Their plain sum could overflow.
   largest = weights.max() else return []
   var total = 0.0

@@ -2,7 +2,6 @@
 
 part proofs/planning
 
-import ./chances as forecast
 import ./layout {
   LayerSize, Layout, PacketCount, Stripe, max_layer_size, max_layers, max_packets,
   narrower_at_higher, overhead, stripe_width,
@@ -165,7 +164,7 @@ pub fn plan(layers: [Layer], packet_count: Int, packet_size: Int, chances: [F64]
   }
 
   count = PacketCount.of(packet_count) else fail :bad_packet_count
-  shares = checked_shares(chances, count)
+  check_chances(chances, count)
   sizes = checked_sizes(layers)
   smallest = overhead(sizes.size) + sizes.sum(size => stripe_width(size, count, count))
   proof highest_thresholds_are_smallest(layers, sizes, count, smallest)
@@ -184,25 +183,13 @@ pub fn plan(layers: [Layer], packet_count: Int, packet_size: Int, chances: [F64]
     fits_is_plan(problem, layers, rival, size)
   }
 
-  Plan { layout, expected_worth: mean_worth(layout, worths, shares) }
+  Plan { layout, expected_worth: ranking.mean_worth(layout.stripes, worths, chances) }
 }
 
-fn mean_worth(layout: Layout, worths: [F64], shares: [F64]) -> F64 {
-  var mean = 0.0, reached = 0.0, lowest = shares.size
-  for at, stripe in reverse layout.stripes {
-    for share in shares[stripe.threshold..lowest] { reached += share }
-    lowest = stripe.threshold
-    mean += worths[at] * reached
-  }
-
-  mean
-}
-
-fn checked_shares(chances: [F64], packet_count: PacketCount) -> List<F64> fails PlanError {
+fn check_chances(chances: [F64], packet_count: PacketCount) fails PlanError {
   if chances.size != packet_count + 1 { fail :wrong_number_of_chances }
   if chances.find_where(chance => not is_weight(chance)) is some(at) { fail :bad_chance(at) }
   if chances.all(chance => chance == 0.0) { fail :all_chances_zero }
-  forecast.shares(chances)
 }
 
 fn checked_sizes(layers: [Layer]) -> List<LayerSize> fails PlanError {

@@ -8,7 +8,7 @@
 part proofs/ranking
 
 import big { Nat }
-import ./layout { LayerSize, PacketCount, max_layers }
+import ./layout { LayerSize, PacketCount, Stripe, max_layers }
 import ./search { Item, Problem, is_ordered, is_plan, score_of }
 import ./weights { exact }
 
@@ -111,6 +111,23 @@ pub fn problem_of(
   }
 
   problem
+}
+
+// Returns the F64 nearest to a plan's exact expected worth, or infinity if that's too large.
+pub fn mean_worth(stripes: [Stripe], worths: [F64], chances: [F64]) -> F64 {
+  require chances.any(chance => chance != 0.0)
+
+  whole_worths = weights.scaled(worths)
+  at_least = at_least_of(weights.scaled(chances).numbers, Nat.from_u64(1), Nat.zero())
+  var sum = Nat.zero()
+  for at, stripe in stripes {
+    sum = sum.add(whole_worths.numbers[at].mul(at_least[stripe.threshold]))
+  }
+
+  // The chances' unit cancels out, and the worths' is 2^(exponent - 1074).
+  dividend = sum.shl(whole_worths.exponent).to_integer()
+  divisor = at_least[0].shl(1_074).to_integer()
+  dividend.divide_to_float(divisor) else F64.infinity()
 }
 
 fn total(numbers: [Nat]) -> Nat {
