@@ -1,3 +1,4 @@
+import codec
 import crc
 import layercast { Layer, Progress, Receiver, independent_loss, message_id, plan }
 import random
@@ -129,6 +130,21 @@ test "a message that differs in any one byte is another message" {
       expect receiver.add(message_of(changed, 6, 25).packets[0]) fails :other_message
     }
   }
+}
+
+test "whoever supplies one layer of a message can't pass it off as another message" {
+  // These bytes were worked out to cancel the first layers' difference in XXH64.
+  chosen = codec.from_hex("0000000000000000000000000000000000803c5729f03b7f0ba4a23c31937d09")
+    else panic("it's hex")
+  first = message_of([copy "Ann: $100.".bytes, List.filled(32, u8(0))], 2, 21)
+  second = message_of([copy "Bob: $999.".bytes, chosen], 2, 21)
+
+  var receiver = Receiver()
+  receiver.add(first.packets[0])
+  receiver.add(second.packets[1]) catch :other_message {}
+  expect receiver.layers.first().map(layer => layer.utf8_lossy()) is none
+  receiver.add(first.packets[1])
+  expect_state(receiver, first, 2)
 }
 
 test "a message that's sent again completes the first copy" {
