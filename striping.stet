@@ -5,7 +5,7 @@
 
 part proofs/striping
 
-import xxh
+import sha256
 import ./erasure
 import ./layout { Layout, stripe_is_inside, stripe_width, total_width }
 import ./packet { Header, Written }
@@ -150,9 +150,10 @@ fn add_rows(edit packets: [List<u8>], rows: [u8], width: Size) {
   for at in 0..packets.size { packets[at].extend(rows[at * width..at * width + width]) }
 }
 
-// A hash of the plan and the data, so that a sender has no ids to keep track of.
+// A hash of the plan and the data, so that a sender has no ids to keep track of. With a weaker
+// hash, whoever supplied a few of the bytes could give a message the id of another.
 fn message_id(layout: Layout, layers: [[u8]]) -> u64 {
-  var hash = xxh.Xxh64.new()
+  var hash = sha256.Sha256.new()
   hash.add(u64(layout.packet_size).be_bytes())
   hash.add(u16(layout.packet_count).be_bytes())
   for stripe in layout.stripes {
@@ -161,7 +162,7 @@ fn message_id(layout: Layout, layers: [[u8]]) -> u64 {
   }
 
   for layer in layers { hash.add(layer) }
-  hash.digest()
+  hash.digest().be64(0) else panic("a digest has 32 bytes")
 }
 
 // A packet that has been received. Its payload starts with its row of each stripe.

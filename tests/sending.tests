@@ -1,5 +1,6 @@
 import codec
-import layercast { Layer, independent_loss, plan }
+import crc
+import layercast { Layer, Receiver, independent_loss, plan }
 import xxh
 
 fn layers_of(texts: [Str]) -> List<Layer> { texts.map(text => Layer { bytes: text, worth: 1.0 }) }
@@ -34,14 +35,36 @@ test "room that no stripe uses is filled with zeros" {
   }
 }
 
-// A sender and a receiver that changed alike would still agree, but not with an earlier release.
-test "the packets stay the same from one release to the next" {
-  (count, digest) =
-    each((5, "2e7c6e48f9c172b4"), (256, "b88dfc8c71e38514"), (600, "e8cd2bc8487aa86b"))
+fn sample_packets(count: Int) -> List<List<u8>> {
   data = List.filled_by(count * 20, at => u8.wrap(at * at / 7))
   layers = [Layer { bytes: data[..count * 3], worth: 1.0 }, Layer { bytes: data, worth: 1.0 }]
-  packets = plan(layers, count, 71, List.filled(count + 1, 1.0)).encode(layers)
-  var hash = xxh.Xxh64.new()
-  for packet in packets { hash.add(packet) }
-  expect hash.digest().hex(16) == digest
+  plan(layers, count, 71, List.filled(count + 1, 1.0)).encode(layers)
+}
+
+// These ids were worked out with Python's hashlib.
+test "an id is the start of the SHA-256 of the plan and the data" {
+  (count, id) = each((5, "3a0fe6e3d8f6b062"), (256, "851319e00e2d35ff"), (600, "9abe708f58951ad2"))
+  expect sample_packets(count).all(packet => codec.hex(packet[1..9]) == id)
+}
+
+fn with_id(packet: [u8], id: u64) -> List<u8> {
+  body = concat([packet[..1], id.be_bytes(), packet[9..packet.size - 4]])
+  body + crc.crc32c(0, body).be_bytes()
+}
+
+// A sender and a receiver that changed alike would still agree, but not with an earlier release.
+test "given their id, the packets are the first release's, and can still be read" {
+  (count, id, digest) = each(
+    (5, u64(0x265d_955f_a35b_b3b4), "2e7c6e48f9c172b4"),
+    (256, u64(0x8d7a_4ce7_226e_db7a), "b88dfc8c71e38514"),
+    (600, u64(0x307b_7dad_3256_99e8), "e8cd2bc8487aa86b"),
+  )
+
+  var hash = xxh.Xxh64.new(), receiver = Receiver()
+  for packet in sample_packets(count).map(packet => with_id(packet, id)) {
+    hash.add(packet)
+    receiver.add(packet)
+  }
+
+  expect hash.digest().hex(16) == digest and receiver.progress() == :complete
 }
