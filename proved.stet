@@ -1,7 +1,7 @@
 // The rules that take several calls to state, proved of the same calls that a user makes.
 
 import ./layercast { Layer, PacketCount, Plan, Receiver }
-import ./planning { fits, is_request, worths_of }
+import ./planning { fits, is_request, is_smallest_size, worths_of }
 import ./ranking { is_no_worse }
 import ./receiving { follows, has_taken }
 import ./striping { Message }
@@ -28,6 +28,32 @@ pub proof fn no_plan_is_better(
     worths_of(layers),
     chances,
   )
+}
+
+// Makes a plan for the layers, and encodes them. The request may be a bad one.
+pub fn send(
+  layers: [Layer],
+  packet_count: Int,
+  packet_size: Int,
+  chances: [F64],
+) -> List<List<u8>> {
+  // The link is never given other packets than were asked for.
+  claim if succeeds {
+    result.size == packet_count and every bytes in result { bytes.size == packet_size }
+  }
+
+  // A bad request is refused. A good one is only refused with the smallest size that would fit.
+  claim is_request(layers, packet_count, chances) or fails
+  claim never fails layercast.WrongSizes
+  claim if is_request(layers, packet_count, chances) and packet_size <= 1 << 56 {
+    succeeds or fails :needs_packet_size(_)
+  }
+
+  claim if fails :needs_packet_size(needed) {
+    needed > packet_size and is_smallest_size(needed, layers, packet_count)
+  }
+
+  layercast.plan(layers, packet_count, packet_size, chances).encode(layers)
 }
 
 // Encodes the layers, and gives a new receiver the packets in `arrivals`. They may be any of them,

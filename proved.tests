@@ -4,3 +4,9 @@ test "a delivery that the proof covers really happens" {
   expect deliver(plan, layers, [3, 3]).progress() == :needs(1)
   expect deliver(plan, layers, [3, 3, 2]).layers.map(layer => layer.utf8_lossy()) == ["ab", "cdefg"]
 }
+
+test "a request is sent as it was asked for, or refused" {
+  layers = [Layer { bytes: "abc", worth: 1.0 }]
+  expect send(layers, 2, 27, [1.0, 1.0, 1.0]).map(packet => packet.size) == [27, 27]
+  expect send(layers, 2, each(0..27), [1.0, 1.0, 1.0]) fails :needs_packet_size(27)
+}
