@@ -27,15 +27,26 @@ pub type Probability = chances.Probability
 // their proportions matter, so counts from a log will do.
 pub fn plan(layers: [Layer], packet_count: Int, packet_size: Int, arrivals: [F64]) -> Plan
     fails PlanError {
+  claim never panics except ["deep recursion"]
+  claim terminates
+
   planning.plan(layers, packet_count, packet_size, arrivals)
 }
 
 // Returns the chances to give `plan` for a link that loses each packet with probability `loss`,
 // whatever happens to the others.
 pub fn independent_loss(packet_count: PacketCount, loss: Probability) -> List<F64> {
+  claim never panics
+  claim terminates
+
   chances.independent_loss(packet_count, loss)
 }
 
 // Returns a number that all the packets of one message share. Where the packets of several messages
 // are mixed, use it to pick each one's Receiver.
-pub fn message_id(bytes: [u8]) -> u64 fails PacketError { packet.parse(bytes).header.id }
+pub fn message_id(bytes: [u8]) -> u64 fails PacketError {
+  claim never panics
+  claim terminates
+
+  packet.parse(bytes).header.id
+}

@@ -36,6 +36,8 @@ WrongSizes is Shown {
 // Returns the packets to send. The layers may be others than the plan was made for, as long as they
 // have the same sizes.
 pub fn Plan.encode(self, layers: [Layer]) -> List<List<u8>> fails WrongSizes {
+  claim never panics except ["deep recursion"]
+  claim terminates
   claim succeeds
     == (layers.size == @layout.stripes.size
       and every at, stripe in @layout.stripes { layers[at].bytes.size == stripe.size })

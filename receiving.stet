@@ -50,6 +50,7 @@ pub fn Receiver.new() -> Receiver {
 pub fn Receiver.add(edit self, bytes: [u8]) fails PacketError {
   // No bytes cause a panic, whatever came before them. Each recursion has at most 16 levels.
   claim never panics except ["deep recursion"]
+  claim terminates
 
   // Each packet of the message is taken, and the layers that it unlocks are the ones sent.
   claim every message: Message {
