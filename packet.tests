@@ -43,6 +43,12 @@ test "a packet with a flipped bit, or with bytes cut off or added, is damaged" {
   }
 }
 
+test "no other format is read as this one" {
+  for byte in 0..256 {
+    if byte != 1 { expect parse(forged(0, u8(byte))) fails :unknown_format }
+  }
+}
+
 test "an impossible header is refused, even with the right checksum" {
   expect parse(forged(0, 2)) fails :unknown_format
   expect parse(forged(10, 0)) fails :damaged     // There are no packets.

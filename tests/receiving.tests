@@ -132,6 +132,15 @@ test "a message that differs in any one byte is another message" {
   }
 }
 
+test "the last byte of a large message is part of its id too" {
+  sizes: List<Size> = each(List.filled(1, 1_100_000), List.filled(300, 1))
+  message = random_message(4, sizes, 1, sizes.sum())
+  var changed = copy message.layers
+  changed[sizes.size - 1][sizes[0] - 1] ^= 1
+  other = message_of(changed, 1, sizes.sum())
+  expect message_id(other.packets[0]) != message_id(message.packets[0])
+}
+
 test "whoever supplies one layer of a message can't pass it off as another message" {
   // These bytes were worked out to cancel the first layers' difference in XXH64.
   chosen = codec.from_hex("0000000000000000000000000000000000803c5729f03b7f0ba4a23c31937d09")
