@@ -1,8 +1,12 @@
 # Notes
 ## Open questions about the spec
-- **May a plan leave a layer out?** The spec gives every layer a threshold, so every layer is sent, and layers that can't all fit are refused. Leaving the last ones out can be worth more on a poor link, but it would lose data without being asked. A caller who wants that can plan fewer layers and compare the expected worths.
+- **May a plan leave a layer out?** The spec gives every layer a threshold, so every layer is sent, and layers that can't all fit are refused. Leaving the last ones out can be worth more on a poor link, but it would lose data without being asked. The gap can be wide: with 16 bytes worth 10 and 120 worth 1, in 8 packets of 48 bytes that each arrive half the time, both layers need all 8 and the plan is worth 0.04. The first alone needs 1, and is worth 9.96. A caller who wants that can plan fewer layers and compare the expected worths.
 - **Does the packet size include the header?** Here it does, so that the size can be a link's real limit. The header has the whole plan, and a receiver needs nothing but packets.
 - **Is a very near tie a tie?** Here it isn't. Plans are compared by the exact values of the F64s that were given, so even a gain of 1e-200 in expected worth comes before the rule for ties, and 0.1 + 0.2 isn't 0.3. A tolerance would favor sturdier plans, but would break rule 4. Whole numbers, such as counts from a log, tie just as they do on paper.
+- **Is rule 6 worth a new packet format?** It rests on a 32-bit checksum and a 64-bit id, which leave two gaps. Closing either would stop old and new code from reading each other's packets, so both are left.
+  - The CRC is stored big-endian, so it misses two patterns of damage to 4 neighboring bytes that span its start, such as XOR with 5d ee 0d 96 from the byte before it. Little-endian would catch them all. Either way, about 1 in 2^32 randomly damaged packets gets through.
+  - Someone who supplies data for two messages, and knows the rest of both, can give them one id in about 2^32 tries. To match a given message takes about 2^64. A 128-bit id would cost 8 more bytes in each packet.
+- **Should a receiver limit its work?** Here it takes any message that the format allows, so 96 MB of forged packets can make it use 4.4 GB. README.md gives the costs, and says to authenticate packets. The alternative is a limit that the caller sets.
 
 ## Rules that must always hold
 1. Any set of packets as large as a layer's threshold restores that layer exactly.

@@ -41,7 +41,7 @@ demo/main.stet is a longer example. Build it with `stet build demo/main.stet -o 
 | Call | What it does |
 |-|-|
 | `plan(layers, packet_count, packet_size, chances)` | Returns the best plan. `chances[n]` is the chance that exactly n packets arrive, for n from 0 to `packet_count`, and counts from a log will do. If the layers can't all fit, it fails with `:needs_packet_size(size)`. |
-| `independent_loss(packet_count, loss)` | Returns the chances for a link that loses each packet independently. |
+| `independent_loss(packet_count, loss)` | Returns the chances for a link that loses each packet independently. It panics unless the count is from 1 to 65,535 and the loss from 0 to 1. |
 | `plan.thresholds()`, `plan.expected_worth` | How many packets each layer needs, and the mean worth of what a receiver will restore. |
 | `plan.encode(layers)` | Returns the packets. A plan serves any layers of the sizes that it was made for. |
 | `receiver.add(packet)` | Takes a packet, in any order. It ignores a repeat, and fails with `:damaged`, `:unknown_format` or `:other_message`. The first good packet decides which message the receiver is for. |
@@ -60,10 +60,12 @@ These times are for one core of an x86-64 server:
 | Layers | Data | Packets | Plan | Encode | Receive |
 |-|-|-|-|-|-|
 | 20 | 189 KB | 256 of 1,400 bytes | 20 ms | 1 ms | 1 ms |
-| 10 | 50 MB | 65,535 of 1,400 bytes | 25 ms | 0.5 s | 0.6 s |
-| 8 | 36 MB | 64 of 1 MB | 2 ms | 75 ms | 150 ms |
+| 10 | 50 MB | 65,535 of 1,400 bytes | 30 ms | 0.5 s | 0.6 s |
+| 8 | 36 MB | 64 of 1 MB | 2 ms | 100 ms | 150 ms |
 
 Planning is an exact search, and at worst its time grows with layers × packets × packet size. That shows with many layers in large packets: 50 layers in 256 packets of 65 KB take 3 to 8 s, depending on the chances, and 1,000 layers in 64 of them take 20 to 70 s and 2 GB. Worths and chances that span hundreds of powers of ten make it several times slower.
+
+The call of `add` that unlocks a layer does all the work of restoring it. That can take as much time and memory as the whole message calls for, even when few of its packets have arrived. From 1,500 of 65,535 packets, a layer that fills them takes about 45 times the memory that was received: 100 MB and 0.3 s with packets of 1,400 bytes, and 4.4 GB and 20 s with 64 KB. A tiny layer can take 10 ms.
 
 ## What's proved
 proved.stet states the main rules, about the same calls that you make. The proofs assume that memory doesn't run out, and rely on Stet's own libraries.
@@ -78,20 +80,22 @@ proved.stet states the main rules, about the same calls that you make. The proof
 - `plan` refuses a request that has a bad number or is past the format's limits. It refuses any other, with a packet size of up to 2^56, only if no plan fits. `:needs_packet_size` then has the smallest size at which one does.
 - `encode` takes any layers of the plan's sizes, and no others. It returns as many packets as you asked for, each of exactly the size that you asked for.
 
+**No crashes or endless loops**
+- `plan`, `encode`, `Receiver.add` and `message_id` finish, and never panic, whatever you give them. That includes forged packets, whatever a receiver took before. The same goes for `independent_loss`, within its ranges.
+
 **Bad packets**
-- No bytes can make `Receiver.add` panic, even forged ones, whatever it took before. The proof leaves out running out of stack, and no recursion there has more than 16 levels below its first call.
 - A packet is refused if its checksum is wrong, or if its id, plan or size isn't that of the first one taken.
 - A packet that's refused or repeated changes nothing, any other counts as one more, and a layer never changes once it's restored.
 
 **Where the proofs stop**
-- What they say of `plan` and `encode` holds for the calls that return. That those two never panic is only tested. Each call of `plan` checks that the chance of at least n packets doesn't rise with n, as the search needs.
-- That any call finishes, and how soon, is only tested.
+- They leave out running out of stack. This package's recursions have at most 16 levels below their first call, and `plan` also uses those of Stet's big integers.
+- How long a call takes, and how much memory, is only measured.
 - A damaged packet is only noticed if its 32-bit checksum or its header shows it, and another message's packet if its 64-bit id or its plan differs. One that gets past those, as a forgery can, may put wrong bytes in the layers that are restored after it.
 
 ## What's only tested
-- That flipped bits and cut or lengthened packets are refused, and that a message which differs in any one byte gets another id.
-- That the same layers and plan give the same packets, from one release to the next too, and that their spare room is zeros.
+- That flipped bits and cut or lengthened packets are refused, that an id is the first 64 bits of a SHA-256 of the plan and the data, and that a message which differs in one byte gets another.
+- That the same layers and plan give the same packets, that the packets of earlier versions can still be read, and that their spare room is zeros.
 - Which error a bad request or packet gets, apart from `:needs_packet_size`.
-- `expected_worth`, `independent_loss` and `message_id`.
+- The values of `expected_worth`, `independent_loss` and `message_id`.
 
 Tests also check the terms that the proofs use. They compare `plan` with every rival plan in whole numbers, for up to 40 layers or 1,000 packets, and the erasure code with plain polynomial arithmetic.
