@@ -17,6 +17,7 @@ pub data Layer { bytes: [u8], worth: F64 }
 pub type Plan {
   layout: Layout,
   pub readonly expected_worth: F64,  // The mean worth of the layers that a receiver will restore.
+  pub readonly layer_chances: List<F64>,  // For each layer, the chance that it will be restored.
 }
 
 // How many packets each layer needs.
@@ -177,7 +178,7 @@ pub fn plan(layers: [Layer], packet_count: Int, packet_size: Int, chances: [F64]
   problem = ranking.problem_of(sizes, worths, chances, count, size - overhead(sizes.size))
   proof fits_is_plan(problem, layers, layers.map(_ => count), size)
   layout = best_layout(problem, size)
-  spec found: List<PacketCount> = layout.stripes.map(stripe => stripe.threshold)
+  found: List<PacketCount> = layout.stripes.map(stripe => stripe.threshold)
   proof fits_is_plan(problem, layers, found, size)
   prove every rival: List<PacketCount> {
     if fits(rival, layers, count, size) { ranking.is_no_worse(found, rival, worths, chances) }
@@ -185,7 +186,12 @@ pub fn plan(layers: [Layer], packet_count: Int, packet_size: Int, chances: [F64]
     fits_is_plan(problem, layers, rival, size)
   }
 
-  Plan { layout, expected_worth: ranking.mean_worth(layout.stripes, worths, chances) }
+  forecast = ranking.Forecast(worths, chances)
+  Plan {
+    layout,
+    expected_worth: forecast.mean_worth(found),
+    layer_chances: forecast.layer_chances(found),
+  }
 }
 
 fn check_chances(chances: [F64], packet_count: PacketCount) fails PlanError {

@@ -1,4 +1,5 @@
-// Compares `expected_worth` with the exact mean, by a model that multiplies and never divides.
+// Compares `expected_worth` and `layer_chances` with their exact values, by a model that multiplies
+// and never divides.
 
 import big { Nat }
 import layercast { Layer, plan }
@@ -12,6 +13,20 @@ fn units(number: F64) -> Nat {
   Nat.from_u64(fraction + (1 << 52)).shl(exponent - 1)
 }
 
+// The exact quotient, which is in those units, isn't past halfway to either of the F64's neighbors.
+fn expect_the_quotient(found: F64, dividend: Nat, divisor: Nat) {
+  expect found >= 0.0
+  if found > 0.0 {
+    below = F64.from_bits(found.bits() - 1)
+    expect units(found).add(units(below)).mul(divisor).compare(dividend.shl(1)) <= 0
+  }
+
+  if found.is_finite() {
+    above = F64.from_bits(found.bits() + 1)
+    expect units(found).add(units(above)).mul(divisor).compare(dividend.shl(1)) >= 0
+  }
+}
+
 fn expect_the_nearest(layers: [Layer], packet_size: Int, chances: [F64]) {
   found = plan(layers, chances.size - 1, packet_size, chances)
   thresholds = found.thresholds()
@@ -23,17 +38,12 @@ fn expect_the_nearest(layers: [Layer], packet_size: Int, chances: [F64]) {
     }
   }
 
-  // The exact mean is `worth / all_chances`. It isn't past halfway to either neighbor.
-  mean = found.expected_worth
-  expect mean >= 0.0
-  if mean > 0.0 {
-    below = F64.from_bits(mean.bits() - 1)
-    expect units(mean).add(units(below)).mul(all_chances).compare(worth.shl(1)) <= 0
-  }
-
-  if mean.is_finite() {
-    above = F64.from_bits(mean.bits() + 1)
-    expect units(mean).add(units(above)).mul(all_chances).compare(worth.shl(1)) >= 0
+  expect_the_quotient(found.expected_worth, worth, all_chances)
+  expect found.layer_chances.size == layers.size
+  for at, threshold in thresholds {
+    var enough = Nat.zero()
+    for chance in chances[threshold..] { enough = enough.add(units(chance)) }
+    expect_the_quotient(found.layer_chances[at], enough.mul(units(1.0)), all_chances)
   }
 }
 
@@ -50,7 +60,9 @@ fn random_weight(edit rng: random.Rng, magnitude: Magnitude) -> F64 {
   F64.from_bits(u64((exponent << 52) + 1 + rng.below((1 << 52) - 1)))
 }
 
-test "the expected worth is the F64 nearest to the exact mean" (seed: u64) {
+test "the expected worth and each layer's chance are the F64s nearest to the exact ones" (
+  seed: u64,
+) {
   var rng = random.new(seed)
   for of_worths in Magnitude.all {
     for of_chances in Magnitude.all {

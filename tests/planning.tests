@@ -8,9 +8,10 @@ fn two_layers(first: F64, second: F64) -> List<Layer> {
   [Layer { bytes: twelve, worth: first }, Layer { bytes: twelve, worth: second }]
 }
 
-test "a plan has each layer's threshold, and the expected worth" {
+test "a plan has each layer's threshold and chance, and the expected worth" {
   found = plan(two_layers(100.0, 1.0), 4, two_layer_overhead + 15, [0.0, 0.25, 0.25, 0.25, 0.25])
   expect found.thresholds() == [1, 4] and found.expected_worth == 100.25
+  expect found.layer_chances == [1.0, 0.25]
 }
 
 test "a layer that's sure to be restored is expected to be worth just its worth" {
