@@ -7,6 +7,7 @@ pub const max_layers = 65_535
 pub const max_layer_size = 0xffff_ffff
 
 pub type PacketCount = Int where 1 <= it <= max_packets
+pub type LayerCount = Int where 0 <= it <= max_layers
 pub type LayerSize = Int where 0 <= it <= max_layer_size
 
 // The erasure code needs a different symbol for each packet, so a byte is enough for up to 256.
@@ -37,7 +38,9 @@ pub proof fn narrower_at_higher(
 }
 
 // The bytes of a packet that no stripe can use: its header and its checksum.
-pub fn overhead(layer_count: Size) -> Int { 19 + 6 * layer_count }
+pub fn overhead(sent: Size, left_out: Size) -> Int {
+  6 * sent + if left_out == 0 { 19 } else { 21 }
+}
 
 pub data Stripe { size: LayerSize, threshold: PacketCount }
 
@@ -46,20 +49,21 @@ pub type Layout {
   pub readonly packet_count: PacketCount,
   pub readonly packet_size: Size,
   pub readonly stripes: List<Stripe>,
-  pub readonly offsets: List<Int>,  // Where each stripe starts, after the header.
+  pub readonly offsets: List<Int>,    // Where each stripe starts, after the header.
+  pub readonly left_out: LayerCount,  // How many more layers were offered, and have no stripe.
 }
   // An earlier layer never needs more packets than a later one, or more than there are.
   claim every at, stripe in @stripes {
     stripe.threshold <= @packet_count
       and every earlier in 0..at { @stripes[earlier].threshold <= stripe.threshold }
   }
-  claim overhead(@stripes.size) + total_width(@stripes, @packet_count) <= @packet_size
-  claim @stripes.size <= max_layers and @offsets.size == @stripes.size
+  claim overhead(@stripes.size, @left_out) + total_width(@stripes, @packet_count) <= @packet_size
+  claim @stripes.size + @left_out <= max_layers and @offsets.size == @stripes.size
   // Each stripe starts where the one before it ends.
   claim every at, offset in @offsets { offset == total_width(@stripes[..at], @packet_count) }
 
 // The bytes of each packet between its header and its checksum.
-pub spec fn Layout.payload_size(self) -> Int { @packet_size - overhead(@stripes.size) }
+pub spec fn Layout.payload_size(self) -> Int { @packet_size - overhead(@stripes.size, @left_out) }
 
 pub spec fn Layout.width(self, at: Int) -> Int {
   stripe = @stripes.get(at) else return 0
@@ -81,30 +85,38 @@ pub spec fn total_width(stripes: [Stripe], packet_count: PacketCount) -> Int {
   stripes.sum(stripe => stripe_width(stripe.size, stripe.threshold, packet_count))
 }
 
-pub spec fn is_layout(packet_count: PacketCount, packet_size: Size, stripes: [Stripe]) -> Bool {
-  stripes.size <= max_layers
+pub spec fn is_layout(
+  packet_count: PacketCount,
+  packet_size: Size,
+  stripes: [Stripe],
+  left_out: LayerCount,
+) -> Bool {
+  stripes.size + left_out <= max_layers
     and (every at, stripe in stripes {
       stripe.threshold <= packet_count
         and every earlier in 0..at { stripes[earlier].threshold <= stripe.threshold }
     })
-    and overhead(stripes.size) + total_width(stripes, packet_count) <= packet_size
+    and overhead(stripes.size, left_out) + total_width(stripes, packet_count) <= packet_size
 }
 
-// Returns none unless the thresholds are in order and within reach, and the stripes fit.
+// Returns none unless the thresholds are in order and within reach, the stripes fit, and there
+// aren't too many layers.
 pub fn Layout.of(
   packet_count: PacketCount,
   packet_size: Size,
   take stripes: List<Stripe>,
+  left_out: LayerCount,
 ) -> Layout? {
   claim if result is some(layout) {
     layout.packet_count == packet_count
       and layout.packet_size == packet_size
       and layout.stripes == old stripes
+      and layout.left_out == left_out
   }
 
-  claim (result is not none) == is_layout(packet_count, packet_size, old stripes)
+  claim (result is not none) == is_layout(packet_count, packet_size, old stripes, left_out)
 
-  if stripes.size > max_layers { return none }
+  if stripes.size + left_out > max_layers { return none }
 
   var offsets = List<Int>(), used = 0, lowest = 1
   for at, stripe in stripes {
@@ -121,6 +133,6 @@ pub fn Layout.of(
     used += stripe_width(stripe.size, stripe.threshold, packet_count)
   }
 
-  if overhead(stripes.size) + used > packet_size { return none }
-  Layout { packet_count, packet_size, stripes, offsets }
+  if overhead(stripes.size, left_out) + used > packet_size { return none }
+  Layout { packet_count, packet_size, stripes, offsets, left_out }
 }

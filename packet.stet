@@ -1,11 +1,12 @@
 // A packet's bytes. Numbers are big-endian.
 //
-//     1 byte    the format, which is 1
+//     1 byte    the format, which is 1 for a whole message, and 2 for one that's cut short
 //     8 bytes   the message's id
 //     2 bytes   the number of packets
-//     2 bytes   the number of layers
-//     6 bytes   for each layer: its size in 4 bytes, and its threshold in 2
+//     2 bytes   the number of layers that are sent
+//     6 bytes   for each of those: its size in 4 bytes, and its threshold in 2
 //     2 bytes   this packet's index, from 0
+//     2 bytes   only in format 2: the number of layers that are left out, which is at least 1
 //     ...       this packet's row of each layer's stripe, and then zeros
 //     4 bytes   the CRC-32C of all the rest
 
@@ -13,9 +14,10 @@ part proofs/packet
 
 import crc
 import cursor
-import ./layout { Layout, PacketCount, Stripe }
+import ./layout { LayerCount, Layout, PacketCount, Stripe }
 
-const format: u8 = 1
+const whole_format: u8 = 1
+const cut_short_format: u8 = 2
 const checksum_size = 4
 
 // What all the packets of one message have in common.
@@ -45,9 +47,10 @@ pub spec fn sealed(body: [u8]) -> [u8] { body + big_endian_bytes(crc.crc32c_of(0
 pub spec fn header_bytes(header: Header, index: u16) -> [u8] {
   opaque
 
-  claim result.size == 15 + 6 * header.layout.stripes.size
+  claim result.size
+    == 6 * header.layout.stripes.size + if header.layout.left_out == 0 { 15 } else { 17 }
 
-  [format] + fields_bytes(header, index)
+  [format_of(header.layout)] + fields_bytes(header, index)
 }
 
 spec fn fields_bytes(header: Header, index: u16) -> [u8] {
@@ -56,6 +59,7 @@ spec fn fields_bytes(header: Header, index: u16) -> [u8] {
     + big_endian_bytes(header.layout.stripes.size, 2)
     + stripes_bytes(header.layout.stripes)
     + big_endian_bytes(index, 2)
+    + if header.layout.left_out == 0 { [] } else { big_endian_bytes(header.layout.left_out, 2) }
 }
 
 spec fn stripes_bytes(stripes: [Stripe]) -> [u8] {
@@ -72,17 +76,22 @@ pub spec fn is_well_formed(layout: Layout, index: u16, payload: [u8]) -> Bool {
   index < layout.packet_count and payload.size == layout.payload_size()
 }
 
-// Returns a packet as far as its index. Add its rows, and then call `finish`.
+fn format_of(layout: Layout) -> u8 {
+  if layout.left_out == 0 { whole_format } else { cut_short_format }
+}
+
+// Returns a packet as far as its payload. Add its rows, and then call `finish`.
 pub fn start(header: Header, index: u16) -> List<u8> {
   claim result == header_bytes(header, index)
 
-  var bytes: List<u8> = [format]
+  var bytes: List<u8> = [format_of(header.layout)]
   bytes.reserve(header.layout.packet_size)
   bytes.put_be64(header.id)
   bytes.put_be16(u16(header.layout.packet_count))
   bytes.put_be16(u16(header.layout.stripes.size))
   put_stripes(edit bytes, header.layout.stripes)
   bytes.put_be16(index)
+  if header.layout.left_out > 0 { bytes.put_be16(u16(header.layout.left_out)) }
   bytes
 }
 
@@ -142,20 +151,23 @@ pub fn parse(bytes: [u8]) -> Packet fails PacketError {
   if bytes.size <= checksum_size { fail :damaged }
   body = bytes[..bytes.size - checksum_size]
   if bytes.be32(body.size) != crc.crc32c(0, body) { fail :damaged }
-  if body[0] != format { fail :unknown_format }
+  format = body[0]
+  if format != whole_format and format != cut_short_format { fail :unknown_format }
 
-  parse_fields(body[1..], bytes.size) catch cursor.Error(_) { fail :damaged }
+  parse_fields(format, body[1..], bytes.size) catch cursor.Error(_) { fail :damaged }
 }
 
 // Anyone can make a checksum match, so nothing here is taken on trust.
-fn parse_fields(fields: [u8], packet_size: Size) -> Packet {
+fn parse_fields(format: u8, fields: [u8], packet_size: Size) -> Packet {
   claim never panics
   claim if succeeds and packet_size == fields.size + 5 {
     is_well_formed(result.header.layout, result.index, result.payload)
   }
 
   claim every written: Written {
-    if has_fields(fields, written) and packet_size == written.header.layout.packet_size {
+    if format == format_of(written.header.layout)
+        and has_fields(fields, written)
+        and packet_size == written.header.layout.packet_size {
       succeeds and written.is_read_as(result)
     }
   }
@@ -167,7 +179,9 @@ fn parse_fields(fields: [u8], packet_size: Size) -> Packet {
   stripes = read_stripes(edit input, stripe_count)
   index = input.be16()
   if index >= packet_count { fail PacketError.damaged }
-  layout = Layout.of(packet_count, packet_size, stripes) else fail PacketError.damaged
+  left_out: LayerCount = if format == cut_short_format { input.be16() } else { 0 }
+  layout = Layout.of(packet_count, packet_size, stripes, left_out) else fail PacketError.damaged
+  if format != format_of(layout) { fail PacketError.damaged }
 
   Packet { header: Header { id, layout }, index, payload: input.rest }
 }

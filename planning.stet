@@ -169,13 +169,13 @@ pub fn plan(layers: [Layer], packet_count: Int, packet_size: Int, chances: [F64]
   count = PacketCount.of(packet_count) else fail :bad_packet_count
   check_chances(chances, count)
   sizes = checked_sizes(layers)
-  smallest = overhead(sizes.size) + sizes.sum(size => stripe_width(size, count, count))
+  smallest = overhead(sizes.size, 0) + sizes.sum(size => stripe_width(size, count, count))
   proof highest_thresholds_are_smallest(layers, sizes, count, smallest)
   if packet_size < smallest { fail :needs_packet_size(smallest) }
 
   size = Size.of(packet_size) else fail :packet_too_large
   worths = layers.map(layer => layer.worth)
-  problem = ranking.problem_of(sizes, worths, chances, count, size - overhead(sizes.size))
+  problem = ranking.problem_of(sizes, worths, chances, count, size - overhead(sizes.size, 0))
   proof fits_is_plan(problem, layers, layers.map(_ => count), size)
   layout = best_layout(problem, size)
   found: List<PacketCount> = layout.stripes.map(stripe => stripe.threshold)
@@ -217,7 +217,7 @@ fn checked_sizes(layers: [Layer]) -> List<LayerSize> fails PlanError {
 }
 
 fn best_layout(problem: search.Problem, packet_size: Size) -> Layout {
-  proved require overhead(problem.items.size) + problem.room == packet_size
+  proved require overhead(problem.items.size, 0) + problem.room == packet_size
   proved require any some_plan: List<PacketCount> { search.is_plan(problem, some_plan) }
   claim result.packet_count == problem.packet_count and result.packet_size == packet_size
   claim result.stripes.size == problem.items.size
@@ -238,7 +238,7 @@ fn best_layout(problem: search.Problem, packet_size: Size) -> Layout {
     threshold: thresholds[at],
   })
 
-  layout = Layout.of(problem.packet_count, packet_size, stripes)
+  layout = Layout.of(problem.packet_count, packet_size, stripes, 0)
   prove layout is not none  // The check in `Layout.of` always passes.
   layout else panic("the search's thresholds are in order, and fit")
 }

@@ -82,6 +82,7 @@ pub fn deliver(plan: Plan, layers: [Layer], arrivals: [u16]) -> Receiver {
       :no_packets => count == 0
       :needs(more) => count + more == thresholds.get(result.layers.size)
       :complete => result.layers.size == layers.size
+      :cut_short(left_out) => left_out > 0 and result.layers.size == thresholds.size
     }
   }
 

@@ -4,9 +4,10 @@ import ./packet { Header, PacketError }
 import ./striping { Arrival, Message, are_arrivals }
 
 pub type Progress =
-  | no_packets  // The thresholds are unknown until a packet arrives.
-  | needs(Int)  // Any so many more packets will unlock the next layer.
-  | complete
+  | no_packets      // The thresholds are unknown until a packet arrives.
+  | needs(Int)      // Any so many more packets will unlock the next layer.
+  | complete        // Every layer that the sender offered has been restored.
+  | cut_short(Int)  // Every layer that was sent has been restored, but so many were left out.
 
 pub type Receiver {
   header: Header?,
@@ -121,10 +122,20 @@ pub fn Receiver.add(edit self, bytes: [u8]) fails PacketError {
 // The number of different packets that have been taken.
 pub fn Receiver.packets_received(self) -> Size { @seen.size }
 
+// How many layers the message has in its packets. That's unknown until one has been taken.
+pub fn Receiver.layers_sent(self) -> Size? { @header?.layout.stripes.size }
+
+// How many more layers the sender offered, and didn't send. That's unknown until then too.
+pub fn Receiver.layers_left_out(self) -> Size? { @header?.layout.left_out }
+
 pub fn Receiver.progress(self) -> Progress {
   claim (result is :no_packets) == (@header is none)
   claim if @header is some(header) {
-    (result is :complete) == (@layers.size == header.layout.stripes.size)
+    (result is :complete) == (@layers.size == header.layout.stripes.size + header.layout.left_out)
+  }
+
+  claim if result is :cut_short(left_out) and @header is some(header) {
+    @layers.size == header.layout.stripes.size and left_out == header.layout.left_out
   }
 
   claim if result is :needs(more) and @header is some(header) {
@@ -132,6 +143,9 @@ pub fn Receiver.progress(self) -> Progress {
   }
 
   header = @header else return :no_packets
-  next = header.layout.stripes.get(@layers.size) else return :complete
-  :needs(next.threshold - @seen.size)
+  if header.layout.stripes.get(@layers.size) is some(next) {
+    return :needs(next.threshold - @seen.size)
+  }
+
+  if header.layout.left_out == 0 { :complete } else { :cut_short(header.layout.left_out) }
 }

@@ -162,6 +162,9 @@ fn message_id(layout: Layout, layers: [[u8]]) -> u64 {
   }
 
   for layer in layers { hash.add(layer) }
+
+  // These 2 bytes can't be mistaken for one more layer, which would add at least 6.
+  if layout.left_out > 0 { hash.add(u16(layout.left_out).be_bytes()) }
   hash.digest().be64(0) else panic("a digest has 32 bytes")
 }
 

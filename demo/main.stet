@@ -41,5 +41,6 @@ fn outlook(receiver: Receiver) -> Text {
     :no_packets => "Nothing has arrived."
     :needs(count) => "Layer {receiver.layers.size + 1} needs {count} more."
     :complete => "The report is complete."
+    :cut_short(count) => "The report was cut short, with {count} left out."
   }
 }

@@ -17,20 +17,22 @@ spec fn has_stripes(bytes: [u8], stripes: [Stripe]) -> Bool {
 spec fn has_fields(fields: [u8], written: Written) -> Bool {
   layout = written.header.layout
   index_at = 12 + 6 * layout.stripes.size
-  index_at + 2 <= fields.size
+  payload_at = index_at + if layout.left_out == 0 { 2 } else { 4 }
+  payload_at <= fields.size
     and number_at(fields, 0, 8) == written.header.id
     and number_at(fields, 8, 2) == layout.packet_count
     and number_at(fields, 10, 2) == layout.stripes.size
     and has_stripes(fields[12..], layout.stripes)
     and number_at(fields, index_at, 2) == written.index
-    and fields[index_at + 2..] == written.payload
+    and (layout.left_out == 0 or number_at(fields, index_at + 2, 2) == layout.left_out)
+    and fields[payload_at..] == written.payload
 }
 
 spec fn is_framed(bytes: [u8], written: Written) -> Bool {
   end = bytes.size - 4
   bytes.size == written.header.layout.packet_size
     and end > 0
-    and bytes[0] == format
+    and bytes[0] == format_of(written.header.layout)
     and bytes.be32(end) == crc.crc32c_of(0, bytes[..end])
     and has_fields(bytes[..end][1..], written)
 }

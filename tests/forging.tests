@@ -4,7 +4,7 @@ import crc
 import layercast { Layer, Receiver, plan }
 import random
 
-data Forgery { packet_count: Int, sizes: List<Int>, thresholds: List<Int> }
+data Forgery { packet_count: Int, sizes: List<Int>, thresholds: List<Int>, left_out: Int = 0 }
 
 fn sealed(take body: List<u8>) -> List<u8> {
   checksum = crc.crc32c(0, body)
@@ -19,7 +19,7 @@ fn Forgery.payload_size(self) -> Int {
 }
 
 fn Forgery.packet(self, index: Int, payload_size: Int, edit rng: random.Rng) -> List<u8> {
-  var bytes: List<u8> = [1]
+  var bytes: List<u8> = [if @left_out == 0 { 1 } else { 2 }]
   bytes.put_be64(7)
   bytes.put_be16(u16(@packet_count))
   bytes.put_be16(u16(@sizes.size))
@@ -29,15 +29,17 @@ fn Forgery.packet(self, index: Int, payload_size: Int, edit rng: random.Rng) -> 
   }
 
   bytes.put_be16(u16(index))
+  if @left_out > 0 { bytes.put_be16(u16(@left_out)) }
   sealed(bytes + List.filled_by(payload_size, _ => u8(rng.below(256))))
 }
 
-test "a made-up message of any shape is read as its header says" (seed: u64) {
+test "a made-up message of any shape is read as its header says" (seed: u64, is_cut_short: Bool) {
   var rng = random.new(seed)
   for packet_count in [1, 2, 9, 255, 256, 257, 1_000, 65_535] {
     sizes = List.filled_by(1 + rng.below(4), _ => rng.below(3) * rng.below(500))
     thresholds = sizes.map(_ => 1 + rng.below(min(packet_count, 80))).sorted()
-    forgery = Forgery { packet_count, sizes, thresholds }
+    left_out = if is_cut_short { 1 + rng.below(65_000) } else { 0 }
+    forgery = Forgery { packet_count, sizes, thresholds, left_out }
     needed = forgery.payload_size()
     payload_size = needed + rng.below(2)
 
@@ -48,10 +50,15 @@ test "a made-up message of any shape is read as its header says" (seed: u64) {
       seen.add(index)
       due = thresholds.count(threshold => threshold <= seen.size)
       expect receiver.layers.map(layer => layer.size) == sizes[..due]
+      expect receiver.layers_sent() == sizes.size and receiver.layers_left_out() == left_out
+      expect (receiver.progress() == :complete) == (due == sizes.size and not is_cut_short)
+      expect (receiver.progress() == :cut_short(left_out)) == (due == sizes.size and is_cut_short)
     }
 
     expect receiver.add(forgery.packet(packet_count, payload_size, edit rng)) fails :damaged
     expect receiver.add(forgery.packet(0, payload_size + 1, edit rng)) fails :other_message
+    other = Forgery { ..forgery, left_out: left_out + 1 }
+    expect receiver.add(other.packet(0, payload_size, edit rng)) fails :other_message
     if needed > 0 {
       expect receiver.add(forgery.packet(0, needed - 1, edit rng)) fails :damaged
     }
