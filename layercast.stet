@@ -30,7 +30,25 @@ pub fn plan(layers: [Layer], packet_count: Int, packet_size: Int, arrivals: [F64
   claim never panics except ["deep recursion"]
   claim terminates
 
-  planning.plan(layers, packet_count, packet_size, arrivals)
+  planning.plan(layers, packet_count, packet_size, arrivals, layers.size)
+}
+
+// Like `plan`, but it also decides how many of the leading layers to send. It sends at least the
+// first `required`, and only leaves out later ones if they don't fit, or the expected worth is
+// better without them.
+//
+// If any are left out, 21 bytes of each packet and 6 more for each layer that's sent aren't data.
+pub fn plan_leading(
+  layers: [Layer],
+  packet_count: Int,
+  packet_size: Int,
+  arrivals: [F64],
+  required: Int,
+) -> Plan fails PlanError {
+  claim never panics except ["deep recursion"]
+  claim terminates
+
+  planning.plan(layers, packet_count, packet_size, arrivals, required)
 }
 
 // Returns the chances to give `plan` for a link that loses each packet with probability `loss`,

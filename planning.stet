@@ -6,7 +6,7 @@ import ./layout {
   LayerSize, Layout, PacketCount, Stripe, max_layer_size, max_layers, max_packets,
   narrower_at_higher, overhead, stripe_width,
 }
-import ./ranking
+import ./ranking { Forecast, is_no_worse }
 import ./search
 import ./striping
 import ./weights { is_weight }
@@ -16,11 +16,18 @@ pub data Layer { bytes: [u8], worth: F64 }
 
 pub type Plan {
   layout: Layout,
+  sizes: List<LayerSize>,  // Of all the layers that were offered.
   pub readonly expected_worth: F64,  // The mean worth of the layers that a receiver will restore.
-  pub readonly layer_chances: List<F64>,  // For each layer, the chance that it will be restored.
+  pub readonly layer_chances: List<F64>,  // Each offered layer's chance of being restored.
 }
+  // The stripes are those of the leading layers, and the rest are left out.
+  claim @layout.stripes.size + @layout.left_out == @sizes.size
+    and every at, stripe in @layout.stripes { stripe.size == @sizes[at] }
 
-// How many packets each layer needs.
+// How many of the last layers aren't sent.
+pub fn Plan.layers_left_out(self) -> Size { @layout.left_out }
+
+// How many packets each layer that's sent needs.
 pub fn Plan.thresholds(self) -> List<Int> {
   claim result.size == @layout.stripes.size and result.is_sorted()
   claim every at, threshold in result { threshold == @layout.stripes[at].threshold }
@@ -35,13 +42,12 @@ WrongSizes is Shown {
 }
 
 // Returns the packets to send. The layers may be others than the plan was made for, as long as they
-// have the same sizes.
+// have the same sizes. That includes those that are left out, though their bytes aren't read.
 pub fn Plan.encode(self, layers: [Layer]) -> List<List<u8>> fails WrongSizes {
   claim never panics except ["deep recursion"]
   claim terminates
   claim succeeds
-    == (layers.size == @layout.stripes.size
-      and every at, stripe in @layout.stripes { layers[at].bytes.size == stripe.size })
+    == (layers.size == @sizes.size and every at, size in @sizes { layers[at].bytes.size == size })
   claim if succeeds {
     result.size == @layout.packet_count
       and every bytes in result { bytes.size == @layout.packet_size }
@@ -53,17 +59,18 @@ pub fn Plan.encode(self, layers: [Layer]) -> List<List<u8>> fails WrongSizes {
     }
   }
 
-  if layers.size != @layout.stripes.size { fail WrongSizes {} }
-  for at, stripe in @layout.stripes {
-    if layers[at].bytes.size != stripe.size { fail WrongSizes {} }
+  if layers.size != @sizes.size { fail WrongSizes {} }
+  for at, size in @sizes {
+    if layers[at].bytes.size != size { fail WrongSizes {} }
   }
 
-  striping.encode(@layout, layers.map(layer => layer.bytes))
+  striping.encode(@layout, layers[..@layout.stripes.size].map(layer => layer.bytes))
 }
 
-// Whether the message is these layers, with this plan in its header.
+// Whether the message has this plan in its header, and the leading layers that the plan sends.
 pub spec fn is_message_of(message: striping.Message, found: Plan, layers: [Layer]) -> Bool {
-  message.header.layout == found.layout and message.layers == layers.map(layer => layer.bytes)
+  message.header.layout == found.layout
+    and message.layers == layers.first_items(found.layout.stripes.size).map(layer => layer.bytes)
 }
 
 // `bad_worth`, `layer_too_large` and `bad_chance` hold a position in their list, from 0.
@@ -76,7 +83,8 @@ pub type PlanError =
   | too_many_layers
   | layer_too_large(Int)
   | bad_worth(Int)
-  | needs_packet_size(Int)  // The smallest packet size that would hold the layers.
+  | needs_packet_size(Int)  // The smallest packet size that would hold the required layers.
+  | bad_required_count
 
 PlanError is Shown {
   fn text(self) -> Text {
@@ -90,14 +98,15 @@ PlanError is Shown {
       :layer_too_large(at) => "layer {at} has more than {max_layer_size} bytes"
       :bad_worth(at) => "the worth of layer {at} is negative or isn't finite"
       :needs_packet_size(size) => "the layers don't fit: the packets would need {size} bytes each"
+      :bad_required_count => "the number of layers required must be from 0 to all of them"
     }
   }
 }
 
 // Whether `plan` takes these, given a packet size that's large enough.
-pub spec fn is_request(layers: [Layer], packet_count: Int, chances: [F64]) -> Bool {
+pub spec fn is_request(layers: [Layer], packet_count: Int, chances: [F64], required: Int) -> Bool {
   1 <= packet_count <= 65_535
-    and layers.size <= 65_535
+    and 0 <= required <= layers.size <= 65_535
     and (every layer in layers {
       layer.bytes.size < 1 << 32 and layer.worth.is_finite() and layer.worth >= 0.0
     })
@@ -106,15 +115,23 @@ pub spec fn is_request(layers: [Layer], packet_count: Int, chances: [F64]) -> Bo
     and any chance in chances { chance != 0.0 }
 }
 
-// Whether there's a threshold for each layer, they're in order and within reach, and a packet of
-// this size holds a header and a share of each layer.
-pub spec fn fits(thresholds: [Int], layers: [Layer], packet_count: Int, packet_size: Int) -> Bool {
-  thresholds.size == layers.size
+// Whether there's a threshold for each required layer and perhaps for later ones, they're in order
+// and within reach, and a packet of this size holds a header and a share of each of those layers.
+pub spec fn fits(
+  thresholds: [Int],
+  layers: [Layer],
+  packet_count: Int,
+  packet_size: Int,
+  required: Int,
+) -> Bool {
+  fixed_size = if thresholds.size == layers.size { 19 } else { 21 }
+  required <= thresholds.size <= layers.size
     and (every at, threshold in thresholds {
       every earlier in 0..at { thresholds[earlier] <= threshold }
     })
     and (every threshold in thresholds { 1 <= threshold <= packet_count })
-    and 19 + 6 * layers.size + shares_size(thresholds, layers, packet_count) <= packet_size
+    and fixed_size + 6 * thresholds.size + shares_size(thresholds, layers, packet_count)
+      <= packet_size
 }
 
 // Each layer's size divided by its threshold, and rounded up to whole symbols.
@@ -126,69 +143,68 @@ spec fn shares_size(thresholds: [Int], layers: [Layer], packet_count: Int) -> In
   shares_size(thresholds[..last], layers, packet_count) + share + padding
 }
 
-pub spec fn is_smallest_size(size: Int, layers: [Layer], packet_count: Int) -> Bool {
+pub spec fn is_smallest_size(size: Int, layers: [Layer], packet_count: Int, required: Int) -> Bool {
   opaque
 
-  fits(layers.map(_ => packet_count), layers, packet_count, size)
-    and every rival: List<PacketCount> { not fits(rival, layers, packet_count, size - 1) }
+  (any thresholds: List<PacketCount> { fits(thresholds, layers, packet_count, size, required) })
+    and every rival: List<PacketCount> { not fits(rival, layers, packet_count, size - 1, required) }
 }
 
 pub spec fn worths_of(layers: [Layer]) -> [F64] { layers.map(layer => layer.worth) }
 
-pub fn plan(layers: [Layer], packet_count: Int, packet_size: Int, chances: [F64]) -> Plan
-    fails PlanError {
+pub fn plan(
+  layers: [Layer],
+  packet_count: Int,
+  packet_size: Int,
+  chances: [F64],
+  required: Int,
+) -> Plan fails PlanError {
   claim if succeeds {
     result.layout.packet_count == packet_count
       and result.layout.packet_size == packet_size
-      and result.layout.stripes.size == layers.size
-      and every at, layer in layers { result.layout.stripes[at].size == layer.bytes.size }
+      and result.sizes.size == layers.size
+      and every at, layer in layers { result.sizes[at] == layer.bytes.size }
   }
 
-  // The plan fits the caller's packets.
+  // The plan sends the required layers, and fits the caller's packets.
   claim if succeeds {
-    is_request(layers, packet_count, chances)
-      and fits(result.thresholds(), layers, packet_count, packet_size)
+    is_request(layers, packet_count, chances, required)
+      and fits(result.thresholds(), layers, packet_count, packet_size, required)
   }
 
-  // No plan that fits them is better, by the caller's own worths and chances.
+  // No such plan is better, by the caller's own worths and chances, however many layers it sends.
   claim every rival: List<PacketCount> {
-    if succeeds and fits(rival, layers, packet_count, packet_size) {
-      ranking.is_no_worse(result.thresholds(), rival, worths_of(layers), chances)
+    if succeeds and fits(rival, layers, packet_count, packet_size, required) {
+      is_no_worse(result.thresholds(), rival, worths_of(layers), chances)
     }
   }
 
   // A good request is only refused if no plan fits, and with the smallest size at which one would.
-  claim if is_request(layers, packet_count, chances) and packet_size <= 1 << 56 {
+  claim if is_request(layers, packet_count, chances, required) and packet_size <= 1 << 56 {
     succeeds or fails :needs_packet_size(_)
   }
 
   claim if fails :needs_packet_size(needed) {
-    needed > packet_size and is_smallest_size(needed, layers, packet_count)
+    needed > packet_size and is_smallest_size(needed, layers, packet_count, required)
   }
 
   count = PacketCount.of(packet_count) else fail :bad_packet_count
   check_chances(chances, count)
   sizes = checked_sizes(layers)
-  smallest = overhead(sizes.size, 0) + sizes.sum(size => stripe_width(size, count, count))
-  proof highest_thresholds_are_smallest(layers, sizes, count, smallest)
+  if not (0 <= required <= layers.size) { fail :bad_required_count }
+
+  smallest = overhead(required, sizes.size - required) + narrowest(sizes[..required], count)
   if packet_size < smallest { fail :needs_packet_size(smallest) }
 
   size = Size.of(packet_size) else fail :packet_too_large
   worths = layers.map(layer => layer.worth)
-  problem = ranking.problem_of(sizes, worths, chances, count, size - overhead(sizes.size, 0))
-  proof fits_is_plan(problem, layers, layers.map(_ => count), size)
-  layout = best_layout(problem, size)
-  found: List<PacketCount> = layout.stripes.map(stripe => stripe.threshold)
-  proof fits_is_plan(problem, layers, found, size)
-  prove every rival: List<PacketCount> {
-    if fits(rival, layers, count, size) { ranking.is_no_worse(found, rival, worths, chances) }
-  } by {
-    fits_is_plan(problem, layers, rival, size)
-  }
+  request = Request { sizes, worths, chances, packet_count: count, packet_size: size, required }
+  forecast = Forecast(worths, chances)
+  found = best_of_any_length(request, forecast)
 
-  forecast = ranking.Forecast(worths, chances)
   Plan {
-    layout,
+    layout: layout_of(request, found),
+    sizes,
     expected_worth: forecast.mean_worth(found),
     layer_chances: forecast.layer_chances(found),
   }
@@ -216,29 +232,77 @@ fn checked_sizes(layers: [Layer]) -> List<LayerSize> fails PlanError {
   sizes
 }
 
-fn best_layout(problem: search.Problem, packet_size: Size) -> Layout {
-  proved require overhead(problem.items.size, 0) + problem.room == packet_size
-  proved require any some_plan: List<PacketCount> { search.is_plan(problem, some_plan) }
-  claim result.packet_count == problem.packet_count and result.packet_size == packet_size
-  claim result.stripes.size == problem.items.size
-    and every at, item in problem.items { result.stripes[at].size == item.size }
-  claim search.is_plan(problem, result.stripes.map(stripe => stripe.threshold))
-  claim every rival: List<PacketCount> {
-    if search.is_plan(problem, rival) {
-      search.score_of(problem, result.stripes.map(stripe => stripe.threshold))
-        >= search.score_of(problem, rival)
-    }
+// What the sender asked for, once it has been checked.
+type Request {
+  sizes: [LayerSize],
+  worths: [F64],
+  chances: [F64],
+  packet_count: PacketCount,
+  packet_size: Size,
+  required: Size,
+}
+  where required <= sizes.size,
+    sizes.size <= max_layers,
+    worths.size == sizes.size,
+    chances.size == packet_count + 1
+
+// The fewest bytes of each packet that the stripes of these layers can take.
+fn narrowest(sizes: [LayerSize], packet_count: PacketCount) -> Int {
+  sizes.sum(size => stripe_width(size, packet_count, packet_count))
+}
+
+// Returns the thresholds of the best plan. Its worth can fall and then rise again as layers are
+// added, so each number of them gets its own search.
+fn best_of_any_length(request: Request, forecast: Forecast) -> List<PacketCount> {
+  most = most_that_fit(request)
+  var best = best_of_length(request, most)
+  for sent in reverse request.required..most {
+    found = best_of_length(request, sent)
+    if forecast.worth(found).compare(forecast.worth(best)) > 0 { best = found }
   }
 
+  best
+}
+
+fn most_that_fit(request: Request) -> Size {
+  count = request.packet_count
+  var used = narrowest(request.sizes[..request.required], count)
+  for at in request.required..request.sizes.size {
+    used += stripe_width(request.sizes[at], count, count)
+    if used > request.room(at + 1) { return at }
+  }
+
+  request.sizes.size
+}
+
+// The bytes in each packet that the stripes may use, if so many layers are sent.
+fn Request.room(self, sent: Size) -> Int {
+  require sent <= @sizes.size
+
+  @packet_size - overhead(sent, @sizes.size - sent)
+}
+
+fn best_of_length(request: Request, sent: Size) -> List<PacketCount> {
+  problem = ranking.problem_of(
+    request.sizes[..sent],
+    request.worths[..sent],
+    request.chances,
+    request.packet_count,
+    request.room(sent),
+  )
   best = search.best_thresholds(problem)
   prove best is not none  // The search never gives up.
-  thresholds = best else panic("the highest thresholds fit")
+  best else panic("the highest thresholds fit")
+}
+
+fn layout_of(request: Request, thresholds: [PacketCount]) -> Layout {
   stripes = List.filled_by(thresholds.size, at => Stripe {
-    size: problem.items[at].size,
+    size: request.sizes[at],
     threshold: thresholds[at],
   })
 
-  layout = Layout.of(problem.packet_count, packet_size, stripes, 0)
+  left_out = request.sizes.size - thresholds.size
+  layout = Layout.of(request.packet_count, request.packet_size, stripes, left_out)
   prove layout is not none  // The check in `Layout.of` always passes.
   layout else panic("the search's thresholds are in order, and fit")
 }

@@ -14,13 +14,15 @@ pub proof fn no_plan_is_better(
   chances: [F64],
   rival: List<PacketCount>,
 ) {
-  require is_request(layers, packet_count, chances), fits(rival, layers, packet_count, packet_size)
+  require is_request(layers, packet_count, chances, layers.size),
+    fits(rival, layers, packet_count, packet_size, layers.size)
 
   claim fits(
     layercast.plan(layers, packet_count, packet_size, chances).thresholds(),
     layers,
     packet_count,
     packet_size,
+    layers.size,
   )
   claim is_no_worse(
     layercast.plan(layers, packet_count, packet_size, chances).thresholds(),
@@ -43,14 +45,14 @@ pub fn send(
   }
 
   // A bad request is refused. A good one is only refused with the smallest size that would fit.
-  claim is_request(layers, packet_count, chances) or fails
+  claim is_request(layers, packet_count, chances, layers.size) or fails
   claim never fails layercast.WrongSizes
-  claim if is_request(layers, packet_count, chances) and packet_size <= 1 << 56 {
+  claim if is_request(layers, packet_count, chances, layers.size) and packet_size <= 1 << 56 {
     succeeds or fails :needs_packet_size(_)
   }
 
   claim if fails :needs_packet_size(needed) {
-    needed > packet_size and is_smallest_size(needed, layers, packet_count)
+    needed > packet_size and is_smallest_size(needed, layers, packet_count, layers.size)
   }
 
   layercast.plan(layers, packet_count, packet_size, chances).encode(layers)
@@ -68,7 +70,7 @@ pub fn deliver(plan: Plan, layers: [Layer], arrivals: [u16]) -> Receiver {
   // The receiver has just the layers whose thresholds were reached, each exactly as it was sent.
   claim if succeeds {
     result.layers.size <= layers.size and every at, layer in layers {
-      if count >= thresholds[at] {
+      if at < thresholds.size and count >= thresholds[at] {
         at < result.layers.size and result.layers[at] == layer.bytes
       } else {
         at >= result.layers.size

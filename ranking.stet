@@ -1,9 +1,11 @@
 // What makes one plan better than another. The first of these that differs decides:
 // 1. its expected worth;
-// 2. what that would be if every count of packets were equally likely;
-// 3. how low its thresholds are in all.
+// 2. how many layers it sends;
+// 3. what its worth would be if every count of packets were equally likely;
+// 4. how low its thresholds are in all.
 //
-// The search compares just one score, so each of them is scaled to outweigh all that come after it.
+// A search is for one number of layers. It compares just one score, so each of the other three is
+// scaled to outweigh all that come after it.
 
 part proofs/ranking
 
@@ -22,10 +24,11 @@ pub spec fn is_no_worse(found: [Int], rival: [Int], worths: [F64], chances: [F64
   )
 }
 
-spec data Rank { worth: Int, even_worth: Int, needed: Int }
+spec data Rank { worth: Int, sent: Int, even_worth: Int, needed: Int }
 
 spec fn is_at_least(a: Rank, b: Rank) -> Bool {
   if a.worth != b.worth { return a.worth > b.worth }
+  if a.sent != b.sent { return a.sent > b.sent }
   if a.even_worth != b.even_worth { return a.even_worth > b.even_worth }
   a.needed <= b.needed
 }
@@ -33,6 +36,7 @@ spec fn is_at_least(a: Rank, b: Rank) -> Bool {
 spec fn rank(thresholds: [Int], worths: [Int], chances: [Int]) -> Rank {
   Rank {
     worth: expected_worth(thresholds, worths, chances),
+    sent: thresholds.size,
     even_worth: expected_worth(thresholds, worths, even(chances)),
     needed: thresholds.sum(),
   }

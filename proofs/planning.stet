@@ -38,12 +38,12 @@ proof fn highest_thresholds_are_smallest(
   require are_sizes(sizes, layers)
   require smallest == 19 + 6 * sizes.size + sizes.sum(size => stripe_width(size, count, count))
 
-  claim is_smallest_size(smallest, layers, count)
-  claim fits(layers.map(_ => count), layers, count, smallest)
+  claim is_smallest_size(smallest, layers, count, layers.size)
+  claim fits(layers.map(_ => count), layers, count, smallest, layers.size)
 
   highest_thresholds_are_narrowest(layers, sizes, count, layers.map(_ => count))
   prove every rival: List<PacketCount> {
-    if fits(rival, layers, count, smallest - 1) { false }
+    if fits(rival, layers, count, smallest - 1, layers.size) { false }
   } by {
     highest_thresholds_are_narrowest(layers, sizes, count, rival)
   }
@@ -72,7 +72,7 @@ proof fn fits_is_plan(
 ) {
   require is_for(problem, layers), 19 + 6 * layers.size + problem.room == packet_size
 
-  claim fits(thresholds, layers, problem.packet_count, packet_size)
+  claim fits(thresholds, layers, problem.packet_count, packet_size, layers.size)
     == search.is_plan(problem, thresholds)
 
   shares_agree(problem, layers, thresholds)
