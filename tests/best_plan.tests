@@ -1,7 +1,7 @@
-// Compares `plan` with every rival plan, by a model that works from the rules' words and calls
-// nothing of the package's. Its weights are whole numbers, so it needs no tolerance.
+// Compares both ways to plan with every rival plan, by a model that works from the rules' words and
+// calls nothing of the package's. Its weights are whole numbers, so it needs no tolerance.
 
-import layercast { Layer, plan }
+import layercast { Layer, Plan, plan, plan_leading }
 import random
 
 data Request { sizes: List<Int>, worths: List<Int>, chances: List<Int>, packet_size: Int }
@@ -10,8 +10,11 @@ fn Request.packet_count(self) -> Int { @chances.size - 1 }
 
 fn Request.packet_size_for(self, thresholds: [Int]) -> Int {
   symbol = if @packet_count() > 256 { 2 } else { 1 }
-  var bytes = 19
-  for at, size in @sizes { bytes += 6 + size.ceil_div(thresholds[at] * symbol) * symbol }
+  var bytes = if thresholds.size < @sizes.size { 21 } else { 19 }
+  for at, threshold in thresholds {
+    bytes += 6 + @sizes[at].ceil_div(threshold * symbol) * symbol
+  }
+
   bytes
 }
 
@@ -27,9 +30,9 @@ fn Request.worth(self, thresholds: [Int], chances: [Int]) -> i128 {
   worth
 }
 
-fn Request.rank(self, thresholds: [Int]) -> (i128, i128, Int) {
+fn Request.rank(self, thresholds: [Int]) -> (i128, Int, i128, Int) {
   even = List.filled(@chances.size, 1)
-  (@worth(thresholds, @chances), @worth(thresholds, even), -thresholds.sum())
+  (@worth(thresholds, @chances), thresholds.size, @worth(thresholds, even), -thresholds.sum())
 }
 
 fn ordered_thresholds(layer_count: Int, packet_count: Int) -> List<List<Int>> {
@@ -43,22 +46,54 @@ fn ordered_thresholds(layer_count: Int, packet_count: Int) -> List<List<Int>> {
   all
 }
 
-// `plan` gets each weight times 2^exponent, which is exact.
+// The package gets each weight times 2^exponent, which is exact.
+fn Request.layers(self, zeros: [u8], exponent: Int) -> List<Layer> {
+  List.filled_by(@sizes.size, at => Layer {
+    bytes: zeros[..@sizes[at]],
+    worth: F64(@worths[at]).ldexp(exponent),
+  })
+}
+
+fn Request.smallest_size(self, rivals: [List<Int>]) -> Int {
+  rivals.map(rival => @packet_size_for(rival)).min() else panic("there's a rival")
+}
+
 fn expect_the_best(request: Request, exponent: Int) {
   zeros = List.filled(request.sizes.max() else 0, u8(0))
-  layers = List.filled_by(request.sizes.size, at => Layer {
-    bytes: zeros[..request.sizes[at]],
-    worth: F64(request.worths[at]).ldexp(exponent),
-  })
-
+  layers = request.layers(zeros, exponent)
   chances = request.chances.map(chance => F64(chance).ldexp(exponent))
   count = request.packet_count()
   rivals = ordered_thresholds(layers.size, count)
-  smallest = rivals.map(rival => request.packet_size_for(rival)).min() else panic("there's a rival")
+  smallest = request.smallest_size(rivals)
   expect plan(layers, count, smallest - 1, chances) fails :needs_packet_size(needed)
     and needed == smallest
 
-  found = plan(layers, count, request.packet_size, chances)
+  expect_none_better(plan(layers, count, request.packet_size, chances), rivals, request, exponent)
+}
+
+fn expect_the_best_leading(request: Request, required: Int, exponent: Int) {
+  zeros = List.filled(request.sizes.max() else 0, u8(0))
+  layers = request.layers(zeros, exponent)
+  chances = request.chances.map(chance => F64(chance).ldexp(exponent))
+  count = request.packet_count()
+  var rivals = List<List<Int>>()
+  for sent in required..=layers.size { rivals.append(ordered_thresholds(sent, count)) }
+  smallest = request.smallest_size(rivals)
+  expect plan_leading(layers, count, smallest - 1, chances, required) fails :needs_packet_size(
+    needed
+  ) and needed == smallest
+
+  found = plan_leading(layers, count, request.packet_size, chances, required)
+  expect_none_better(found, rivals, request, exponent)
+  sent = found.thresholds().size
+  expect found.layers_left_out() == layers.size - sent
+  expect found.layer_chances[sent..] == List.filled(layers.size - sent, 0.0)
+  if sent == layers.size {
+    expect found.encode(layers) == plan(layers, count, request.packet_size, chances).encode(layers)
+  }
+}
+
+fn expect_none_better(found: Plan, rivals: [List<Int>], request: Request, exponent: Int) {
   fitting = rivals.filter(rival => request.packet_size_for(rival) <= request.packet_size)
   expect fitting.has(found.thresholds())
   expect fitting.map(rival => request.rank(rival)).max() == request.rank(found.thresholds())
@@ -111,4 +146,27 @@ test "every tie in a small world follows the rule" {
     chances: List<Int> = [1, digits % 5, digits / 5 % 5, digits / 25 % 5, digits / 125]
     expect_the_best(Request { sizes: [11, 24], worths: [1, worth], chances, packet_size: 49 }, 0)
   }
+}
+
+test "no plan that sends the required layers ranks higher, however many it sends" (seed: u64) {
+  var rng = random.new(seed)
+  for layer_count in 0..=6 {
+    for max_shift in [0, 55] {
+      packet_count = 1 + rng.below(7)
+      required = rng.below(layer_count + 1)
+      var request = random_request(edit rng, layer_count, packet_count, max_shift)
+      expect_the_best_leading(request, required, rng.below(1_600) - 800)
+
+      // Now the later layers may not fit at all.
+      smallest = request.packet_size_for(List.filled(required, packet_count))
+      request.packet_size = smallest + rng.below(request.packet_size - smallest + 1)
+      expect_the_best_leading(request, required, 0)
+    }
+  }
+}
+
+test "none of those ranks higher with many layers or many packets either" {
+  var rng = random.new(each(1, 2))
+  (layer_count, packet_count) = each((30, 3), (12, 5), (3, 30), (2, 256), (2, 257))
+  expect_the_best_leading(random_request(edit rng, layer_count, packet_count, 0), 0, 0)
 }

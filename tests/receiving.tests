@@ -1,6 +1,6 @@
 import codec
 import crc
-import layercast { Layer, Progress, Receiver, independent_loss, message_id, plan }
+import layercast { Layer, Progress, Receiver, independent_loss, message_id, plan, plan_leading }
 import random
 
 data Message { layers: List<List<u8>>, thresholds: List<Int>, packets: List<List<u8>> }
@@ -30,11 +30,17 @@ fn expect_state(receiver: Receiver, message: Message, count: Int) {
     :no_packets
   } else if restored == message.layers.size {
     :complete
+  } else if restored == message.thresholds.size {
+    :cut_short(message.layers.size - restored)
   } else {
     :needs(message.thresholds[restored] - count)
   }
 
   expect receiver.progress() == progress
+  if count > 0 {
+    expect receiver.layers_sent() == message.thresholds.size
+    expect receiver.layers_left_out() == message.layers.size - message.thresholds.size
+  }
 }
 
 fn expect_delivery(message: Message, order: [Int]) {
@@ -73,6 +79,28 @@ test "layers are restored on either side of 256 packets" {
   message = random_message(2, [9, 301, 1_499], count, 21)
   expect_delivery(message, shuffled(3, count))
   expect_delivery(message, List.filled_by(count, at => count - 1 - at))
+}
+
+test "a cut-short message is restored too, whatever repeats and damage come between" (seed: u64) {
+  var rng = random.new(seed), receiver = Receiver()
+  count = 1 + rng.below(12) + 250 * rng.below(2)
+  sizes = List.filled_by(rng.below(5), _ => rng.below(8 * count)) + [80 * count]
+  contents = sizes.map(size => List.filled_by(size, _ => u8(rng.below(256))))
+  layers = contents.map(bytes => Layer { bytes, worth: rng.float() })
+  size = 21 + rng.below(60)
+  found = plan_leading(layers, count, size, independent_loss(count, rng.float()), 0)
+  packets = found.encode(layers)
+  expect packets.map(packet => packet.size) == List.filled(count, size)
+
+  message = Message { layers: contents, thresholds: found.thresholds(), packets }
+  for earlier, index in shuffled(seed, count) {
+    var damaged = copy message.packets[index]
+    damaged[rng.below(size)] ^= u8(1) << rng.below(8)
+    expect receiver.add(damaged) fails :damaged
+    receiver.add(message.packets[index])
+    receiver.add(message.packets[index])
+    expect_state(receiver, message, earlier + 1)
+  }
 }
 
 test "a message with no layers is complete after one packet" {
