@@ -256,9 +256,17 @@ fn narrowest(sizes: [LayerSize], packet_count: PacketCount) -> Int {
 fn best_of_any_length(request: Request, forecast: Forecast) -> List<PacketCount> {
   most = most_that_fit(request)
   var best = best_of_length(request, most)
+  var best_worth = forecast.worth(best)
   for sent in reverse request.required..most {
+    // Fewer layers only win by being worth more, and soon there are too few for that.
+    if forecast.worth_limit(sent).compare(best_worth) <= 0 { break }
+
     found = best_of_length(request, sent)
-    if forecast.worth(found).compare(forecast.worth(best)) > 0 { best = found }
+    worth = forecast.worth(found)
+    if worth.compare(best_worth) > 0 {
+      best = found
+      best_worth = worth
+    }
   }
 
   best

@@ -140,6 +140,11 @@ pub fn Forecast.worth(self, thresholds: [PacketCount]) -> Nat {
   sum
 }
 
+// No plan that sends at most so many layers is worth more than this, in the same unit.
+pub fn Forecast.worth_limit(self, sent: Size) -> Nat {
+  total(@worths.numbers[..sent]).mul(@at_least[1])
+}
+
 // Returns the F64 nearest to a plan's exact expected worth, or infinity if that's too large.
 pub fn Forecast.mean_worth(self, thresholds: [PacketCount]) -> F64 {
   // The chances' unit cancels out, and the worths' is 2^(exponent - 1074).

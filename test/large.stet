@@ -3,14 +3,20 @@
 import layercast { Layer, Receiver }
 import random
 
-fn deliver(sizes: [Int], packet_count: Int, packet_size: Int) {
+fn deliver(sizes: [Int], packet_count: Int, packet_size: Int, required: Int? = none) {
   var rng = random.new(1), order = List.filled_by(packet_count, index => index)
   rng.shuffle(edit order)
   contents = sizes.map(size => List.filled_by(size, _ => u8(rng.below(256))))
   layers = List.filled_by(sizes.size, at => Layer { bytes: contents[at], worth: 1.0 / F64(at + 1) })
 
   start = Clock.monotonic()
-  plan = layercast.plan(layers, packet_count, packet_size, List.filled(packet_count + 1, 1.0))
+  chances = List.filled(packet_count + 1, 1.0)
+  plan = if required is some(count) {
+    layercast.plan_leading(layers, packet_count, packet_size, chances, count)
+  } else {
+    layercast.plan(layers, packet_count, packet_size, chances)
+  }
+
   planned = Clock.monotonic()
   packets = plan.encode(layers)
   encoded = Clock.monotonic()
@@ -23,8 +29,12 @@ fn deliver(sizes: [Int], packet_count: Int, packet_size: Int) {
     if receiver.layers.size != due { panic("a layer came early or late") }
   }
 
-  if receiver.layers != contents { panic("a layer wasn't restored exactly") }
-  Console.print("{sizes.size} layers, {sizes.sum()} bytes, {packet_count} packets of {packet_size}")
+  sent = sizes.size - plan.layers_left_out()
+  if sent < (required else sizes.size) { panic("a required layer was left out") }
+  if receiver.layers != contents[..sent] { panic("a layer wasn't restored exactly") }
+  Console.print(
+    "{sent} of {sizes.size} layers, {sizes[..sent].sum()} bytes, {packet_count} packets of {packet_size}"
+  )
   Console.print(
     "  plan {planned - start}, encode {encoded - planned}, receive {Clock.monotonic() - encoded}"
   )
@@ -35,4 +45,7 @@ fn main() {
   deliver(List.filled_by(10, at => 900_000 * (at + 1)), 65_535, 1_400)
   deliver(List.filled_by(8, at => 1_000_000 * (at + 1)), 64, 1_000_000)
   deliver(List.filled(65_535, 1), 3, 460_000)
+
+  deliver(List.filled_by(10, at => 900_000 * (at + 1)), 65_535, 1_400, required: 1)
+  deliver(List.filled(65_535, 1), 3, 450_000, required: 0)
 }
