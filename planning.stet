@@ -4,7 +4,7 @@ part proofs/planning
 
 import ./layout {
   LayerSize, Layout, PacketCount, Stripe, max_layer_size, max_layers, max_packets,
-  narrower_at_higher, overhead, stripe_width,
+  narrower_at_higher, overhead, stripe_width, total_width,
 }
 import ./ranking { Forecast, is_no_worse }
 import ./search
@@ -194,11 +194,21 @@ pub fn plan(
   if not (0 <= required <= layers.size) { fail :bad_required_count }
 
   smallest = overhead(required, sizes.size - required) + narrowest(sizes[..required], count)
+  proof least_size_is_smallest(layers, sizes, count, required)
   if packet_size < smallest { fail :needs_packet_size(smallest) }
 
   size = Size.of(packet_size) else fail :packet_too_large
   worths = layers.map(layer => layer.worth)
-  request = Request { sizes, worths, chances, packet_count: count, packet_size: size, required }
+  request = Request {
+    layers,
+    sizes,
+    worths,
+    chances,
+    packet_count: count,
+    packet_size: size,
+    required,
+  }
+
   forecast = Forecast(worths, chances)
   found = best_of_any_length(request, forecast)
 
@@ -234,6 +244,7 @@ fn checked_sizes(layers: [Layer]) -> List<LayerSize> fails PlanError {
 
 // What the sender asked for, once it has been checked.
 type Request {
+  layers: [Layer],
   sizes: [LayerSize],
   worths: [F64],
   chances: [F64],
@@ -241,10 +252,12 @@ type Request {
   packet_size: Size,
   required: Size,
 }
-  where required <= sizes.size,
-    sizes.size <= max_layers,
-    worths.size == sizes.size,
-    chances.size == packet_count + 1
+  claim are_sizes(@sizes, @layers) and @worths.size == @layers.size
+  claim @required <= @layers.size <= max_layers and @chances.size == @packet_count + 1
+
+spec fn Request.allows(self, thresholds: [PacketCount]) -> Bool {
+  fits(thresholds, @layers, @packet_count, @packet_size, @required)
+}
 
 // The fewest bytes of each packet that the stripes of these layers can take.
 fn narrowest(sizes: [LayerSize], packet_count: PacketCount) -> Int {
@@ -254,10 +267,29 @@ fn narrowest(sizes: [LayerSize], packet_count: PacketCount) -> Int {
 // Returns the thresholds of the best plan. Its worth can fall and then rise again as layers are
 // added, so each number of them gets its own search.
 fn best_of_any_length(request: Request, forecast: Forecast) -> List<PacketCount> {
+  proved require least_size(request.sizes, request.packet_count, request.required)
+    <= request.packet_size
+  proved require forecast.has_sizes(request.layers.size, request.packet_count)
+  proved require forecast.is_for(request.worths, request.chances)
+
+  claim request.allows(result)
+  claim every rival: List<PacketCount> {
+    if request.allows(rival) { is_no_worse(result, rival, request.worths, request.chances) }
+  }
+
   most = most_that_fit(request)
   var best = best_of_length(request, most)
   var best_worth = forecast.worth(best)
   for sent in reverse request.required..most {
+    invariant request.allows(best)
+      and best.size >= sent
+      and best_worth.value() == forecast.worth_of(best)
+    invariant every rival: List<PacketCount> {
+      if request.allows(rival) and rival.size >= sent {
+        is_no_worse(best, rival, request.worths, request.chances)
+      }
+    }
+
     // Fewer layers only win by being worth more, and soon there are too few for that.
     if forecast.worth_limit(sent).compare(best_worth) <= 0 { break }
 
@@ -273,24 +305,60 @@ fn best_of_any_length(request: Request, forecast: Forecast) -> List<PacketCount>
 }
 
 fn most_that_fit(request: Request) -> Size {
+  proved require least_size(request.sizes, request.packet_count, request.required)
+    <= request.packet_size
+
+  claim request.required <= result <= request.layers.size
+  claim every sent in request.required..result + 1 {
+    least_size(request.sizes, request.packet_count, sent) <= request.packet_size
+  }
+
+  claim every rival: List<PacketCount> {
+    if request.allows(rival) and rival.size > result { false }
+  } by {
+    least_size_is_needed(
+      request.layers,
+      request.sizes,
+      request.packet_count,
+      result + 1,
+      rival,
+      request.packet_size,
+    )
+  }
+
   count = request.packet_count
   var used = narrowest(request.sizes[..request.required], count)
-  for at in request.required..request.sizes.size {
+  for at in request.required..request.layers.size {
+    invariant used == request.sizes[..at].sum(size => stripe_width(size, count, count))
+    invariant every sent in request.required..at + 1 {
+      least_size(request.sizes, count, sent) <= request.packet_size
+    }
+
     used += stripe_width(request.sizes[at], count, count)
     if used > request.room(at + 1) { return at }
   }
 
-  request.sizes.size
+  request.layers.size
 }
 
 // The bytes in each packet that the stripes may use, if so many layers are sent.
 fn Request.room(self, sent: Size) -> Int {
-  require sent <= @sizes.size
+  require sent <= @layers.size
 
-  @packet_size - overhead(sent, @sizes.size - sent)
+  @packet_size - overhead(sent, @layers.size - sent)
 }
 
 fn best_of_length(request: Request, sent: Size) -> List<PacketCount> {
+  proved require request.required <= sent <= request.layers.size
+  proved require least_size(request.sizes, request.packet_count, sent) <= request.packet_size
+
+  claim result.size == sent and request.allows(result)
+  claim every rival: List<PacketCount> {
+    if rival.size == sent and request.allows(rival) {
+      is_no_worse(result, rival, request.worths, request.chances)
+    }
+  }
+
   problem = ranking.problem_of(
     request.sizes[..sent],
     request.worths[..sent],
@@ -298,18 +366,44 @@ fn best_of_length(request: Request, sent: Size) -> List<PacketCount> {
     request.packet_count,
     request.room(sent),
   )
+  proof {
+    least_size_is_enough(request.layers, request.sizes, request.packet_count, sent)
+    fits_is_plan(problem, request, request.sizes[..sent].map(_ => request.packet_count))
+  }
+
   best = search.best_thresholds(problem)
   prove best is not none  // The search never gives up.
-  best else panic("the highest thresholds fit")
+  found = best else panic("the highest thresholds fit")
+  proof fits_is_plan(problem, request, found)
+  prove every rival: List<PacketCount> {
+    if rival.size == sent and request.allows(rival) {
+      is_no_worse(found, rival, request.worths, request.chances)
+    }
+  } by {
+    fits_is_plan(problem, request, rival)
+    ranking.later_layers_keep_ranks(found, rival, request.worths, request.chances)
+  }
+
+  found
 }
 
 fn layout_of(request: Request, thresholds: [PacketCount]) -> Layout {
+  proved require request.allows(thresholds)
+
+  claim result.packet_count == request.packet_count and result.packet_size == request.packet_size
+  claim result.stripes.size == thresholds.size
+    and result.left_out == request.layers.size - thresholds.size
+  claim every at, stripe in result.stripes {
+    stripe.size == request.sizes[at] and stripe.threshold == thresholds[at]
+  }
+
   stripes = List.filled_by(thresholds.size, at => Stripe {
     size: request.sizes[at],
     threshold: thresholds[at],
   })
 
-  left_out = request.sizes.size - thresholds.size
+  proof shares_are_stripes(stripes, thresholds, request.layers, request.packet_count)
+  left_out = request.layers.size - thresholds.size
   layout = Layout.of(request.packet_count, request.packet_size, stripes, left_out)
   prove layout is not none  // The check in `Layout.of` always passes.
   layout else panic("the search's thresholds are in order, and fit")

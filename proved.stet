@@ -58,6 +58,66 @@ pub fn send(
   layercast.plan(layers, packet_count, packet_size, chances).encode(layers)
 }
 
+// The same holds where only some layers are required, however many of the rest the rival sends.
+pub proof fn no_leading_plan_is_better(
+  layers: [Layer],
+  packet_count: PacketCount,
+  packet_size: Size,
+  chances: [F64],
+  required: Size,
+  rival: List<PacketCount>,
+) {
+  require is_request(layers, packet_count, chances, required)
+  require fits(rival, layers, packet_count, packet_size, required)
+
+  claim fits(
+    layercast.plan_leading(layers, packet_count, packet_size, chances, required).thresholds(),
+    layers,
+    packet_count,
+    packet_size,
+    required,
+  )
+  claim is_no_worse(
+    layercast.plan_leading(layers, packet_count, packet_size, chances, required).thresholds(),
+    rival,
+    worths_of(layers),
+    chances,
+  )
+}
+
+// Like `send`, but only some layers are required. It returns the plan too.
+pub fn send_leading(
+  layers: [Layer],
+  packet_count: Int,
+  packet_size: Int,
+  chances: [F64],
+  required: Int,
+) -> (Plan, List<List<u8>>) {
+  claim if succeeds {
+    result.1.size == packet_count and every bytes in result.1 { bytes.size == packet_size }
+  }
+
+  // No required layer is left out, and no other is without the sender being told.
+  claim if succeeds {
+    sent = result.0.thresholds().size
+    sent >= required and sent + result.0.layers_left_out() == layers.size
+  }
+
+  claim is_request(layers, packet_count, chances, required) or fails
+  claim never fails layercast.WrongSizes
+  claim if is_request(layers, packet_count, chances, required) and packet_size <= 1 << 56 {
+    succeeds or fails :needs_packet_size(_)
+  }
+
+  claim if fails :needs_packet_size(needed) {
+    needed > packet_size and is_smallest_size(needed, layers, packet_count, required)
+  }
+
+  plan = layercast.plan_leading(layers, packet_count, packet_size, chances, required)
+  packets = plan.encode(layers)
+  (plan, packets)
+}
+
 // Encodes the layers, and gives a new receiver the packets in `arrivals`. They may be any of them,
 // in any order, and may repeat.
 pub fn deliver(plan: Plan, layers: [Layer], arrivals: [u16]) -> Receiver {
@@ -78,13 +138,26 @@ pub fn deliver(plan: Plan, layers: [Layer], arrivals: [u16]) -> Receiver {
     }
   }
 
-  // It says just how many more would reach the next threshold.
+  // It says just how many more would reach the next threshold. It only says that the message is
+  // complete if it has every layer that was offered.
   claim if succeeds {
     result.packets_received() == count and match result.progress() {
       :no_packets => count == 0
       :needs(more) => count + more == thresholds.get(result.layers.size)
       :complete => result.layers.size == layers.size
-      :cut_short(left_out) => left_out > 0 and result.layers.size == thresholds.size
+      :cut_short(left_out) => left_out > 0
+        and result.layers.size == thresholds.size
+        and left_out == layers.size - thresholds.size
+    }
+  }
+
+  // From its first packet, it knows how many layers were sent and how many weren't.
+  claim if succeeds {
+    if count == 0 {
+      result.layers_sent() is none and result.layers_left_out() is none
+    } else {
+      result.layers_sent() == thresholds.size
+        and result.layers_left_out() == layers.size - thresholds.size
     }
   }
 

@@ -10,3 +10,10 @@ test "a request is sent as it was asked for, or refused" {
   expect send(layers, 2, 27, [1.0, 1.0, 1.0]).map(packet => packet.size) == [27, 27]
   expect send(layers, 2, each(0..27), [1.0, 1.0, 1.0]) fails :needs_packet_size(27)
 }
+
+test "a cut-short delivery that the proofs cover really happens" {
+  layers = [Layer { bytes: "abc", worth: 1.0 }, Layer { bytes: "defg", worth: 1.0 }]
+  (plan, packets) = send_leading(layers, 2, 29, [1.0, 1.0, 1.0], 1)
+  expect packets.map(packet => packet.size) == [29, 29]
+  expect deliver(plan, layers, [1, 1, 0]).progress() == :cut_short(1)
+}

@@ -122,18 +122,66 @@ pub type Forecast {
   worths: weights.Scaled,
   at_least: List<Nat>,  // The weight of getting at least so many packets, from 0 to all of them.
 }
+  claim every count in 1..@at_least.size { @at_least[count].value() <= @at_least[1].value() }
+
+// What `worth` returns.
+pub spec fn Forecast.worth_of(self, thresholds: [PacketCount]) -> Int {
+  last = thresholds.size - 1
+  if not (0 <= last < @worths.numbers.size and thresholds[last] <= @at_least.size) { return 0 }
+  weight = @at_least.get(thresholds[last])?.value() else 0
+  @worth_of(thresholds[..last]) + @worths.numbers[last].value() * weight
+}
+
+pub spec fn Forecast.has_sizes(self, layer_count: Int, packet_count: Int) -> Bool {
+  @worths.numbers.size == layer_count and @at_least.size == packet_count + 1
+}
+
+// Whether the forecast puts any two plans in the order that these worths and chances do.
+pub spec fn Forecast.is_for(self, worths: [F64], chances: [F64]) -> Bool {
+  every a: List<PacketCount> {
+    every b: List<PacketCount> { @agrees_on(a, b, worths, chances) }
+  }
+}
+
+spec fn Forecast.agrees_on(
+  self,
+  a: [PacketCount],
+  b: [PacketCount],
+  worths: [F64],
+  chances: [F64],
+) -> Bool {
+  lead = @worth_of(a) - @worth_of(b)
+  if is_no_worse(a, b, worths, chances) {
+    lead >= 0
+  } else {
+    lead < 0 or (lead == 0 and a.size <= b.size)
+  }
+}
 
 pub fn Forecast.new(worths: [F64], chances: [F64]) -> Forecast {
   require chances.any(chance => chance != 0.0)
 
-  Forecast {
+  claim result.has_sizes(worths.size, chances.size - 1) and result.is_for(worths, chances)
+
+  whole_chances = weights.scaled(chances)
+  forecast = Forecast {
     worths: weights.scaled(worths),
-    at_least: at_least_of(weights.scaled(chances).numbers, Nat.from_u64(1), Nat.zero()),
+    at_least: at_least_of(whole_chances.numbers, Nat.from_u64(1), Nat.zero()),
   }
+
+  prove every a: List<PacketCount> {
+    every b: List<PacketCount> { forecast.agrees_on(a, b, worths, chances) }
+  } by {
+    forecast_agrees(forecast, whole_chances, a, b, worths, chances)
+  }
+
+  forecast
 }
 
 // Returns a plan's exact expected worth, in a unit that's the same for all plans.
 pub fn Forecast.worth(self, thresholds: [PacketCount]) -> Nat {
+  claim result.value() == @worth_of(thresholds)
+
   var sum = Nat.zero()
   for at, threshold in thresholds { sum = sum.add(@worths.numbers[at].mul(@at_least[threshold])) }
 
@@ -142,6 +190,14 @@ pub fn Forecast.worth(self, thresholds: [PacketCount]) -> Nat {
 
 // No plan that sends at most so many layers is worth more than this, in the same unit.
 pub fn Forecast.worth_limit(self, sent: Size) -> Nat {
+  require sent <= @worths.numbers.size, @at_least.size > 1
+
+  claim every rival: List<PacketCount> {
+    if rival.size <= sent { @worth_of(rival) <= result.value() }
+  } by {
+    worth_is_limited(self, rival, sent)
+  }
+
   total(@worths.numbers[..sent]).mul(@at_least[1])
 }
 

@@ -197,3 +197,93 @@ proof fn units_keep_ranks(
   )
   unit_keeps_order(a.even_worth, b.even_worth, worth_unit)
 }
+
+proof fn forecast_has_worth(forecast: Forecast, chances: [Int], thresholds: [PacketCount]) {
+  require forecast.at_least.size == chances.size
+  require every count, weight in forecast.at_least {
+    weight.value() == weight_from(count, chances, 1, 0)
+  }
+
+  claim forecast.worth_of(thresholds)
+    == expected_worth(thresholds, values(forecast.worths.numbers), chances)
+
+  last = thresholds.size - 1
+  if last >= 0 and thresholds[last] <= chances.size {
+    forecast_has_worth(forecast, chances, thresholds[..last])
+    weight_has_two_parts(thresholds[last], chances, 1, 0)
+  }
+}
+
+proof fn forecast_agrees(
+  forecast: Forecast,
+  whole_chances: weights.Scaled,
+  a: [PacketCount],
+  b: [PacketCount],
+  worths: [F64],
+  chances: [F64],
+) {
+  spec exact_worths = worths.map(exact)
+  spec exact_chances = chances.map(exact)
+  spec small_worths = values(forecast.worths.numbers)
+  spec small_chances = values(whole_chances.numbers)
+  spec worth_unit = 2.power(forecast.worths.exponent)
+  spec chance_unit = 2.power(whole_chances.exponent)
+
+  require is_scaled(exact_worths, small_worths, worth_unit)
+  require is_scaled(exact_chances, small_chances, chance_unit)
+  require forecast.at_least.size == chances.size
+  require every count, weight in forecast.at_least {
+    weight.value() == weight_from(count, small_chances, 1, 0)
+  }
+
+  claim forecast.agrees_on(a, b, worths, chances)
+
+  forecast_has_worth(forecast, small_chances, a)
+  forecast_has_worth(forecast, small_chances, b)
+  worth_scales(a, exact_worths, small_worths, worth_unit, exact_chances, small_chances, chance_unit)
+  worth_scales(b, exact_worths, small_worths, worth_unit, exact_chances, small_chances, chance_unit)
+  unit_keeps_order(forecast.worth_of(a), forecast.worth_of(b), worth_unit * chance_unit)
+}
+
+proof fn worth_is_limited(forecast: Forecast, thresholds: [PacketCount], sent: Int) {
+  require thresholds.size <= sent <= forecast.worths.numbers.size, forecast.at_least.size > 1
+  decreases sent
+
+  claim 0
+    <= forecast.worth_of(thresholds)
+    <= values(forecast.worths.numbers[..sent]).sum() * forecast.at_least[1].value()
+
+  if sent > 0 {
+    worth_is_limited(forecast, thresholds[..min(thresholds.size, sent - 1)], sent - 1)
+  }
+}
+
+proof fn later_worths_earn_nothing(
+  thresholds: [Int],
+  leading: [Int],
+  worths: [Int],
+  chances: [Int],
+) {
+  require thresholds.size <= leading.size, leading.is_prefix_of(worths)
+
+  claim expected_worth(thresholds, leading, chances) == expected_worth(thresholds, worths, chances)
+
+  last = thresholds.size - 1
+  if last >= 0 {
+    later_worths_earn_nothing(thresholds[..last], leading, worths, chances)
+  }
+}
+
+// Layers that neither plan sends make no difference to which is better.
+pub proof fn later_layers_keep_ranks(found: [Int], rival: [Int], worths: [F64], chances: [F64]) {
+  require found.size == rival.size, found.size <= worths.size
+  require is_no_worse(found, rival, worths[..found.size], chances)
+
+  claim is_no_worse(found, rival, worths, chances)
+
+  leading = worths[..found.size].map(exact)
+  later_worths_earn_nothing(found, leading, worths.map(exact), chances.map(exact))
+  later_worths_earn_nothing(rival, leading, worths.map(exact), chances.map(exact))
+  later_worths_earn_nothing(found, leading, worths.map(exact), even(chances.map(exact)))
+  later_worths_earn_nothing(rival, leading, worths.map(exact), even(chances.map(exact)))
+}
