@@ -59,12 +59,18 @@ pub fn Plan.encode(self, layers: [Layer]) -> List<List<u8>> fails WrongSizes {
     }
   }
 
+  claim if succeeds { result == striping.encode(@layout, @sent_bytes(layers)) }
+
   if layers.size != @sizes.size { fail WrongSizes {} }
   for at, size in @sizes {
     if layers[at].bytes.size != size { fail WrongSizes {} }
   }
 
-  striping.encode(@layout, layers[..@layout.stripes.size].map(layer => layer.bytes))
+  striping.encode(@layout, @sent_bytes(layers))
+}
+
+fn Plan.sent_bytes(self, layers: [Layer]) -> List<[u8]> {
+  layers[..@layout.stripes.size].map(layer => layer.bytes)
 }
 
 // Whether the message has this plan in its header, and the leading layers that the plan sends.

@@ -188,3 +188,15 @@ spec fn different(indexes: [u16]) -> Int {
   earlier = indexes[..indexes.size - 1]
   different(earlier) + if earlier.has(last) { 0 } else { 1 }
 }
+
+// The packets give away nothing of the bytes that are left out.
+pub proof fn left_out_bytes_are_ignored(plan: Plan, layers: [Layer], others: [Layer]) {
+  spec sent = plan.thresholds().size
+
+  require sent <= layers.size, sent <= others.size
+  require layers[..sent].map(layer => layer.bytes) == others[..sent].map(layer => layer.bytes)
+
+  claim if plan.encode(layers) returns packets and plan.encode(others) returns other_packets {
+    packets == other_packets
+  }
+}
