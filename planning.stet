@@ -373,20 +373,17 @@ fn best_of_length(request: Request, sent: Size) -> List<PacketCount> {
     request.room(sent),
   )
   proof {
-    least_size_is_enough(request.layers, request.sizes, request.packet_count, sent)
     fits_is_plan(problem, request, request.sizes[..sent].map(_ => request.packet_count))
   }
 
   best = search.best_thresholds(problem)
   prove best is not none  // The search never gives up.
   found = best else panic("the highest thresholds fit")
-  proof fits_is_plan(problem, request, found)
   prove every rival: List<PacketCount> {
     if rival.size == sent and request.allows(rival) {
       is_no_worse(found, rival, request.worths, request.chances)
     }
   } by {
-    fits_is_plan(problem, request, rival)
     ranking.later_layers_keep_ranks(found, rival, request.worths, request.chances)
   }
 

@@ -176,6 +176,11 @@ pub fn deliver(plan: Plan, layers: [Layer], arrivals: [u16]) -> Receiver {
       if message.has_packets(packets) { message.has_packet(index, bytes) }
     }
 
+    // The packet is taken because it's from the message that the receiver follows.
+    prove any message: Message {
+      follows(receiver, message) and message.has_packet(index, bytes)
+    }
+
     receiver.add(bytes)
   }
 

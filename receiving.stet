@@ -30,6 +30,7 @@ pub type Receiver {
       and (@arrivals.size == @seen.size or @layers.size == header.layout.stripes.size)
   }
   claim @arrivals.size <= @seen.size
+  claim (@header is none) == (@seen.size == 0)
 
 // Whether all that the receiver has is from this message, so that its layers are the ones sent.
 pub spec fn follows(receiver: Receiver, message: Message) -> Bool {

@@ -69,7 +69,7 @@ proof fn least_size_is_needed(
   claim packet_size >= least_size(sizes, count, sent)
 
   highest_thresholds_are_narrowest(layers, sizes, count, rival)
-  least_size_grows(sizes, count, sent, rival.size)
+  least_size_grows(sizes, count, sent, rival.size)  // Sending more layers never helps to fit.
 }
 
 proof fn least_size_is_smallest(

@@ -58,9 +58,7 @@ proof fn score_has_digits(problem: Problem, scoring: Scoring, thresholds: [Packe
     threshold = thresholds[last]
     worth = scoring.worths[last]
     weight_has_two_parts(threshold, scoring.chances, scoring.scale, scoring.even_scale)
-    earlier = rank(thresholds[..last], scoring.worths, scoring.chances)
     prove worth == problem.items[last].worth.value()
-    prove digits.even_worth == earlier.even_worth + worth * (count + 1 - threshold)
     prove problem.at_least[threshold].value()
       == scoring.chances[threshold..].sum() * scoring.scale
         + (count + 1 - threshold) * scoring.even_scale
@@ -239,7 +237,6 @@ proof fn forecast_agrees(
   claim forecast.agrees_on(a, b, worths, chances)
 
   forecast_has_worth(forecast, small_chances, a)
-  forecast_has_worth(forecast, small_chances, b)
   worth_scales(a, exact_worths, small_worths, worth_unit, exact_chances, small_chances, chance_unit)
   worth_scales(b, exact_worths, small_worths, worth_unit, exact_chances, small_chances, chance_unit)
   unit_keeps_order(forecast.worth_of(a), forecast.worth_of(b), worth_unit * chance_unit)
@@ -282,8 +279,5 @@ pub proof fn later_layers_keep_ranks(found: [Int], rival: [Int], worths: [F64], 
   claim is_no_worse(found, rival, worths, chances)
 
   leading = worths[..found.size].map(exact)
-  later_worths_earn_nothing(found, leading, worths.map(exact), chances.map(exact))
   later_worths_earn_nothing(rival, leading, worths.map(exact), chances.map(exact))
-  later_worths_earn_nothing(found, leading, worths.map(exact), even(chances.map(exact)))
-  later_worths_earn_nothing(rival, leading, worths.map(exact), even(chances.map(exact)))
 }
