@@ -37,23 +37,55 @@ Storm on Friday.
 
 demo/main.stet is a longer example. Build it with `stet build demo/main.stet -o tmp/demo`, and run tmp/demo.
 
+## Leaving out the details
+`plan` sends every layer, whatever that costs the others. `plan_leading` also takes how many leading layers you require, and leaves out later ones if they don't fit, or the expected worth is better without them.
+
+```stet
+import local/layercast { Layer, Receiver }
+
+fn main() {
+  details = "Wind. ".repeat(20)
+  layers = [Layer { bytes: "Storm on Friday.", worth: 10.0 }, Layer { bytes: details, worth: 1.0 }]
+
+  // If both layers were sent, each would need all 8 packets. Only 1 is required.
+  plan = layercast.plan_leading(layers, 8, 48, layercast.independent_loss(8, 0.5), 1)
+  Console.print("Thresholds: {plan.thresholds()}")
+
+  var receiver = Receiver()
+  receiver.add(plan.encode(layers)[5])
+  for layer in receiver.layers { Console.print(layer.utf8_lossy()) }
+  if receiver.progress() is :cut_short(count) { Console.print("Cut short: {count} left out.") }
+}
+```
+```text
+Thresholds: [1]
+Storm on Friday.
+Cut short: 1 left out.
+```
+
+`stet run demo/picture.stet` compares the two ways on a picture. Update your receivers first, since versions without `plan_leading` refuse a cut-short message's packets as `:unknown_format`.
+
 ## Calls
 | Call | What it does |
 |-|-|
-| `plan(layers, packet_count, packet_size, chances)` | Returns the best plan. `chances[n]` is the chance that exactly n packets arrive, for n from 0 to `packet_count`, and counts from a log will do. If the layers can't all fit, it fails with `:needs_packet_size(size)`. |
+| `plan(layers, packet_count, packet_size, chances)` | Returns the best plan that sends every layer. `chances[n]` is the chance that exactly n packets arrive, for n from 0 to `packet_count`, and counts from a log will do. If the layers can't all fit, it fails with `:needs_packet_size(size)`. |
+| `plan_leading(layers, packet_count, packet_size, chances, required)` | Returns the best plan that sends at least the first `required` layers. More layers win an exact tie, but any gain, however small, may leave one out. It fails with `:bad_required_count` unless `required` is from 0 to the number of layers, and with `:needs_packet_size(size)` only if the required ones can't fit. |
 | `independent_loss(packet_count, loss)` | Returns the chances for a link that loses each packet independently. It panics unless the count is from 1 to 65,535 and the loss from 0 to 1. |
-| `plan.thresholds()`, `plan.expected_worth` | How many packets each layer needs, and the mean worth of what a receiver will restore. |
-| `plan.encode(layers)` | Returns the packets. A plan serves any layers of the sizes that it was made for. |
+| `plan.thresholds()`, `plan.expected_worth` | How many packets each sent layer needs, and the mean worth of what a receiver will restore. |
+| `plan.layers_left_out()` | How many of the last layers aren't sent. |
+| `plan.layer_chances` | For each layer that you offered, the chance that a receiver restores it, which is 0 if it's left out. |
+| `plan.encode(layers)` | Returns the packets. Pass every layer that you offered, even those that are left out. A plan serves any layers of the sizes that it was made for. |
 | `receiver.add(packet)` | Takes a packet, in any order. It ignores a repeat, and fails with `:damaged`, `:unknown_format` or `:other_message`. The first good packet decides which message the receiver is for. |
 | `receiver.layers` | The leading layers that have been restored. |
-| `receiver.progress()` | `:no_packets`, `:complete`, or `:needs(n)` if any n more would unlock the next layer. |
+| `receiver.progress()` | `:no_packets`; `:needs(n)` if any n more would unlock the next layer; `:complete` if it has every layer that was offered; or `:cut_short(n)` if it has all that were sent, and n were left out. |
+| `receiver.layers_sent()`, `receiver.layers_left_out()` | How many layers were sent, and how many weren't. Both are none until the first good packet. |
 | `receiver.packets_received()` | How many different packets it has taken. |
 | `message_id(packet)` | A number that a message's packets share, for choosing among several receivers. |
 
 ## Sizes and speed
-A packet spends 19 bytes, and 6 more for each layer, on its header and checksum (packet.stet has the format). A layer takes its size divided by its threshold, rounded up to a whole byte, or to an even number if there are over 256 packets. The header has room for 65,535 packets, 65,535 layers and just under 4 GiB in each layer.
+The packet size includes the header and checksum. They take 19 bytes, or 21 if any layer is left out, and 6 more for each layer that's sent (packet.stet has the format). A layer takes its size divided by its threshold, rounded up to a whole byte, or to an even number if there are over 256 packets. The header has room for 65,535 packets, 65,535 layers and just under 4 GiB in each layer. Those limits apply to layers that are left out too.
 
-The checksum catches accidents, and not forgery. If someone hostile can send you packets, authenticate each one first.
+The checksum catches accidents, and not forgery. If someone hostile can send you packets, authenticate each one first. About 1 in 2^32 randomly damaged packets gets past the checksum, as do two patterns of damage to 4 neighboring bytes that span its start. Someone who supplies data for two messages, and knows the rest of both, can give them one id in about 2^32 tries.
 
 These times are for one core of an x86-64 server:
 
@@ -65,26 +97,30 @@ These times are for one core of an x86-64 server:
 
 Planning is an exact search, and at worst its time grows with layers × packets × packet size. That shows with many layers in large packets: 50 layers in 256 packets of 65 KB take 3 to 8 s, depending on the chances, and 1,000 layers in 64 of them take 20 to 70 s and 2 GB. Worths and chances that span hundreds of powers of ten make it several times slower.
 
-The call of `add` that unlocks a layer does all the work of restoring it. That can take as much time and memory as the whole message calls for, even when few of its packets have arrived. From 1,500 of 65,535 packets, a layer that fills them takes about 45 times the memory that was received: 100 MB and 0.3 s with packets of 1,400 bytes, and 4.4 GB and 20 s with 64 KB. A tiny layer can take 10 ms.
+`plan_leading` makes one such search for each number of layers that fits, from the most down, and stops once fewer can't be worth more. So at worst it takes as long as calling `plan` for each number yourself. For the table's 20 layers, that takes 110 to 150 ms, and `plan_leading` takes 17 ms at 10% loss and 90 ms at 70%. Choosing 55 of 1,000 layers for 128 packets of 1,400 bytes takes 0.3 s, and 20 of 30 for 256 packets of 65 KB takes 5 to 30 s.
+
+A receiver doesn't limit its work. The call of `add` that unlocks a layer does all the work of restoring it. That can take as much time and memory as the whole message calls for, even when few of its packets have arrived. From 1,500 of 65,535 packets, a layer that fills them takes about 45 times the memory that was received: 100 MB and 0.3 s with packets of 1,400 bytes, and 4.4 GB and 20 s with 64 KB. A tiny layer can take 10 ms.
 
 ## What's proved
 proved.stet states the main rules, about the same calls that you make. The proofs assume that memory doesn't run out, and rely on Stet's own libraries.
 
 **Restoring**
-- Give a new receiver any of the packets that `encode` returned, in any order and with any repeats. It takes them all, and has just the layers whose thresholds they reach, each with exactly the bytes that were sent. That covers every step: the field, both ways of working out the erasure code, where the stripes start, and the packet format.
-- `progress` gives exactly how many more different packets unlock the next layer.
+- Give a new receiver any of the packets that `encode` returned, in any order and with any repeats. It takes them all, and has just the sent layers whose thresholds they reach, each with exactly the bytes that were sent. That covers every step: the field, both ways of working out the erasure code, where the stripes start, and the packet format.
+- `progress` gives exactly how many more different packets unlock the next layer, and never asks for one that wasn't sent.
+- It says `:complete` only with every layer that you offered. With all that were sent, if that's fewer, it says `:cut_short` and the right number. `layers_sent` and `layers_left_out` are none before the first packet, and right after it.
 
-**Planning and sending**
+**Planning and sending,** with `plan_leading`, or with `plan`, which requires every layer
+- The layers that you require are sent, and `plan.layers_left_out()` counts all that aren't sent.
 - An earlier layer never needs more packets than a later one, or more than there are, and the plan fits your packet size.
-- No other such plan has a better expected worth, by the exact values of your worths and chances. Of those that tie, none would do better if every count were equally likely, and of those that still tie, none has a lower sum of thresholds.
-- `plan` refuses a request that has a bad number or is past the format's limits. It refuses any other, with a packet size of up to 2^56, only if no plan fits. `:needs_packet_size` then has the smallest size at which one does.
-- `encode` takes any layers of the plan's sizes, and no others. It returns as many packets as you asked for, each of exactly the size that you asked for.
+- No other such plan has a better expected worth, by the exact values of your worths and chances, however many layers it sends. Of those that tie, none sends more layers. Of those that send as many, none would do better if every count were equally likely, and of those that still tie, none has a lower sum of thresholds.
+- A request is refused if it has a bad number or is past the format's limits. Any other, with a packet size of up to 2^56, is refused only if no plan that sends the required layers fits. `:needs_packet_size` then has the smallest size at which one does.
+- `encode` takes any layers of the sizes that you offered, and no others. It returns as many packets as you asked for, each of exactly the size that you asked for. The bytes of a layer that's left out have no effect on them.
 
 **No crashes or endless loops**
-- `plan`, `encode`, `Receiver.add` and `message_id` finish, and never panic, whatever you give them. That includes forged packets, whatever a receiver took before. The same goes for `independent_loss`, within its ranges.
+- `plan`, `plan_leading`, `encode`, `Receiver.add` and `message_id` finish, and never panic, whatever you give them. That includes forged packets, whatever a receiver took before. The same goes for `independent_loss`, within its ranges.
 
 **Bad packets**
-- A packet is refused if its checksum is wrong, or if its id, plan or size isn't that of the first one taken.
+- A packet is refused if its checksum is wrong, or if its id, plan, size or number of layers left out isn't that of the first one taken.
 - A packet that's refused or repeated changes nothing, any other counts as one more, and a layer never changes once it's restored.
 
 **Where the proofs stop**
@@ -93,9 +129,10 @@ proved.stet states the main rules, about the same calls that you make. The proof
 - A damaged packet is only noticed if its 32-bit checksum or its header shows it, and another message's packet if its 64-bit id or its plan differs. One that gets past those, as a forgery can, may put wrong bytes in the layers that are restored after it.
 
 ## What's only tested
-- That flipped bits and cut or lengthened packets are refused, that an id is the first 64 bits of a SHA-256 of the plan and the data, and that a message which differs in one byte gets another.
+- That flipped bits and cut or lengthened packets are refused, that an id is the first 64 bits of a SHA-256 of the plan and the data, and that a message which differs in one byte, or in the number of layers left out, gets another.
 - That the same layers and plan give the same packets, that the packets of earlier versions can still be read, and that their spare room is zeros.
+- That `plan_leading` gives the same packets as `plan` where it sends every layer, and that a cut-short message has a new format byte.
 - Which error a bad request or packet gets, apart from `:needs_packet_size`.
-- The values of `expected_worth`, `independent_loss` and `message_id`.
+- The values of `expected_worth`, `layer_chances`, `independent_loss` and `message_id`.
 
-Tests also check the terms that the proofs use. They compare `plan` with every rival plan in whole numbers, for up to 40 layers or 1,000 packets, and the erasure code with plain polynomial arithmetic.
+Tests also check the terms that the proofs use. They compare `plan` with every rival plan in whole numbers, for up to 40 layers or 1,000 packets, `plan_leading` likewise for up to 30 layers or 257 packets, and the erasure code with plain polynomial arithmetic.
