@@ -77,8 +77,11 @@ pub fn problem_of(
 
   whole_worths = weights.scaled(worths)
   whole_chances = weights.scaled(chances)
-  items =
-    List.filled_by(sizes.size, at => Item { size: sizes[at], worth: whole_worths.numbers[at] })
+  items = List.filled_by(sizes.size, at => Item {
+    size: sizes[at],
+    worth: whole_worths.numbers[at],
+    limit: packet_count,
+  })
 
   even_scale = Nat.from_u64(u64(sizes.size * packet_count + 1))
   most_even_worth = total(whole_worths.numbers).mul(Nat.from_u64(u64(packet_count)))

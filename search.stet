@@ -10,7 +10,8 @@ part proofs/search
 import big { Nat }
 import ./layout { LayerSize, PacketCount, max_layers, narrower_at_higher, stripe_width }
 
-pub data Item { size: LayerSize, worth: Nat }
+// `limit` is the highest threshold that the item may have.
+pub data Item { size: LayerSize, worth: Nat, limit: PacketCount }
 
 pub data Problem {
   items: List<Item>,
@@ -23,11 +24,18 @@ pub data Problem {
     at_least.size == packet_count + 1,
     every count in 1..at_least.size { at_least[count - 1].compare(at_least[count]) >= 0 }
 
-// Whether the thresholds are a plan: one for each layer, in order, and with stripes that fit.
+// Whether the thresholds are a plan: one for each layer, in order, within their limits, and with
+// stripes that fit.
 pub spec fn is_plan(problem: Problem, thresholds: [PacketCount]) -> Bool {
   thresholds.size == problem.items.size
     and is_ordered(thresholds, problem.packet_count)
+    and keeps_limits(problem, thresholds)
     and bytes_of(problem, thresholds) <= problem.room
+}
+
+spec fn keeps_limits(problem: Problem, thresholds: [PacketCount]) -> Bool {
+  thresholds.size <= problem.items.size
+    and every at, threshold in thresholds { threshold <= problem.items[at].limit }
 }
 
 pub spec fn is_ordered(thresholds: [PacketCount], highest: Int) -> Bool {
@@ -65,7 +73,7 @@ type Step { threshold: PacketCount, earlier: Path }
 
 type Partial { bytes: Size, score: Nat, path: Path }
 
-// Returns a threshold for each item, or none if they can't all fit.
+// Returns a threshold for each item, or none if they can't all fit within their limits.
 pub fn best_thresholds(problem: Problem) -> List<PacketCount>? {
   claim if result is some(found) { is_plan(problem, found) }
   claim every rival: List<PacketCount> {
@@ -78,7 +86,7 @@ pub fn best_thresholds(problem: Problem) -> List<PacketCount>? {
   frontiers[0].push(Partial { bytes: 0, score: Nat.zero(), path: :start })
 
   // A partial plan has to leave room for the later layers at their narrowest.
-  limits = budgets_at(problem, problem.packet_count)
+  most_bytes = budgets_at(problem, problem.packet_count)
   for threshold in 1..problem.packet_count + 1 {
     // The later layers will have this threshold or a higher one, so they can't use any more room
     // than these budgets leave them.
@@ -106,7 +114,7 @@ pub fn best_thresholds(problem: Problem) -> List<PacketCount>? {
       saves_bytes = saves_bytes
         or threshold == 1
         or width != stripe_width(item.size, threshold - 1, problem.packet_count)
-      if not saves_bytes {
+      if not saves_bytes or threshold > item.limit {
         proof skip_keeps_frontier(problem, frontiers[at + 1], at + 1, threshold)
         continue
       }
@@ -116,7 +124,7 @@ pub fn best_thresholds(problem: Problem) -> List<PacketCount>? {
       choice = Choice { threshold, width, gain }
       kept = from_best_within(frontiers[at + 1], budgets[at + 1])
       shorter = from_best_within(frontiers[at], budgets[at])
-      merged = merge(kept, shorter, choice, limits[at + 1])
+      merged = merge(kept, shorter, choice, most_bytes[at + 1])
       proof {
         trim_keeps_frontier(problem, frontiers[at + 1], kept, at + 1, threshold - 1, threshold)
         trim_keeps_frontier(problem, frontiers[at], shorter, at, threshold, threshold)

@@ -8,7 +8,7 @@ fn int(number: Nat) -> Int {
 
 fn problem_of(items: [(LayerSize, Int)], at_least: [Int], room: Size) -> Problem {
   Problem {
-    items: items.map(((size, worth)) => Item { size, worth: nat(worth) }),
+    items: items.map(((size, worth)) => Item { size, worth: nat(worth), limit: at_least.size - 1 }),
     packet_count: at_least.size - 1,
     at_least: at_least.map(nat),
     room,
@@ -28,6 +28,14 @@ test "a later layer that's worth more can't go ahead of an earlier one" {
 test "there's no plan if the layers don't fit at the highest threshold" {
   expect best_thresholds(problem_of([(12, 1), (13, 1)], [4, 4, 3, 2, 1], 6)) is none
   expect best_thresholds(problem_of([(12, 1), (13, 1)], [4, 4, 3, 2, 1], 7)) == [4, 4]
+}
+
+test "an item's limit holds the earlier ones down too, and may leave no plan" {
+  var problem = problem_of([(12, 100), (12, 1)], [10, 10, 8, 5, 1], 15)
+  problem.items[1].limit = 3
+  expect best_thresholds(problem) == [2, 2]
+  problem.items[1].limit = 1
+  expect best_thresholds(problem) is none
 }
 
 test "a budget leaves room for the later layers" {
@@ -55,7 +63,7 @@ fn model_best(problem: Problem, at: Int, lowest: Int, room: Int) -> Int? {
   item = problem.items.get(at) else return 0
 
   var scores = List<Int>()
-  for threshold in lowest..=problem.packet_count {
+  for threshold in lowest..=min(item.limit, problem.packet_count) {
     left = room - model_width(item.size, threshold, problem.packet_count)
     if model_best(problem, at + 1, threshold, left) is some(rest) {
       scores.push(model_score(problem, item, threshold) + rest)
@@ -72,8 +80,12 @@ fn random_problem(seed: u64, layer_count: Int, packet_count: Int, max_size: Int)
     at_least.push(nat(chance))
   }
 
-  items =
-    List.filled_by(layer_count, _ => Item { size: rng.below(max_size), worth: nat(rng.below(9)) })
+  items = List.filled_by(layer_count, _ => Item {
+    size: rng.below(max_size),
+    worth: nat(rng.below(9)),
+    limit: packet_count,
+  })
+
   Problem { items, packet_count, at_least: at_least.reversed(), room: rng.below(50) }
 }
 
@@ -90,6 +102,7 @@ fn expect_the_best(problem: Problem) {
   }
 
   expect thresholds.size == problem.items.size and thresholds.is_sorted()
+  expect every at, item in problem.items { thresholds[at] <= item.limit }
   expect bytes <= problem.room and best == score
 }
 
@@ -103,4 +116,15 @@ test "it scores as well as trying every plan" (seed: u64) {
 
 test "it scores as well as trying every plan, on either side of 256 packets" {
   expect_the_best(random_problem(u64(each(0..6)), 2, each(256, 257), 2_000))
+}
+
+test "it scores as well as trying every plan that keeps the limits" (seed: u64) {
+  var rng = random.new(seed)
+  for layer_count in 1..=4 {
+    for packet_count in [2, 5, 8] {
+      var problem = random_problem(seed, layer_count, packet_count, 40)
+      for at in 0..layer_count { problem.items[at].limit = 1 + rng.below(packet_count + 1) }
+      expect_the_best(problem)
+    }
+  }
 }
