@@ -20,7 +20,8 @@ pub type PacketCount = layout.PacketCount
 pub type Probability = chances.Probability
 
 // Decides how many packets each layer should need, to get the best expected worth. Every layer is
-// in the plan, and an earlier one never needs more packets than a later one.
+// in the plan, none needs more packets than its `limit`, and an earlier one never needs more than a
+// later one.
 //
 // `packet_size` is the whole packet, of which 19 bytes and 6 more for each layer aren't data.
 // `arrivals[n]` is the chance that exactly n packets arrive, for n from 0 to `packet_count`. Only
@@ -35,7 +36,7 @@ pub fn plan(layers: [Layer], packet_count: Int, packet_size: Int, arrivals: [F64
 
 // Like `plan`, but it also decides how many of the leading layers to send. It sends at least the
 // first `required`, and only leaves out later ones if they don't fit, or the expected worth is
-// better without them.
+// better without them. The limit of a layer that's left out counts for nothing.
 //
 // If any are left out, 21 bytes of each packet and 6 more for each layer that's sent aren't data.
 pub fn plan_leading(

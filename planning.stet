@@ -12,7 +12,8 @@ import ./striping
 import ./weights { is_weight }
 
 // `worth` is what this layer adds to the ones before it, in any unit. The bytes are borrowed.
-pub data Layer { bytes: [u8], worth: F64 }
+// `limit` is the most packets that the layer may need, if it's sent. Only planning reads it.
+pub data Layer { bytes: [u8], worth: F64, limit: Int? = none }
 
 pub type Plan {
   layout: Layout,
@@ -79,7 +80,8 @@ pub spec fn is_message_of(message: striping.Message, found: Plan, layers: [Layer
     and message.layers == layers.first_items(found.layout.stripes.size).map(layer => layer.bytes)
 }
 
-// `bad_worth`, `layer_too_large` and `bad_chance` hold a position in their list, from 0.
+// `bad_worth`, `bad_limit`, `layer_too_large` and `bad_chance` hold a position in their list,
+// from 0.
 pub type PlanError =
   | bad_packet_count
   | packet_too_large
@@ -91,6 +93,7 @@ pub type PlanError =
   | bad_worth(Int)
   | needs_packet_size(Int)  // The smallest packet size that would hold the required layers.
   | bad_required_count
+  | bad_limit(Int)
 
 PlanError is Shown {
   fn text(self) -> Text {
@@ -105,6 +108,7 @@ PlanError is Shown {
       :bad_worth(at) => "the worth of layer {at} is negative or isn't finite"
       :needs_packet_size(size) => "the layers don't fit: the packets would need {size} bytes each"
       :bad_required_count => "the number of layers required must be from 0 to all of them"
+      :bad_limit(at) => "the limit of layer {at} is less than 1 packet"
     }
   }
 }
@@ -116,13 +120,19 @@ pub spec fn is_request(layers: [Layer], packet_count: Int, chances: [F64], requi
     and (every layer in layers {
       layer.bytes.size < 1 << 32 and layer.worth.is_finite() and layer.worth >= 0.0
     })
+    and (every layer in layers { is_within_limit(1, layer) })
     and chances.size == packet_count + 1
     and (every chance in chances { chance.is_finite() and chance >= 0.0 })
     and any chance in chances { chance != 0.0 }
 }
 
-// Whether there's a threshold for each required layer and perhaps for later ones, they're in order
-// and within reach, and a packet of this size holds a header and a share of each of those layers.
+spec fn is_within_limit(threshold: Int, layer: Layer) -> Bool {
+  if layer.limit is some(limit) { threshold <= limit } else { true }
+}
+
+// Whether there's a threshold for each required layer and perhaps for later ones, they're in order,
+// within reach and within their layers' limits, and a packet of this size holds a header and a
+// share of each of those layers.
 pub spec fn fits(
   thresholds: [Int],
   layers: [Layer],
@@ -136,6 +146,7 @@ pub spec fn fits(
       every earlier in 0..at { thresholds[earlier] <= threshold }
     })
     and (every threshold in thresholds { 1 <= threshold <= packet_count })
+    and (every at, threshold in thresholds { is_within_limit(threshold, layers[at]) })
     and fixed_size + 6 * thresholds.size + shares_size(thresholds, layers, packet_count)
       <= packet_size
 }
@@ -197,9 +208,10 @@ pub fn plan(
   count = PacketCount.of(packet_count) else fail :bad_packet_count
   check_chances(chances, count)
   sizes = checked_sizes(layers)
+  limits = checked_limits(layers, count)
   if not (0 <= required <= layers.size) { fail :bad_required_count }
 
-  smallest = overhead(required, sizes.size - required) + narrowest(sizes[..required], count)
+  smallest = overhead(required, sizes.size - required) + narrowest(sizes, limits, count, required)
   proof least_size_is_smallest(layers, sizes, count, required)
   if packet_size < smallest { fail :needs_packet_size(smallest) }
 
@@ -209,6 +221,7 @@ pub fn plan(
     layers,
     sizes,
     worths,
+    limits,
     chances,
     packet_count: count,
     packet_size: size,
@@ -248,11 +261,24 @@ fn checked_sizes(layers: [Layer]) -> List<LayerSize> fails PlanError {
   sizes
 }
 
+// Returns the highest threshold that each layer may have, by its own limit and the packet count.
+fn checked_limits(layers: [Layer], packet_count: PacketCount) -> List<PacketCount> fails PlanError {
+  var limits = List<PacketCount>()
+  for at, layer in layers {
+    limit = layer.limit else packet_count
+    if limit < 1 { fail :bad_limit(at) }
+    limits.push(min(limit, packet_count))
+  }
+
+  limits
+}
+
 // What the sender asked for, once it has been checked.
 type Request {
   layers: [Layer],
   sizes: [LayerSize],
   worths: [F64],
+  limits: [PacketCount],
   chances: [F64],
   packet_count: PacketCount,
   packet_size: Size,
@@ -265,9 +291,30 @@ spec fn Request.allows(self, thresholds: [PacketCount]) -> Bool {
   fits(thresholds, @layers, @packet_count, @packet_size, @required)
 }
 
-// The fewest bytes of each packet that the stripes of these layers can take.
-fn narrowest(sizes: [LayerSize], packet_count: PacketCount) -> Int {
-  sizes.sum(size => stripe_width(size, packet_count, packet_count))
+// The fewest bytes of each packet that the stripes can take, if so many layers are sent. Each then
+// has the highest threshold that its own limit and those of the later ones allow.
+fn narrowest(sizes: [LayerSize], limits: [PacketCount], count: PacketCount, sent: Size) -> Int {
+  var width = 0, highest = count
+  for at in reverse 0..sent {
+    highest = min(highest, limits[at])
+    width += stripe_width(sizes[at], highest, count)
+  }
+
+  width
+}
+
+// What sending one more layer adds to `narrowest`: its own stripe, and the widening of the earlier
+// ones that its limit holds down. Asking `narrowest` again for each layer would be quadratic.
+fn added_width(sizes: [LayerSize], limits: [PacketCount], count: PacketCount, sent: Size) -> Int {
+  limit = limits[sent]
+  var added = stripe_width(sizes[sent], limit, count), highest = count
+  for at in reverse 0..sent {
+    highest = min(highest, limits[at])
+    if highest <= limit { break }
+    added += stripe_width(sizes[at], limit, count) - stripe_width(sizes[at], highest, count)
+  }
+
+  added
 }
 
 // Returns the thresholds of the best plan. Its worth can fall and then rise again as layers are
@@ -333,14 +380,14 @@ fn most_that_fit(request: Request) -> Size {
   }
 
   count = request.packet_count
-  var used = narrowest(request.sizes[..request.required], count)
+  var used = narrowest(request.sizes, request.limits, count, request.required)
   for at in request.required..request.layers.size {
     invariant used == request.sizes[..at].sum(size => stripe_width(size, count, count))
     invariant every sent in request.required..at + 1 {
       least_size(request.sizes, count, sent) <= request.packet_size
     }
 
-    used += stripe_width(request.sizes[at], count, count)
+    used += added_width(request.sizes, request.limits, count, at)
     if used > request.room(at + 1) { return at }
   }
 
@@ -368,6 +415,7 @@ fn best_of_length(request: Request, sent: Size) -> List<PacketCount> {
   problem = ranking.problem_of(
     request.sizes[..sent],
     request.worths[..sent],
+    request.limits[..sent],
     request.chances,
     request.packet_count,
     request.room(sent),

@@ -56,15 +56,19 @@ spec fn expected_worth(thresholds: [Int], worths: [Int], chances: [Int]) -> Int 
 pub fn problem_of(
   sizes: [LayerSize],
   worths: [F64],
+  limits: [PacketCount],
   chances: [F64],
   packet_count: PacketCount,
   room: Size,
 ) -> Problem {
-  require sizes.size == worths.size, sizes.size <= max_layers, chances.size == packet_count + 1
+  require sizes.size == worths.size, sizes.size == limits.size
+  require sizes.size <= max_layers, chances.size == packet_count + 1
 
   claim result.packet_count == packet_count and result.room == room
-  claim result.items.size == sizes.size
-    and every at, size in sizes { result.items[at].size == size }
+  claim result.items.size == sizes.size and every at, size in sizes {
+    result.items[at].size == size and result.items[at].limit == limits[at]
+  }
+
   claim every found: List<PacketCount> {
     every rival: List<PacketCount> {
       if is_plan(result, found)
@@ -80,7 +84,7 @@ pub fn problem_of(
   items = List.filled_by(sizes.size, at => Item {
     size: sizes[at],
     worth: whole_worths.numbers[at],
-    limit: packet_count,
+    limit: limits[at],
   })
 
   even_scale = Nat.from_u64(u64(sizes.size * packet_count + 1))
