@@ -3,11 +3,22 @@
 import layercast { Layer, Receiver }
 import random
 
-fn deliver(sizes: [Int], packet_count: Int, packet_size: Int, required: Int? = none) {
+// `limits` has one for each of the first few layers, or for all.
+fn deliver(
+  sizes: [Int],
+  packet_count: Int,
+  packet_size: Int,
+  required: Int? = none,
+  limits: [Int] = [],
+) {
   var rng = random.new(1), order = List.filled_by(packet_count, index => index)
   rng.shuffle(edit order)
   contents = sizes.map(size => List.filled_by(size, _ => u8(rng.below(256))))
-  layers = List.filled_by(sizes.size, at => Layer { bytes: contents[at], worth: 1.0 / F64(at + 1) })
+  layers = List.filled_by(sizes.size, at => Layer {
+    bytes: contents[at],
+    worth: 1.0 / F64(at + 1),
+    limit: limits.get(at),
+  })
 
   start = Clock.monotonic()
   chances = List.filled(packet_count + 1, 1.0)
@@ -22,6 +33,10 @@ fn deliver(sizes: [Int], packet_count: Int, packet_size: Int, required: Int? = n
   encoded = Clock.monotonic()
 
   thresholds = plan.thresholds()
+  for at, limit in limits.first_items(thresholds.size) {
+    if thresholds[at] > limit { panic("a layer needs more packets than its limit") }
+  }
+
   var receiver = Receiver()
   for earlier, index in order {
     receiver.add(packets[index])
@@ -48,4 +63,13 @@ fn main() {
 
   deliver(List.filled_by(10, at => 900_000 * (at + 1)), 65_535, 1_400, required: 1)
   deliver(List.filled(65_535, 1), 3, 450_000, required: 0)
+
+  deliver(List.filled_by(10, at => 900_000 * (at + 1)), 65_535, 1_400, limits: [2_000, 30_000])
+  deliver(
+    List.filled(65_535, 1),
+    3,
+    450_000,
+    required: 0,
+    limits: List.filled_by(65_535, at => 1 + at % 3),
+  )
 }

@@ -4,7 +4,13 @@
 import layercast { Layer, Plan, plan, plan_leading }
 import random
 
-data Request { sizes: List<Int>, worths: List<Int>, chances: List<Int>, packet_size: Int }
+data Request {
+  sizes: List<Int>,
+  worths: List<Int>,
+  chances: List<Int>,
+  packet_size: Int,
+  limits: Map<Int, Int> = Map(),  // By the layer's position, for those that have one.
+}
 
 fn Request.packet_count(self) -> Int { @chances.size - 1 }
 
@@ -46,11 +52,18 @@ fn ordered_thresholds(layer_count: Int, packet_count: Int) -> List<List<Int>> {
   all
 }
 
+// Every plan of so many layers that keeps their limits, whether it fits or not.
+fn Request.rivals(self, sent: Int) -> List<List<Int>> {
+  ordered_thresholds(sent, @packet_count())
+    .filter(rival => @limits.all((at, limit) => at >= sent or rival[at] <= limit))
+}
+
 // The package gets each weight times 2^exponent, which is exact.
 fn Request.layers(self, zeros: [u8], exponent: Int) -> List<Layer> {
   List.filled_by(@sizes.size, at => Layer {
     bytes: zeros[..@sizes[at]],
     worth: F64(@worths[at]).ldexp(exponent),
+    limit: @limits.get(at),
   })
 }
 
@@ -63,7 +76,7 @@ fn expect_the_best(request: Request, exponent: Int) {
   layers = request.layers(zeros, exponent)
   chances = request.chances.map(chance => F64(chance).ldexp(exponent))
   count = request.packet_count()
-  rivals = ordered_thresholds(layers.size, count)
+  rivals = request.rivals(layers.size)
   smallest = request.smallest_size(rivals)
   expect plan(layers, count, smallest - 1, chances) fails :needs_packet_size(needed)
     and needed == smallest
@@ -77,7 +90,7 @@ fn expect_the_best_leading(request: Request, required: Int, exponent: Int) {
   chances = request.chances.map(chance => F64(chance).ldexp(exponent))
   count = request.packet_count()
   var rivals = List<List<Int>>()
-  for sent in required..=layers.size { rivals.append(ordered_thresholds(sent, count)) }
+  for sent in required..=layers.size { rivals.append(request.rivals(sent)) }
   smallest = request.smallest_size(rivals)
   expect plan_leading(layers, count, smallest - 1, chances, required) fails :needs_packet_size(
     needed
@@ -169,4 +182,57 @@ test "none of those ranks higher with many layers or many packets either" {
   var rng = random.new(each(1, 2))
   (layer_count, packet_count) = each((30, 3), (12, 5), (3, 30), (2, 256), (2, 257))
   expect_the_best_leading(random_request(edit rng, layer_count, packet_count, 0), 0, 0)
+}
+
+// Gives about half the layers a limit, in no order, and some of those are past the packet count.
+fn Request.add_limits(edit self, edit rng: random.Rng) {
+  for at in 0..@sizes.size {
+    if rng.below(2) == 0 { @limits[at] = 1 + rng.below(@packet_count() + 1) }
+  }
+}
+
+fn expect_the_best_with_limits(edit rng: random.Rng, layer_count: Int, packet_count: Int) {
+  var request = random_request(edit rng, layer_count, packet_count, rng.below(2) * 55)
+  request.add_limits(edit rng)
+  for_all = request.smallest_size(request.rivals(layer_count))
+  request.packet_size = for_all + rng.below(2) * rng.below(8 * layer_count)
+  expect_the_best(request, 0)
+
+  required = rng.below(layer_count + 1)
+  expect_the_best_leading(request, required, 0)
+
+  // Now so many layers only just fit, or only just don't.
+  sent = required + rng.below(layer_count - required + 1)
+  request.packet_size = request.smallest_size(request.rivals(sent))
+  if sent > required { request.packet_size -= rng.below(2) }
+  expect_the_best_leading(request, required, 0)
+}
+
+test "no plan that keeps the limits ranks higher, with either way to plan" (seed: u64) {
+  var rng = random.new(seed)
+  for layer_count in 1..=6 {
+    packet_count = 1 + rng.below(8)
+    expect_the_best_with_limits(edit rng, layer_count, packet_count)
+  }
+}
+
+test "none that keeps them ranks higher with many layers or many packets either" {
+  var rng = random.new(each(1, 2))
+  (layer_count, packet_count) = each((20, 3), (10, 5), (3, 30), (2, 256), (2, 257))
+  expect_the_best_with_limits(edit rng, layer_count, packet_count)
+}
+
+// With equal worths and chances, plans often tie on every count, so that their ranks can't tell.
+test "limits that the best plan keeps anyway don't change it, even in a full tie" (seed: u64) {
+  var rng = random.new(seed)
+  zeros = List.filled(96, u8(0))
+  for layer_count in 1..=6 {
+    count = 1 + rng.below(12)
+    request = random_request(edit rng, layer_count, count, 0)
+    chances = List.filled(count + 1, 1.0)
+    var layers = request.sizes.map(size => Layer { bytes: zeros[..size], worth: 1.0 })
+    free = plan_leading(layers, count, request.packet_size, chances, 0).thresholds()
+    for at in 0..layer_count { layers[at].limit = (free.get(at) else 1) + rng.below(2) }
+    expect plan_leading(layers, count, request.packet_size, chances, 0).thresholds() == free
+  }
 }
