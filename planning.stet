@@ -205,6 +205,10 @@ pub fn plan(
     needed > packet_size and is_smallest_size(needed, layers, packet_count, required)
   }
 
+  // A bad request is never blamed on the packet size, and a good limit is never called bad.
+  claim if fails :needs_packet_size(_) { is_request(layers, packet_count, chances, required) }
+  claim if fails :bad_limit(at) { 0 <= at < layers.size and not is_within_limit(1, layers[at]) }
+
   count = PacketCount.of(packet_count) else fail :bad_packet_count
   check_chances(chances, count)
   sizes = checked_sizes(layers)
@@ -212,7 +216,7 @@ pub fn plan(
   if not (0 <= required <= layers.size) { fail :bad_required_count }
 
   smallest = overhead(required, sizes.size - required) + narrowest(sizes, limits, count, required)
-  proof least_size_is_smallest(layers, sizes, count, required)
+  proof least_size_is_smallest(layers, sizes, limits, count, required)
   if packet_size < smallest { fail :needs_packet_size(smallest) }
 
   size = Size.of(packet_size) else fail :packet_too_large
@@ -263,6 +267,8 @@ fn checked_sizes(layers: [Layer]) -> List<LayerSize> fails PlanError {
 
 // Returns the highest threshold that each layer may have, by its own limit and the packet count.
 fn checked_limits(layers: [Layer], packet_count: PacketCount) -> List<PacketCount> fails PlanError {
+  claim if succeeds { are_limits(result, layers, packet_count) }
+
   var limits = List<PacketCount>()
   for at, layer in layers {
     limit = layer.limit else packet_count
@@ -285,6 +291,7 @@ type Request {
   required: Size,
 }
   claim are_sizes(@sizes, @layers) and @worths.size == @layers.size
+  claim are_limits(@limits, @layers, @packet_count)
   claim @required <= @layers.size <= max_layers and @chances.size == @packet_count + 1
 
 spec fn Request.allows(self, thresholds: [PacketCount]) -> Bool {
@@ -294,8 +301,15 @@ spec fn Request.allows(self, thresholds: [PacketCount]) -> Bool {
 // The fewest bytes of each packet that the stripes can take, if so many layers are sent. Each then
 // has the highest threshold that its own limit and those of the later ones allow.
 fn narrowest(sizes: [LayerSize], limits: [PacketCount], count: PacketCount, sent: Size) -> Int {
+  proved require sent <= sizes.size and sizes.size == limits.size and sizes.size <= max_layers
+
+  claim result == least_width(sizes, limits, count, sent, count)
+
   var width = 0, highest = count
   for at in reverse 0..sent {
+    invariant width + least_width(sizes, limits, count, at, highest)
+      == least_width(sizes, limits, count, sent, count)
+
     highest = min(highest, limits[at])
     width += stripe_width(sizes[at], highest, count)
   }
@@ -306,9 +320,22 @@ fn narrowest(sizes: [LayerSize], limits: [PacketCount], count: PacketCount, sent
 // What sending one more layer adds to `narrowest`: its own stripe, and the widening of the earlier
 // ones that its limit holds down. Asking `narrowest` again for each layer would be quadratic.
 fn added_width(sizes: [LayerSize], limits: [PacketCount], count: PacketCount, sent: Size) -> Int {
+  spec growth = least_width(sizes, limits, count, sent + 1, count)
+    - least_width(sizes, limits, count, sent, count)
+
+  proved require sent < sizes.size and sizes.size == limits.size and sizes.size <= max_layers
+  proved require limits[sent] <= count
+
+  claim result == growth
+
   limit = limits[sent]
   var added = stripe_width(sizes[sent], limit, count), highest = count
   for at in reverse 0..sent {
+    invariant highest >= limit
+    invariant growth - added
+      == least_width(sizes, limits, count, at, limit)
+        - least_width(sizes, limits, count, at, highest)
+
     highest = min(highest, limits[at])
     if highest <= limit { break }
     added += stripe_width(sizes[at], limit, count) - stripe_width(sizes[at], highest, count)
@@ -320,7 +347,7 @@ fn added_width(sizes: [LayerSize], limits: [PacketCount], count: PacketCount, se
 // Returns the thresholds of the best plan. Its worth can fall and then rise again as layers are
 // added, so each number of them gets its own search.
 fn best_of_any_length(request: Request, forecast: Forecast) -> List<PacketCount> {
-  proved require least_size(request.sizes, request.packet_count, request.required)
+  proved require least_size(request.sizes, request.limits, request.packet_count, request.required)
     <= request.packet_size
   proved require forecast.has_sizes(request.layers.size, request.packet_count)
   proved require forecast.is_for(request.worths, request.chances)
@@ -358,12 +385,12 @@ fn best_of_any_length(request: Request, forecast: Forecast) -> List<PacketCount>
 }
 
 fn most_that_fit(request: Request) -> Size {
-  proved require least_size(request.sizes, request.packet_count, request.required)
+  proved require least_size(request.sizes, request.limits, request.packet_count, request.required)
     <= request.packet_size
 
   claim request.required <= result <= request.layers.size
   claim every sent in request.required..result + 1 {
-    least_size(request.sizes, request.packet_count, sent) <= request.packet_size
+    least_size(request.sizes, request.limits, request.packet_count, sent) <= request.packet_size
   }
 
   claim every rival: List<PacketCount> {
@@ -372,6 +399,7 @@ fn most_that_fit(request: Request) -> Size {
     least_size_is_needed(
       request.layers,
       request.sizes,
+      request.limits,
       request.packet_count,
       result + 1,
       rival,
@@ -382,9 +410,9 @@ fn most_that_fit(request: Request) -> Size {
   count = request.packet_count
   var used = narrowest(request.sizes, request.limits, count, request.required)
   for at in request.required..request.layers.size {
-    invariant used == request.sizes[..at].sum(size => stripe_width(size, count, count))
+    invariant used == least_width(request.sizes, request.limits, count, at, count)
     invariant every sent in request.required..at + 1 {
-      least_size(request.sizes, count, sent) <= request.packet_size
+      least_size(request.sizes, request.limits, count, sent) <= request.packet_size
     }
 
     used += added_width(request.sizes, request.limits, count, at)
@@ -403,7 +431,8 @@ fn Request.room(self, sent: Size) -> Int {
 
 fn best_of_length(request: Request, sent: Size) -> List<PacketCount> {
   proved require request.required <= sent <= request.layers.size
-  proved require least_size(request.sizes, request.packet_count, sent) <= request.packet_size
+  proved require least_size(request.sizes, request.limits, request.packet_count, sent)
+    <= request.packet_size
 
   claim result.size == sent and request.allows(result)
   claim every rival: List<PacketCount> {
@@ -421,7 +450,8 @@ fn best_of_length(request: Request, sent: Size) -> List<PacketCount> {
     request.room(sent),
   )
   proof {
-    fits_is_plan(problem, request, request.sizes[..sent].map(_ => request.packet_count))
+    least_size_is_enough(request.layers, request.sizes, request.limits, request.packet_count, sent)
+    fits_is_plan(problem, request, highest_thresholds(request.limits, sent, request.packet_count))
   }
 
   best = search.best_thresholds(problem)

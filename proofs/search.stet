@@ -18,6 +18,7 @@ spec fn is_real(problem: Problem, partial: Partial, size: Int, cap: Int) -> Bool
   thresholds = listed(partial.path)
   thresholds.size == size
     and is_ordered(thresholds, cap)
+    and keeps_limits(problem, thresholds)
     and partial.bytes == bytes_of(problem, thresholds)
     and partial.bytes <= problem.room
     and partial.score.value() == score_of(problem, thresholds)
@@ -157,16 +158,35 @@ proof fn trim_keeps_frontier(
 proof fn skip_keeps_frontier(problem: Problem, frontier: [Partial], size: Int, cap: PacketCount) {
   require 1 < cap <= problem.packet_count, 0 <= size <= problem.items.size
   require is_frontier(problem, frontier, size, cap - 1, cap - 1)
-  require every at in 0..size { saves_nothing(problem, at, cap) }
+  require (every at in 0..size { saves_nothing(problem, at, cap) })
+    or (size > 0 and cap > problem.items[size - 1].limit)
 
   claim is_frontier(problem, frontier, size, cap, cap)
 
+  // Either way, raising the cap saves no rival any bytes.
   budgets_grow(problem, size, cap - 1, cap)
+  prove every rival: List<PacketCount> {
+    if is_plan(problem, rival) {
+      capped_bytes(problem, rival, size, cap) == capped_bytes(problem, rival, size, cap - 1)
+    }
+  } by {
+    same_capped_bytes(problem, rival, size, cap)
+  }
+}
+
+proof fn same_capped_bytes(problem: Problem, rival: [PacketCount], size: Int, cap: PacketCount) {
+  require cap > 1, 0 <= size <= rival.size
+  require every at in 0..size { saves_nothing(problem, at, cap) or rival[at] < cap }
+  decreases size
+
+  claim capped_bytes(problem, rival, size, cap) == capped_bytes(problem, rival, size, cap - 1)
+
+  if size > 0 { same_capped_bytes(problem, rival, size - 1, cap) }
 }
 
 spec fn is_choice(problem: Problem, at: Int, choice: Choice) -> Bool {
   0 <= at < problem.items.size
-    and choice.threshold <= problem.packet_count
+    and choice.threshold <= min(problem.packet_count, problem.items[at].limit)
     and choice.width == stripe_width(problem.items[at].size, choice.threshold, problem.packet_count)
     and choice.gain.value() == gain_of(problem, at, choice.threshold)
 }
