@@ -187,6 +187,37 @@ pub fn deliver(plan: Plan, layers: [Layer], arrivals: [u16]) -> Receiver {
   receiver
 }
 
+// Makes a plan, by `plan_leading` if `required` is given and otherwise by `plan`, and delivers some
+// of its packets. It returns the plan too.
+pub fn plan_and_deliver(
+  layers: [Layer],
+  packet_count: Int,
+  packet_size: Int,
+  chances: [F64],
+  required: Int?,
+  arrivals: [u16],
+) -> (Plan, Receiver) {
+  // Whoever has as many packets as a sent layer's limit can read it, whichever packets they are.
+  claim if succeeds {
+    every at, layer in layers {
+      if at < result.0.thresholds().size
+          and layer.limit is some(limit)
+          and different(arrivals) >= limit {
+        at < result.1.layers.size and result.1.layers[at] == layer.bytes
+      }
+    }
+  }
+
+  plan = if required is some(count) {
+    layercast.plan_leading(layers, packet_count, packet_size, chances, count)
+  } else {
+    layercast.plan(layers, packet_count, packet_size, chances)
+  }
+
+  receiver = deliver(plan, layers, arrivals)
+  (plan, receiver)
+}
+
 // How many different indexes there are.
 spec fn different(indexes: [u16]) -> Int {
   last = indexes.last() else return 0
@@ -194,7 +225,8 @@ spec fn different(indexes: [u16]) -> Int {
   different(earlier) + if earlier.has(last) { 0 } else { 1 }
 }
 
-// The packets give away nothing of the bytes that are left out.
+// The packets give away nothing of the bytes that are left out. The worths and limits that `encode`
+// is given have no effect on them either.
 pub proof fn left_out_bytes_are_ignored(plan: Plan, layers: [Layer], others: [Layer]) {
   spec sent = plan.thresholds().size
 

@@ -17,3 +17,10 @@ test "a cut-short delivery that the proofs cover really happens" {
   expect packets.map(packet => packet.size) == [29, 29]
   expect deliver(plan, layers, [1, 1, 0]).progress() == :cut_short(1)
 }
+
+test "a delivery within a limit that the proof covers really happens" {
+  layers = [Layer { bytes: "ab", worth: 0.0, limit: 1 }, Layer { bytes: "cdefgh", worth: 1.0 }]
+  (plan, receiver) = plan_and_deliver(layers, 4, 35, [0.0, 0.0, 0.0, 1.0, 1.0], each(none, 1), [3])
+  expect plan.thresholds() == [1, 3]
+  expect receiver.layers.map(layer => layer.utf8_lossy()) == ["ab"]
+}
