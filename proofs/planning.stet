@@ -55,8 +55,6 @@ proof fn least_width_is_enough(
   if sent > 0 {
     highest = min(cap, limits[sent - 1])
     least_width_is_enough(layers, sizes, limits, count, sent - 1, highest)
-    prove highest_thresholds(limits, sent, cap)[..sent - 1]
-      == highest_thresholds(limits, sent - 1, highest)
   }
 }
 
@@ -79,6 +77,8 @@ proof fn least_width_is_needed(
   if last >= 0 {
     highest = min(cap, limits[last])
     least_width_is_needed(layers, sizes, limits, count, thresholds[..last], highest)
+
+    // The last threshold is at most `highest`, so its stripe is at least as wide.
     narrower_at_higher(sizes[last], thresholds[last], highest, count)
   }
 }
