@@ -65,9 +65,39 @@ Cut short: 1 left out.
 
 `stet run demo/picture.stet` compares the two ways on a picture. Update your receivers first, since versions without `plan_leading` refuse a cut-short message's packets as `:unknown_format`.
 
+## Limiting the packets that a layer needs
+To promise that a layer can be read from any so many packets, give it a `limit`. Both ways to plan then return the best plan that keeps your limits, with its true expected worth.
+
+```stet
+import local/layercast { Layer }
+
+fn main() {
+  layers = [
+    Layer { bytes: "Storm on Friday.", worth: 10.0, limit: 1 },  // Any 1 packet will restore it.
+    Layer { bytes: "Wind from the south at 90 km/h, easing by Sunday night.", worth: 1.0 },
+  ]
+
+  // With no limit, the thresholds would be [2, 4].
+  plan = layercast.plan(layers, 8, 56, layercast.independent_loss(8, 0.5))
+  Console.print("Thresholds: {plan.thresholds()}")
+}
+```
+```text
+Thresholds: [1, 7]
+```
+
+- An earlier layer never needs more packets than a later one, so a limit holds the earlier layers down too.
+- A limit doesn't make a layer required. `plan_leading` may leave the layer out, and then its limit counts for nothing.
+- If the required layers can't fit within their limits, planning fails with `:needs_packet_size(size)`.
+- A limit at or above the packet count changes nothing. One below 1 fails with `:bad_limit(at)`, where `at` is the layer's position, from 0.
+- Limits aren't sent, and `encode` ignores them. So they're only kept by a plan that was made with them, and receivers need no update.
+
+`stet run demo/preview.stet` gets a picture's preview through a fade. If you're updating, a `match` that names every `PlanError` needs an arm for `:bad_limit`, and a pattern that takes a `Layer` apart needs `..`.
+
 ## Calls
 | Call | What it does |
 |-|-|
+| `Layer { bytes, worth, limit }` | A layer to offer. `limit` is the most packets that it may need, and is optional. |
 | `plan(layers, packet_count, packet_size, chances)` | Returns the best plan that sends every layer. `chances[n]` is the chance that exactly n packets arrive, for n from 0 to `packet_count`, and counts from a log will do. If the layers can't all fit, it fails with `:needs_packet_size(size)`. |
 | `plan_leading(layers, packet_count, packet_size, chances, required)` | Returns the best plan that sends at least the first `required` layers. More layers win an exact tie, but any gain, however small, may leave one out. It fails with `:bad_required_count` unless `required` is from 0 to the number of layers, and with `:needs_packet_size(size)` only if the required ones can't fit. |
 | `independent_loss(packet_count, loss)` | Returns the chances for a link that loses each packet independently. It panics unless the count is from 1 to 65,535 and the loss from 0 to 1. |
@@ -97,7 +127,7 @@ These times are for one core of an x86-64 server:
 
 Planning is an exact search, and at worst its time grows with layers × packets × packet size. That shows with many layers in large packets: 50 layers in 256 packets of 65 KB take 3 to 8 s, depending on the chances, and 1,000 layers in 64 of them take 20 to 70 s and 2 GB. Worths and chances that span hundreds of powers of ten make it several times slower.
 
-`plan_leading` makes one such search for each number of layers that fits, from the most down, and stops once fewer can't be worth more. So at worst it takes as long as calling `plan` for each number yourself. For the table's 20 layers, that takes 110 to 150 ms, and `plan_leading` takes 17 ms at 10% loss and 90 ms at 70%. Choosing 55 of 1,000 layers for 128 packets of 1,400 bytes takes 0.3 s, and 20 of 30 for 256 packets of 65 KB takes 5 to 30 s.
+`plan_leading` makes one such search for each number of layers that fits, from the most down, and stops once fewer can't be worth more. So at worst it takes as long as calling `plan` for each number yourself. For the table's 20 layers, that takes 110 to 150 ms, and `plan_leading` takes 17 ms at 10% loss and 90 ms at 70%. Choosing 55 of 1,000 layers for 128 packets of 1,400 bytes takes 0.3 s, and 20 of 30 for 256 packets of 65 KB takes 5 to 30 s. Choosing among 65,535 layers can take over 2 minutes. Planning with limits takes about as long as without, or less.
 
 A receiver doesn't limit its work. The call of `add` that unlocks a layer does all the work of restoring it. That can take as much time and memory as the whole message calls for, even when few of its packets have arrived. From 1,500 of 65,535 packets, a layer that fills them takes about 45 times the memory that was received: 100 MB and 0.3 s with packets of 1,400 bytes, and 4.4 GB and 20 s with 64 KB. A tiny layer can take 10 ms.
 
@@ -106,15 +136,16 @@ proved.stet states the main rules, about the same calls that you make. The proof
 
 **Restoring**
 - Give a new receiver any of the packets that `encode` returned, in any order and with any repeats. It takes them all, and has just the sent layers whose thresholds they reach, each with exactly the bytes that were sent. That covers every step: the field, both ways of working out the erasure code, where the stripes start, and the packet format.
+- So any set of packets as large as the limit that a sent layer was planned with restores that layer.
 - `progress` gives exactly how many more different packets unlock the next layer, and never asks for one that wasn't sent.
 - It says `:complete` only with every layer that you offered. With all that were sent, if that's fewer, it says `:cut_short` and the right number. `layers_sent` and `layers_left_out` are none before the first packet, and right after it.
 
 **Planning and sending,** with `plan_leading`, or with `plan`, which requires every layer
 - The layers that you require are sent, and `plan.layers_left_out()` counts all that aren't sent.
-- An earlier layer never needs more packets than a later one, or more than there are, and the plan fits your packet size.
+- An earlier layer never needs more packets than a later one, or more than there are, or more than its limit, and the plan fits your packet size.
 - No other such plan has a better expected worth, by the exact values of your worths and chances, however many layers it sends. Of those that tie, none sends more layers. Of those that send as many, none would do better if every count were equally likely, and of those that still tie, none has a lower sum of thresholds.
-- A request is refused if it has a bad number or is past the format's limits. Any other, with a packet size of up to 2^56, is refused only if no plan that sends the required layers fits. `:needs_packet_size` then has the smallest size at which one does.
-- `encode` takes any layers of the sizes that you offered, and no others. It returns as many packets as you asked for, each of exactly the size that you asked for. The bytes of a layer that's left out have no effect on them.
+- A request is refused if it has a bad number, such as a limit below 1 on any layer, or is past the format's limits, and never with `:needs_packet_size`. `:bad_limit` only tells of a layer whose limit is below 1. Any other request, with a packet size of up to 2^56, is refused only if no plan that sends the required layers fits and keeps the limits of those that it sends. `:needs_packet_size` then has the smallest size at which one does.
+- `encode` takes any layers of the sizes that you offered, and no others. It returns as many packets as you asked for, each of exactly the size that you asked for. The bytes of a layer that's left out have no effect on them, and nor do the limits on the layers that you pass it.
 
 **No crashes or endless loops**
 - `plan`, `plan_leading`, `encode`, `Receiver.add` and `message_id` finish, and never panic, whatever you give them. That includes forged packets, whatever a receiver took before. The same goes for `independent_loss`, within its ranges.
@@ -132,7 +163,8 @@ proved.stet states the main rules, about the same calls that you make. The proof
 - That flipped bits and cut or lengthened packets are refused, that an id is the first 64 bits of a SHA-256 of the plan and the data, and that a message which differs in one byte, or in the number of layers left out, gets another.
 - That the same layers and plan give the same packets, that the packets of earlier versions can still be read, and that their spare room is zeros.
 - That `plan_leading` gives the same packets as `plan` where it sends every layer, and that a cut-short message has a new format byte.
-- Which error a bad request or packet gets, apart from `:needs_packet_size`.
+- That limits which the best plan keeps anyway don't change which of two fully tied plans you get, and that plans with the same thresholds give the same packets, whatever limits they were made with.
+- Which error a bad request or packet gets, apart from what's said above.
 - The values of `expected_worth`, `layer_chances`, `independent_loss` and `message_id`.
 
-Tests also check the terms that the proofs use. They compare `plan` with every rival plan in whole numbers, for up to 40 layers or 1,000 packets, `plan_leading` likewise for up to 30 layers or 257 packets, and the erasure code with plain polynomial arithmetic.
+Tests also check the terms that the proofs use. They compare `plan` with every rival plan in whole numbers, for up to 40 layers or 1,000 packets, `plan_leading` likewise for up to 30 layers or 257 packets, both with limits for up to 20 layers or 257 packets, and the erasure code with plain polynomial arithmetic.
