@@ -135,16 +135,19 @@ A receiver doesn't limit its work. The call of `add` that unlocks a layer does a
 proved.stet states the main rules, about the same calls that you make. The proofs assume that memory doesn't run out, and rely on Stet's own libraries.
 
 **Restoring**
-- Give a new receiver any of the packets that `encode` returned, in any order and with any repeats. It takes them all, and has just the sent layers whose thresholds they reach, each with exactly the bytes that were sent. That covers every step: the field, both ways of working out the erasure code, where the stripes start, and the packet format.
-- So any set of packets as large as the limit that a sent layer was planned with restores that layer.
-- `progress` gives exactly how many more different packets unlock the next layer, and never asks for one that wasn't sent.
-- It says `:complete` only with every layer that you offered. With all that were sent, if that's fewer, it says `:cut_short` and the right number. `layers_sent` and `layers_left_out` are none before the first packet, and right after it.
+- Give a new receiver any of the packets that `encode` returned, in any order and with any repeats. It takes them all, and restores just the sent layers whose thresholds they reach, byte for byte. The proof covers every step, including the erasure code and the packet format.
+- If a layer had a limit when the plan was made, and is sent, any that many different packets restore it.
+- `progress` gives exactly how many more different packets unlock the next layer. It never waits for a layer that was left out.
+- It says `:complete` only once the receiver has every layer that you offered. If some were left out, it says `:cut_short` and how many, once the receiver has all the others.
+- A receiver's `layers_sent` and `layers_left_out` are none until the first packet, and correct from then on.
 
 **Planning and sending,** with `plan_leading`, or with `plan`, which requires every layer
 - The layers that you require are sent, and `plan.layers_left_out()` counts all that aren't sent.
-- An earlier layer never needs more packets than a later one, or more than there are, or more than its limit, and the plan fits your packet size.
-- No other such plan has a better expected worth, by the exact values of your worths and chances, however many layers it sends. Of those that tie, none sends more layers. Of those that send as many, none would do better if every count were equally likely, and of those that still tie, none has a lower sum of thresholds.
-- A request is refused if it has a bad number, such as a limit below 1 on any layer, or is past the format's limits, and never with `:needs_packet_size`. `:bad_limit` only tells of a layer whose limit is below 1. Any other request, with a packet size of up to 2^56, is refused only if no plan that sends the required layers fits and keeps the limits of those that it sends. `:needs_packet_size` then has the smallest size at which one does.
+- The plan fits your packet size. No sent layer needs more packets than a later one, more than there are, or more than its limit.
+- No plan that keeps those rules has a better expected worth, however many layers it sends. Plans are compared by the exact values of your worths and chances. The rounded number in `plan.expected_worth` is only tested.
+- A tie goes to the plan that sends more layers, then to the one that would do better if every count of packets were equally likely, and then to the one with the lower sum of thresholds.
+- A request is refused if its packet count, worths, chances, limits or `required` are bad, or its layers are too many or too large for the format. The error is then never `:needs_packet_size`, and `:bad_limit` only names a layer whose limit is below 1.
+- Any other request, with a packet size of up to 2^56, is refused only if the required layers can't fit within their limits. The error is then `:needs_packet_size`, with the smallest size at which they would.
 - `encode` takes any layers of the sizes that you offered, and no others. It returns as many packets as you asked for, each of exactly the size that you asked for. The bytes of a layer that's left out have no effect on them, and nor do the limits on the layers that you pass it.
 
 **No crashes or endless loops**
@@ -152,7 +155,8 @@ proved.stet states the main rules, about the same calls that you make. The proof
 
 **Bad packets**
 - A packet is refused if its checksum is wrong, or if its id, plan, size or number of layers left out isn't that of the first one taken.
-- A packet that's refused or repeated changes nothing, any other counts as one more, and a layer never changes once it's restored.
+- A packet that's refused or repeated changes nothing, and any other counts as one more.
+- A layer never changes once it's restored.
 
 **Where the proofs stop**
 - They leave out running out of stack. This package's recursions have at most 16 levels below their first call, and `plan` also uses those of Stet's big integers.
