@@ -34,6 +34,51 @@ readme_block() {
   ' "$package/README.md"
 }
 
-readme_block stet 1 | release example_1 "$(readme_block text 1)"
+for number in $(seq "$(grep -c '^```stet$' "$package/README.md")"); do
+  readme_block stet "$number" | release "example_$number" "$(readme_block text "$number")"
+done
+
+release sender "8 packets" <<'END'
+import local/layercast { Layer }
+
+fn main() {
+  layers = [Layer { bytes: "Storm on Friday.", worth: 1.0 }]
+  plan = layercast.plan(layers, 8, 48, layercast.independent_loss(8, 0.5))
+  Console.print("{plan.encode(layers).size} packets")
+}
+END
+
+release receiver "refused" <<'END'
+import local/layercast { Receiver }
+
+fn main() {
+  var receiver = Receiver()
+  receiver.add("not a packet") catch _ { Console.print("refused") }
+  for layer in receiver.layers { Console.print(layer.utf8_lossy()) }
+}
+END
+
+release every_call "[1] 0 0.75 [0.75] true 1 1 true true true" <<'END'
+import local/layercast { Layer, Receiver }
+
+fn main() {
+  layers = [Layer { bytes: "Storm on Friday.", worth: 1.0, limit: 1 }]
+  chances = layercast.independent_loss(2, 0.5)
+  plan = layercast.plan_leading(layers, 2, 48, chances, 0)
+  first = plan.encode(layers)[0]
+  second = layercast.plan(layers, 2, 48, chances).encode(layers)[1]
+
+  var receiver = Receiver()
+  receiver.add(second)
+  facts = [
+    "{plan.thresholds()} {plan.layers_left_out()} {plan.expected_worth} {plan.layer_chances}",
+    "{layercast.message_id(first) == layercast.message_id(second)}",
+    "{receiver.layers.size} {receiver.packets_received()} {receiver.progress() is :complete}",
+    "{receiver.layers_sent() == 1} {receiver.layers_left_out() == 0}",
+  ]
+
+  Console.print(facts.join(" "))
+}
+END
 
 echo "Every program was released, and printed what it should."
