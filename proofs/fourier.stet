@@ -149,8 +149,36 @@ proof fn fractions_split(weights: [u16], first: Int, at: Int, x: u16) {
   claim fraction_sum(weights, first, x)
     == fraction_sum(weights[..at], first, x) ^ fraction_sum(weights[at..], first + at, x)
 
-  if at < weights.size { fractions_split(weights[..weights.size - 1], first, at, x) }
+  if at == weights.size {
+    // The second part is empty.
+    prove weights[..at] == weights and fraction_sum(weights[at..], first + at, x) == 0
+    return
+  }
+
+  // The prover can find these steps here, but not in the release of a program that imports this.
+  last = weights.size - 1
+  earlier = weights[..last]
+  term = fraction(weights[last], u16.wrap((first + last).floor_mod(65_536)), x)
+  head = fraction_sum(weights[..at], first, x)
+  middle = fraction_sum(earlier[at..], first + at, x)
+
+  // The earlier fractions split at the same place.
+  prove fraction_sum(earlier, first, x) == head ^ middle by {
+    fractions_split(earlier, first, at, x)
+    prove earlier[..at] == weights[..at]
+  }
+
+  // The whole and its second part end in the same fraction.
+  prove fraction_sum(weights, first, x) == fraction_sum(earlier, first, x) ^ term
+  prove fraction_sum(weights[at..], first + at, x) == middle ^ term by {
+    prove weights[at..][..last - at] == earlier[at..]
+  }
+
+  // So the two sides only differ in their grouping.
+  sums_regroup(head, middle, term)
 }
+
+proof fn sums_regroup(a: u16, b: u16, c: u16) { claim (a ^ b) ^ c == a ^ (b ^ c) }
 
 proof fn butterfly_blends(t: u16, s: u16, left: u16, right: u16) {
   spec high = right ^ mul(1, left)
