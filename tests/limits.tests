@@ -45,10 +45,9 @@ test "limits that the best plan keeps anyway don't change its packets" {
   expect found.encode(layers) == plan(free, 8, 56, halves).encode(free)
 }
 
-test "`encode` ignores limits, even bad ones and those that its plan breaks" {
-  free = report(none, none)
-  found = plan(free, 8, 56, halves)
-  expect found.encode(report(each(1, 0), none)) == found.encode(free)
+test "`encode` refuses a limit that its plan breaks" {
+  found = plan(report(none, none), 8, 56, halves)
+  expect found.encode(report(each(1, 0, -1), none)) fails _
 }
 
 test "a limit that changes the thresholds gives the packets of any plan that has those" {
