@@ -138,6 +138,15 @@ pub fn deliver(plan: Plan, layers: [Layer], arrivals: [u16]) -> Receiver {
     }
   }
 
+  // As many packets as a sent layer's limit restore it, whatever limits the plan was made with.
+  claim if succeeds {
+    every at, layer in layers {
+      if at < thresholds.size and layer.limit is some(limit) and count >= limit {
+        at < result.layers.size and result.layers[at] == layer.bytes
+      }
+    }
+  }
+
   // It says just how many more would reach the next threshold. It only says that the message is
   // complete if it has every layer that was offered.
   claim if succeeds {
