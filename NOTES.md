@@ -1,6 +1,6 @@
 # Notes
 ## Open questions about the spec
-- Is it enough that programs with no limits work as they're written, apart from two forms that the compiler points out? A `match` that names every case of `PlanError` needs an arm for `:bad_limit`, and a pattern that takes a whole `Layer` apart needs `..`. Stet asks that for any new case or field. I took it to be enough, since the other way is a second pair of planning calls, with the limits kept apart from the layers.
+None.
 
 ## Rules that must always hold
 Rules 1, 2, 5 and 8 are about the layers that are sent. `plan` requires every layer.
@@ -12,15 +12,17 @@ Rules 1, 2, 5 and 8 are about the layers that are sent. `plan` requires every la
 5. When the receiver says how many more packets unlock the next layer, exactly that many do.
 6. A packet that's damaged, repeated or from another message never changes what I read, and never crashes my program.
 7. A receiver says "complete" only when it has every layer that I offered.
-8. No layer needs more packets than its limit.
+8. No layer needs more packets than its limit. If encoding succeeds, as many packets as the limit on a layer that I passed it restore that layer.
+9. A program that imports the package can be released, whichever of its calls it uses.
 
 ## Other rules
 - A worth or a chance may be 0, but not negative, infinite or NaN. Chances that are all 0 are refused.
 - I may require from 0 to all of my layers. Any other number is a bad request, even if the packets are also too small.
-- Any layer may have a limit, which is the most packets that it may need. One at or above the packet count changes nothing. One below 1 is a bad request that tells of the first such layer, even if it wouldn't be sent or the packets are also too small.
+- Any layer may have a limit, which is the most packets that it may need. One at or above the packet count changes nothing. In planning, one below 1 is a bad request that tells of the first such layer, even if it wouldn't be sent or the packets are also too small.
 - A limit holds the earlier layers down too, by rule 2. It doesn't make its layer required, and counts for nothing if that layer is left out.
 - If the required layers can't fit within their limits, I'm told the smallest packet size at which they would.
-- Limits aren't sent, and `encode` ignores them, even bad ones. The same layers with the same thresholds give the same packets.
+- `encode` refuses a limit below its layer's threshold, as any below 1 is, and tells of the first such layer. It reports wrong sizes first, and ignores the limits of layers that are left out, even those below 1.
+- Limits aren't sent. The same layers with the same thresholds give the same packets.
 - A plan sends whole leading layers. One that's left out earns nothing and takes no room, and its bytes have no effect on the packets. It still has to have a good worth and be within the format's limits, and `encode` still checks its size.
 - The packet size includes the header and checksum. They take 19 bytes, or 21 if the message is cut short, and 6 for each layer that's sent.
 - Where expected worths tie, the plan that sends more layers wins. After that, the one that would do best if every count of packets were equally likely wins, and then the one with the lowest sum of thresholds. So spare room lowers thresholds, even those of layers that are worth nothing.

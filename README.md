@@ -89,10 +89,18 @@ Thresholds: [1, 7]
 - An earlier layer never needs more packets than a later one, so a limit holds the earlier layers down too.
 - A limit doesn't make a layer required. `plan_leading` may leave the layer out, and then its limit counts for nothing.
 - If the required layers can't fit within their limits, planning fails with `:needs_packet_size(size)`.
-- A limit at or above the packet count changes nothing. One below 1 fails with `:bad_limit(at)`, where `at` is the layer's position, from 0.
-- Limits aren't sent, and `encode` ignores them. So they're only kept by a plan that was made with them, and receivers need no update.
+- A limit at or above the packet count changes nothing. With one below 1, planning fails with `:bad_limit(at)`, where `at` is the layer's position, from 0.
+- `encode` fails with `OverLimit { at }` if its plan breaks the limit of a layer that it sends, as can happen if you add a limit after planning. `at` is the first such layer. Plan again to keep it.
+- Limits aren't sent, so receivers need no update.
 
-`stet run demo/preview.stet` gets a picture's preview through a fade. If you're updating, a `match` that names every `PlanError` needs an arm for `:bad_limit`, and a pattern that takes a `Layer` apart needs `..`.
+`stet run demo/preview.stet` gets a picture's preview through a fade.
+
+If you're updating, the compiler points out these edits:
+- Where a function lists `WrongSizes` after `fails`, or a `match` or a `catch` has to cover all of `encode`'s failures, add `OverLimit`.
+- Code that keeps `encode`'s failure as a `WrongSizes`, or passes it on as one, has to `match` on it first.
+- `problem.text()` on that failure becomes `"{problem}"`.
+- A `match` that names every `PlanError` needs an arm for `:bad_limit`.
+- A pattern that takes a `Layer` apart needs `..`.
 
 ## Calls
 | Call | What it does |
@@ -104,7 +112,7 @@ Thresholds: [1, 7]
 | `plan.thresholds()`, `plan.expected_worth` | How many packets each sent layer needs, and the mean worth of what a receiver will restore. |
 | `plan.layers_left_out()` | How many of the last layers aren't sent. |
 | `plan.layer_chances` | For each layer that you offered, the chance that a receiver restores it, which is 0 if it's left out. |
-| `plan.encode(layers)` | Returns the packets. Pass every layer that you offered, even those that are left out. A plan serves any layers of the sizes that it was made for. |
+| `plan.encode(layers)` | Returns the packets. Pass every layer that you offered, even those that are left out. It fails with `WrongSizes` unless they have the sizes that the plan was made for, and otherwise with `OverLimit { at }` if a sent layer's limit is below its threshold. |
 | `receiver.add(packet)` | Takes a packet, in any order. It ignores a repeat, and fails with `:damaged`, `:unknown_format` or `:other_message`. The first good packet decides which message the receiver is for. |
 | `receiver.layers` | The leading layers that have been restored. |
 | `receiver.progress()` | `:no_packets`; `:needs(n)` if any n more would unlock the next layer; `:complete` if it has every layer that was offered; or `:cut_short(n)` if it has all that were sent, and n were left out. |
@@ -136,7 +144,7 @@ proved.stet states the main rules, about the same calls that you make. The proof
 
 **Restoring**
 - Give a new receiver any of the packets that `encode` returned, in any order and with any repeats. It takes them all, and restores just the sent layers whose thresholds they reach, byte for byte. The proof covers every step, including the erasure code and the packet format.
-- If a layer had a limit when the plan was made, and is sent, any that many different packets restore it.
+- If a layer is sent, and had a limit when the plan was made or when you passed it to `encode`, any that many different packets restore it.
 - `progress` gives exactly how many more different packets unlock the next layer. It never waits for a layer that was left out.
 - It says `:complete` only once the receiver has every layer that you offered. If some were left out, it says `:cut_short` and how many, once the receiver has all the others.
 - A receiver's `layers_sent` and `layers_left_out` are none until the first packet, and correct from then on.
@@ -148,7 +156,8 @@ proved.stet states the main rules, about the same calls that you make. The proof
 - A tie goes to the plan that sends more layers, then to the one that would do better if every count of packets were equally likely, and then to the one with the lower sum of thresholds.
 - A request is refused if its packet count, worths, chances, limits or `required` are bad, or its layers are too many or too large for the format. The error is then never `:needs_packet_size`, and `:bad_limit` only names a layer whose limit is below 1.
 - Any other request, with a packet size of up to 2^56, is refused only if the required layers can't fit within their limits. The error is then `:needs_packet_size`, with the smallest size at which they would.
-- `encode` takes any layers of the sizes that you offered, and no others. It returns as many packets as you asked for, each of exactly the size that you asked for. The bytes of a layer that's left out have no effect on them, and nor do the limits on the layers that you pass it.
+- `encode` takes any layers of the sizes that you offered, if the plan keeps the limits of those that it sends, and no others. It reports wrong sizes first, and otherwise the first layer whose limit is broken.
+- `encode` returns as many packets as you asked for, each of exactly the size that you asked for. The bytes of a layer that's left out have no effect on them, and nor do the limits that it accepts.
 
 **No crashes or endless loops**
 - `plan`, `plan_leading`, `encode`, `Receiver.add` and `message_id` finish, and never panic, whatever you give them. That includes forged packets, whatever a receiver took before. The same goes for `independent_loss`, within its ranges.

@@ -13,6 +13,7 @@ pub type Layer = planning.Layer
 pub type Plan = planning.Plan
 pub type PlanError = planning.PlanError
 pub type WrongSizes = planning.WrongSizes
+pub type OverLimit = planning.OverLimit
 pub type Receiver = receiving.Receiver
 pub type Progress = receiving.Progress
 pub type PacketError = packet.PacketError

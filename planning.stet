@@ -12,7 +12,7 @@ import ./striping
 import ./weights { is_weight }
 
 // `worth` is what this layer adds to the ones before it, in any unit. The bytes are borrowed.
-// `limit` is the most packets that the layer may need, if it's sent. Only planning reads it.
+// `limit` is the most packets that the layer may need, if it's sent.
 pub data Layer { bytes: [u8], worth: F64, limit: Int? = none }
 
 pub type Plan {
@@ -42,13 +42,27 @@ WrongSizes is Shown {
   fn text(self) -> Text { "the layers don't have the sizes that the plan was made for" }
 }
 
+// `at` is the position, from 0, of the first layer that's sent and needs more than its limit.
+pub data OverLimit { at: Int }
+
+OverLimit is Shown {
+  fn text(self) -> Text {
+    "the plan needs more packets for layer {@at} than its limit allows"
+  }
+}
+
 // Returns the packets to send. The layers may be others than the plan was made for, as long as they
 // have the same sizes. That includes those that are left out, though their bytes aren't read.
-pub fn Plan.encode(self, layers: [Layer]) -> List<List<u8>> fails WrongSizes {
+// The plan has to keep the limit of each layer that it sends.
+pub fn Plan.encode(self, layers: [Layer]) -> List<List<u8>> fails WrongSizes | OverLimit {
   claim never panics except ["deep recursion"]
   claim terminates
-  claim succeeds
-    == (layers.size == @sizes.size and every at, size in @sizes { layers[at].bytes.size == size })
+  claim succeeds == (@has_sizes_of(layers) and @keeps_limits(layers, @layout.stripes.size))
+  claim (fails WrongSizes) == not @has_sizes_of(layers)
+  claim if fails OverLimit { at } {
+    @keeps_limits(layers, at) and not @keeps_limits(layers, at + 1)
+  }
+
   claim if succeeds {
     result.size == @layout.packet_count
       and every bytes in result { bytes.size == @layout.packet_size }
@@ -67,7 +81,22 @@ pub fn Plan.encode(self, layers: [Layer]) -> List<List<u8>> fails WrongSizes {
     if layers[at].bytes.size != size { fail WrongSizes {} }
   }
 
+  for at, stripe in @layout.stripes {
+    if layers[at].limit is some(limit) and limit < stripe.threshold { fail OverLimit { at } }
+  }
+
   striping.encode(@layout, @sent_bytes(layers))
+}
+
+spec fn Plan.has_sizes_of(self, layers: [Layer]) -> Bool {
+  layers.size == @sizes.size and every at, size in @sizes { layers[at].bytes.size == size }
+}
+
+// Whether the plan keeps the limits of the layers that it sends, among those before `end`.
+spec fn Plan.keeps_limits(self, layers: [Layer], end: Int) -> Bool {
+  every at, stripe in @layout.stripes {
+    if at < min(end, layers.size) { is_within_limit(stripe.threshold, layers[at]) }
+  }
 }
 
 fn Plan.sent_bytes(self, layers: [Layer]) -> List<[u8]> {

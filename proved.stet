@@ -47,6 +47,7 @@ pub fn send(
   // A bad request is refused. A good one is only refused with the smallest size that would fit.
   claim is_request(layers, packet_count, chances, layers.size) or fails
   claim never fails layercast.WrongSizes
+  claim never fails layercast.OverLimit
   claim if is_request(layers, packet_count, chances, layers.size) and packet_size <= 1 << 56 {
     succeeds or fails :needs_packet_size(_)
   }
@@ -105,6 +106,7 @@ pub fn send_leading(
 
   claim is_request(layers, packet_count, chances, required) or fails
   claim never fails layercast.WrongSizes
+  claim never fails layercast.OverLimit
   claim if is_request(layers, packet_count, chances, required) and packet_size <= 1 << 56 {
     succeeds or fails :needs_packet_size(_)
   }
@@ -235,7 +237,7 @@ spec fn different(indexes: [u16]) -> Int {
 }
 
 // The packets give away nothing of the bytes that are left out. The worths and limits that `encode`
-// is given have no effect on them either.
+// accepts have no effect on them either.
 pub proof fn left_out_bytes_are_ignored(plan: Plan, layers: [Layer], others: [Layer]) {
   spec sent = plan.thresholds().size
 

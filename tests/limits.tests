@@ -1,4 +1,4 @@
-import layercast { Layer, Receiver, independent_loss, plan, plan_leading }
+import layercast { Layer, OverLimit, Receiver, independent_loss, plan, plan_leading }
 
 const data: List<u8> = List.filled_by(30_000, at => u8.wrap(at * at / 7))
 
@@ -45,9 +45,33 @@ test "limits that the best plan keeps anyway don't change its packets" {
   expect found.encode(layers) == plan(free, 8, 56, halves).encode(free)
 }
 
-test "`encode` refuses a limit that its plan breaks" {
+test "`encode` refuses a limit that its plan breaks, and tells of the first" {
   found = plan(report(none, none), 8, 56, halves)
-  expect found.encode(report(each(1, 0, -1), none)) fails _
+  expect found.encode(report(each(1, 0, -1), each(none, 3))) fails OverLimit { at: 0 }
+  expect found.encode(report(2, 3)) fails OverLimit { at: 1 }
+  problem = OverLimit { at: 1 }
+  expect "{problem}" == "the plan needs more packets for layer 1 than its limit allows"
+}
+
+test "limits that a plan keeps don't change what `encode` returns" {
+  (first, second) = each((2, 4), (8, 100))
+  found = plan(report(none, none), 8, 56, halves)
+  expect found.encode(report(first, second)) == found.encode(report(none, none))
+}
+
+test "`encode` reports wrong sizes before a broken limit" {
+  var layers = report(1, none)
+  layers[1].bytes = data[..54]
+  expect plan(report(none, none), 8, 56, halves).encode(layers) fails layercast.WrongSizes {}
+}
+
+test "`encode` ignores the limit of a layer that's left out, even one below 1" {
+  free = [Layer { bytes: data[..16], worth: 10.0 }, Layer { bytes: data[..120], worth: 1.0 }]
+  found = plan_leading(free, 8, 48, halves, 1)
+  expect found.thresholds() == [1] and found.layers_left_out() == 1
+
+  limited = [Layer { ..free[0], limit: 1 }, Layer { ..free[1], limit: each(1, 0) }]
+  expect found.encode(limited) == found.encode(free)
 }
 
 test "a limit that changes the thresholds gives the packets of any plan that has those" {
