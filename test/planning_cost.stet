@@ -1,0 +1,116 @@
+// Plans large requests in a built program. It fails if one gets the wrong plan, or takes too much
+// time or memory.
+
+import layercast { Layer, Plan, independent_loss }
+import tasks
+
+// The cap on memory is loose, and work may briefly use three times as much.
+const allowance = tasks.Limits { cpu: :total(15s), memory: 300_000_000 }
+
+data Request {
+  sizes: List<Int>,
+  worths: List<F64>,
+  limits: Map<Int, Int> = Map(),  // By the layer's position, for those that have one.
+  chances: List<F64>,
+  packet_size: Int,
+  required: Int,
+}
+
+fn Request.plan(self) -> Plan {
+  zeros = List.filled(@sizes.max() else 0, u8(0))
+  layers = List.filled_by(@sizes.size, at => Layer {
+    bytes: zeros[..@sizes[at]],
+    worth: @worths[at],
+    limit: @limits.get(at),
+  })
+
+  layercast.plan_leading(layers, @chances.size - 1, @packet_size, @chances, @required)
+}
+
+// Returns the request for just so many of the layers, with the same room for their stripes.
+fn Request.only(self, sent: Int) -> Request {
+  packet_size = if sent < @sizes.size { @packet_size - 2 } else { @packet_size }
+  Request { ..self, sizes: copy @sizes[..sent], packet_size, required: sent }
+}
+
+// Returns each threshold, and how many layers have it.
+fn runs(plan: Plan) -> List<(Int, Int)> {
+  plan.thresholds().chunks_by(threshold => threshold).map(run => (run[0], Int(run.size)))
+}
+
+fn equal_layers(layer_count: Int, size: Int, packet_count: Int, packet_size: Int) -> Request {
+  Request {
+    sizes: List.filled(layer_count, size),
+    worths: List.filled(layer_count, 1.0),
+    chances: independent_loss(packet_count, 0.1),
+    packet_size,
+    required: 1,
+  }
+}
+
+fn Request.with_falling_worths(self) -> Request {
+  Request { ..self, worths: List.filled_by(@sizes.size, at => 1.0 / F64(at + 1)) }
+}
+
+fn plans_large_packets() -> Bool {
+  plan = equal_layers(3_000, 12_000, 64, 1_000_000).with_falling_worths().only(3_000).plan()
+  runs(plan) == [(33, 1), (34, 10), (35, 81), (36, 578), (37, 2_330)]
+    and plan.expected_worth.to_fixed(8) == "8.58374989"
+}
+
+fn plans_many_packets() -> Bool {
+  plan = equal_layers(2_000, 3_000, 256, 65_000).with_falling_worths().only(2_000).plan()
+  runs(plan) == [(112, 981), (116, 1_019)]
+}
+
+fn keeps_a_limit_among_many_packets() -> Bool {
+  free = equal_layers(1_000, 3_000, 256, 20_000)
+  limited = Request { ..free, limits: Map.of_pairs([(100, 64)]) }
+  (free_plan, plan) = (free.plan(), limited.plan())
+  free_plan.layers_left_out() == 1
+    and free_plan.expected_worth.to_fixed(3) == "997.518"
+    and runs(plan) == [(64, 101), (200, 6), (215, 725)]
+    and plan.expected_worth.to_fixed(3) == "831.285"
+    and runs(Request { ..limited, required: 832 }.plan()) == runs(plan)
+}
+
+fn keeps_a_limit_in_large_packets() -> Bool {
+  plan = Request { ..equal_layers(600, 5_000, 64, 65_000), limits: Map.of_pairs([(60, 16)]) }.plan()
+  runs(plan) == [(16, 61), (53, 435), (54, 16)] and plan.expected_worth.to_fixed(3) == "500.896"
+}
+
+fn leaves_out_many_that_fit() -> Bool {
+  request = Request {
+    sizes: List.filled_by(100, at => 1_956 * (at + 1)),
+    worths: List.filled_by(100, at => 0.7.powi(at)),
+    chances: independent_loss(128, 0.3),
+    packet_size: 65_000,
+    required: 1,
+  }
+
+  thresholds = request.plan().thresholds()
+  thresholds[..3] == [49, 50, 50] and thresholds == request.only(66).plan().thresholds()
+}
+
+fn passes(name: Str, is_right: fn() -> Bool fails layercast.PlanError) -> Bool {
+  start = Clock.monotonic()
+  passed = tasks.isolated(limits: allowance, () => is_right()) catch tasks.StopReport(report) {
+    Console.print("{name}: {report}")
+    return false
+  }
+
+  Console.print("{name}: {if passed { "right" } else { "WRONG" }}, in {Clock.monotonic() - start}")
+  passed
+}
+
+fn main() -> u8 {
+  results: List<Bool> = [
+    passes("3,000 layers in large packets", plans_large_packets),
+    passes("2,000 layers in many packets", plans_many_packets),
+    passes("a limit among many packets", keeps_a_limit_among_many_packets),
+    passes("a limit in large packets", keeps_a_limit_in_large_packets),
+    passes("66 of 100 layers", leaves_out_many_that_fit),
+  ]
+
+  if results.has(false) { 1 } else { 0 }
+}
