@@ -2,6 +2,7 @@
 // time or memory.
 
 import layercast { Layer, Plan, independent_loss }
+import random
 import tasks
 
 // The cap on memory is loose, and work may briefly use three times as much.
@@ -92,6 +93,59 @@ fn leaves_out_many_that_fit() -> Bool {
   thresholds[..3] == [49, 50, 50] and thresholds == request.only(66).plan().thresholds()
 }
 
+// The sizes, worths and chances each take one of several shapes, and the room goes from hardly
+// enough for the required layers to several times what all the layers need.
+fn random_request(seed: u64, most_layers: Int) -> Request {
+  var rng = random.new(seed)
+  layer_count = most_layers / (1 + rng.below(10))
+  packet_count = 32 << rng.below(4)
+  size = 100 << rng.below(8)
+  (size_shape, worth_shape) = (rng.below(3), rng.below(7))
+  sizes = List.filled_by(layer_count, at => match size_shape {
+    0 => size
+    1 => 2 * size * at / layer_count
+    else => rng.below(2 * size)
+  })
+
+  worths = List.filled_by(layer_count, at => match worth_shape {
+    0 => 1.0
+    1 => 1.0 / F64(at + 1)
+    2 => 0.9.powi(at)
+    3 => F64(at)
+    4 => F64(sizes[at])
+    5 => if at < layer_count / 10 { 1.0 } else { 0.0 }
+    else => rng.float()
+  })
+
+  chances = match rng.below(4) {
+    0 => List.filled(packet_count + 1, 1.0)
+    1 => List.filled_by(packet_count + 1, count => F64(2 * count / packet_count * rng.below(20)))
+    else => independent_loss(packet_count, 0.5 * rng.float())
+  }
+
+  var limits = Map<Int, Int>()
+  for _ in 0..rng.below(3) {
+    limits[rng.below(layer_count)] = packet_count / (2 + rng.below(3))
+  }
+
+  required = if rng.below(2) == 0 { layer_count } else { 1 }
+  var least = 21 + 7 * required, highest = packet_count
+  for at in reverse 0..required {
+    highest = min(highest, limits.get(at) else highest)
+    least += sizes[at] / highest
+  }
+
+  packet_size = least + rng.below(3 * sizes.sum() / packet_count)
+  Request { sizes, worths, limits, chances, packet_size, required }
+}
+
+// Choosing among the layers has to give the plan that requiring just the chosen ones does.
+fn chooses_consistently(seed: u64) -> Bool {
+  request = random_request(seed, 3_000)
+  thresholds = request.plan().thresholds()
+  thresholds == request.only(thresholds.size).plan().thresholds()
+}
+
 fn passes(name: Str, is_right: fn() -> Bool fails layercast.PlanError) -> Bool {
   start = Clock.monotonic()
   passed = tasks.isolated(limits: allowance, () => is_right()) catch tasks.StopReport(report) {
@@ -104,13 +158,17 @@ fn passes(name: Str, is_right: fn() -> Bool fails layercast.PlanError) -> Bool {
 }
 
 fn main() -> u8 {
-  results: List<Bool> = [
+  var results: List<Bool> = [
     passes("3,000 layers in large packets", plans_large_packets),
     passes("2,000 layers in many packets", plans_many_packets),
     passes("a limit among many packets", keeps_a_limit_among_many_packets),
     passes("a limit in large packets", keeps_a_limit_in_large_packets),
     passes("66 of 100 layers", leaves_out_many_that_fit),
   ]
+
+  for seed in 0..100 {
+    results.push(passes("random request {seed}", () => chooses_consistently(u64(seed))))
+  }
 
   if results.has(false) { 1 } else { 0 }
 }
