@@ -8,7 +8,7 @@ Rules 1, 2, 5 and 8 are about the layers that are sent. `plan` requires every la
 1. Any set of packets as large as a layer's threshold restores that layer exactly.
 2. An earlier layer never needs more packets than a later one.
 3. I get as many packets as I asked for, each of exactly the size that I asked for.
-4. The layers that I require are always sent, and no plan that sends them, fits, and keeps that order and my limits has a better expected worth, however many layers it sends. I'm only told that my layers don't fit if there's no such plan.
+4. The layers that I require are always sent, and no plan that sends them, fits, and keeps that order and my limits has a better expected worth, however many layers it sends, and however large the request. I'm only told that my layers don't fit if there's no such plan.
 5. When the receiver says how many more packets unlock the next layer, exactly that many do.
 6. A packet that's damaged, repeated or from another message never changes what I read, and never crashes my program.
 7. A receiver says "complete" only when it has every layer that I offered.
@@ -25,7 +25,7 @@ Rules 1, 2, 5 and 8 are about the layers that are sent. `plan` requires every la
 - Limits aren't sent. The same layers with the same thresholds give the same packets.
 - A plan sends whole leading layers. One that's left out earns nothing and takes no room, and its bytes have no effect on the packets. It still has to have a good worth and be within the format's limits, and `encode` still checks its size.
 - The packet size includes the header and checksum. They take 19 bytes, or 21 if the message is cut short, and 6 for each layer that's sent.
-- Where expected worths tie, the plan that sends more layers wins. After that, the one that would do best if every count of packets were equally likely wins, and then the one with the lowest sum of thresholds. So spare room lowers thresholds, even those of layers that are worth nothing.
+- Where expected worths tie, the plan that sends more layers wins. After that, the one that would do best if every count of packets were equally likely wins, and then the one with the lowest sum of thresholds. So spare room lowers thresholds, even those of layers that are worth nothing. A tie on all of those goes to the plan that uses the fewest bytes, and then to the one with the lower threshold at the last layer where they differ.
 - A very near tie isn't a tie. Plans are compared by the exact values of the F64s that were given, so any gain comes before the rule for ties, and may leave out a layer that I didn't require.
 - A plan that sends every layer has the same thresholds and packets, whichever way it was made.
 - `expected_worth` is the F64 nearest to the exact mean, and is infinite only if that mean is too large for an F64. A layer's chance is the F64 nearest to the exact chance, and 0 if the layer is left out.

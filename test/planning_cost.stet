@@ -4,6 +4,7 @@
 import layercast { Layer, Plan, independent_loss }
 import random
 import tasks
+import xxh
 
 // The cap on memory is loose, and work may briefly use three times as much.
 const allowance = tasks.Limits { cpu: :total(15s), memory: 300_000_000 }
@@ -146,6 +147,12 @@ fn chooses_consistently(seed: u64) -> Bool {
   thresholds == request.only(thresholds.size).plan().thresholds()
 }
 
+// These have too many plans to try them all. The hash is from a search that had no bounds on worth.
+fn gives_the_recorded_plans() -> Bool {
+  plans = List.filled_by(1_000, seed => random_request(u64(seed), 100).plan().thresholds())
+  xxh.xxh64("{plans}") == 0xe7a0_3279_da5d_40c7
+}
+
 fn passes(name: Str, is_right: fn() -> Bool fails layercast.PlanError) -> Bool {
   start = Clock.monotonic()
   passed = tasks.isolated(limits: allowance, () => is_right()) catch tasks.StopReport(report) {
@@ -164,6 +171,7 @@ fn main() -> u8 {
     passes("a limit among many packets", keeps_a_limit_among_many_packets),
     passes("a limit in large packets", keeps_a_limit_in_large_packets),
     passes("66 of 100 layers", leaves_out_many_that_fit),
+    passes("recorded plans", gives_the_recorded_plans),
   ]
 
   for seed in 0..100 {

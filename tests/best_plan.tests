@@ -41,6 +41,11 @@ fn Request.rank(self, thresholds: [Int]) -> (i128, Int, i128, Int) {
   (@worth(thresholds, @chances), thresholds.size, @worth(thresholds, even), -thresholds.sum())
 }
 
+// Among plans of one rank, the lowest of these wins.
+fn Request.tie_order(self, thresholds: [Int]) -> (Int, List<Int>) {
+  (@packet_size_for(thresholds), thresholds.reversed())
+}
+
 fn ordered_thresholds(layer_count: Int, packet_count: Int) -> List<List<Int>> {
   if layer_count == 0 { return [List<Int>()] }
 
@@ -109,7 +114,11 @@ fn expect_the_best_leading(request: Request, required: Int, exponent: Int) {
 fn expect_none_better(found: Plan, rivals: [List<Int>], request: Request, exponent: Int) {
   fitting = rivals.filter(rival => request.packet_size_for(rival) <= request.packet_size)
   expect fitting.has(found.thresholds())
-  expect fitting.map(rival => request.rank(rival)).max() == request.rank(found.thresholds())
+  rank = request.rank(found.thresholds())
+  expect fitting.map(rival => request.rank(rival)).max() == rank
+  for tied in fitting.filter(rival => request.rank(rival) == rank) {
+    expect request.tie_order(found.thresholds()) <= request.tie_order(tied)
+  }
 
   mean = F64(request.worth(found.thresholds(), request.chances)) / F64(request.chances.sum())
   expect (found.expected_worth.ldexp(-exponent) - mean).abs() <= mean * 1e-14
@@ -220,6 +229,16 @@ test "none that keeps them ranks higher with many layers or many packets either"
   var rng = random.new(each(1, 2))
   (layer_count, packet_count) = each((20, 3), (10, 5), (3, 30), (2, 256), (2, 257))
   expect_the_best_with_limits(edit rng, layer_count, packet_count)
+}
+
+test "a full tie goes to the fewest bytes, and then to the lowest last thresholds" (seed: u64) {
+  var rng = random.new(seed)
+  for layer_count in 2..=5 {
+    var request = random_request(edit rng, layer_count, 9, 0)
+    request.worths = List.filled(layer_count, rng.below(2))
+    request.chances = List.filled(10, 1)
+    expect_the_best_leading(request, rng.below(layer_count + 1), 0)
+  }
 }
 
 // With equal worths and chances, plans often tie on every count, so that their ranks can't tell.
