@@ -90,6 +90,10 @@ pub fn Knapsack.left_out(self) -> Level { @thresholds.size }
 pub spec fn Knapsack.is_allowed(self, at: Int, level: Int) -> Bool {
   opaque
 
+  claim if result {
+    level < @left_out() or (level == @left_out() and at >= @problem.required)
+  }
+
   if not (0 <= at < @size() and 0 <= level <= @thresholds.size) { return false }
   if level == @thresholds.size { return at >= @problem.required }
   @thresholds[level] <= @problem.items[at].limit
