@@ -64,3 +64,14 @@ pub fn all_packings(knapsack: Knapsack) -> List<Packing> {
 
   all.filter_map(levels => knapsack.packing(levels))
 }
+
+// The highest score wins, then the fewest bytes, and then the lowest levels from the last back.
+pub fn best_by_trying_all(knapsack: Knapsack) -> Packing? {
+  all_packings(knapsack).min_by(packing => {
+    (
+      -(packing.score.to_int() else panic("a test's numbers are small")),
+      packing.bytes,
+      packing.levels.reversed(),
+    )
+  })
+}
