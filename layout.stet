@@ -42,6 +42,13 @@ pub fn overhead(sent: Size, left_out: Size) -> Int {
   6 * sent + if left_out == 0 { 19 } else { 21 }
 }
 
+// What sending one more layer adds to that. The last one means that the message isn't cut short.
+pub fn added_overhead(sent: Size, offered: Size) -> u8 {
+  require sent < offered
+
+  u8(overhead(sent + 1, offered - sent - 1) - overhead(sent, offered - sent))
+}
+
 pub data Stripe { size: LayerSize, threshold: PacketCount }
 
 // All that a receiver has to know of a plan.

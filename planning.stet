@@ -3,9 +3,10 @@
 part proofs/planning
 
 import ./layout {
-  LayerSize, Layout, PacketCount, Stripe, max_layer_size, max_layers, max_packets,
+  LayerSize, Layout, PacketCount, Stripe, added_overhead, max_layer_size, max_layers, max_packets,
   narrower_at_higher, overhead, stripe_width, total_width,
 }
+import ./problem { Problem, bytes_of, is_ordered, is_plan }
 import ./ranking { Forecast, is_no_worse }
 import ./search
 import ./striping
@@ -262,7 +263,7 @@ pub fn plan(
   }
 
   forecast = Forecast(worths, chances)
-  found = best_of_any_length(request, forecast)
+  found = best_thresholds(request)
 
   Plan {
     layout: layout_of(request, found),
@@ -373,44 +374,38 @@ fn added_width(sizes: [LayerSize], limits: [PacketCount], count: PacketCount, se
   added
 }
 
-// Returns the thresholds of the best plan. Its worth can fall and then rise again as layers are
-// added, so each number of them gets its own search.
-fn best_of_any_length(request: Request, forecast: Forecast) -> List<PacketCount> {
+fn best_thresholds(request: Request) -> List<PacketCount> {
   proved require least_size(request.sizes, request.limits, request.packet_count, request.required)
     <= request.packet_size
-  proved require forecast.has_sizes(request.layers.size, request.packet_count)
-  proved require forecast.is_for(request.worths, request.chances)
 
   claim request.allows(result)
   claim every rival: List<PacketCount> {
     if request.allows(rival) { is_no_worse(result, rival, request.worths, request.chances) }
   }
 
-  most = most_that_fit(request)
-  var best = best_of_length(request, most)
-  var best_worth = forecast.worth(best)
-  for sent in reverse request.required..most {
-    invariant request.allows(best)
-      and best.size >= sent
-      and best_worth.value() == forecast.worth_of(best)
-    invariant every rival: List<PacketCount> {
-      if request.allows(rival) and rival.size >= sent {
-        is_no_worse(best, rival, request.worths, request.chances)
-      }
-    }
-
-    // Fewer layers only win by being worth more, and soon there are too few for that.
-    if forecast.worth_limit(sent).compare(best_worth) <= 0 { break }
-
-    found = best_of_length(request, sent)
-    worth = forecast.worth(found)
-    if worth.compare(best_worth) > 0 {
-      best = found
-      best_worth = worth
-    }
+  count = request.packet_count
+  problem = ranking.problem_of(
+    request.sizes,
+    request.worths,
+    request.limits,
+    request.chances,
+    count,
+    request.room(0),
+    request.required,
+    most_that_fit(request),
+  )
+  prove every rival: List<PacketCount> { request.allows(rival) == is_plan(problem, rival) } by {
+    if rival.size <= problem.items.size { fits_is_plan(problem, request, rival) }
   }
 
-  best
+  prove is_plan(problem, highest_thresholds(request.limits, request.required, count)) by {
+    least_size_is_enough(request.layers, request.sizes, request.limits, count, request.required)
+    fits_is_plan(problem, request, highest_thresholds(request.limits, request.required, count))
+  }
+
+  best = search.best_thresholds(problem)
+  prove best is not none  // The search never gives up.
+  best else panic("the highest thresholds fit")
 }
 
 fn most_that_fit(request: Request) -> Size {
@@ -456,45 +451,6 @@ fn Request.room(self, sent: Size) -> Int {
   require sent <= @layers.size
 
   @packet_size - overhead(sent, @layers.size - sent)
-}
-
-fn best_of_length(request: Request, sent: Size) -> List<PacketCount> {
-  proved require request.required <= sent <= request.layers.size
-  proved require least_size(request.sizes, request.limits, request.packet_count, sent)
-    <= request.packet_size
-
-  claim result.size == sent and request.allows(result)
-  claim every rival: List<PacketCount> {
-    if rival.size == sent and request.allows(rival) {
-      is_no_worse(result, rival, request.worths, request.chances)
-    }
-  }
-
-  problem = ranking.problem_of(
-    request.sizes[..sent],
-    request.worths[..sent],
-    request.limits[..sent],
-    request.chances,
-    request.packet_count,
-    request.room(sent),
-  )
-  proof {
-    least_size_is_enough(request.layers, request.sizes, request.limits, request.packet_count, sent)
-    fits_is_plan(problem, request, highest_thresholds(request.limits, sent, request.packet_count))
-  }
-
-  best = search.best_thresholds(problem)
-  prove best is not none  // The search never gives up.
-  found = best else panic("the highest thresholds fit")
-  prove every rival: List<PacketCount> {
-    if rival.size == sent and request.allows(rival) {
-      is_no_worse(found, rival, request.worths, request.chances)
-    }
-  } by {
-    ranking.later_layers_keep_ranks(found, rival, request.worths, request.chances)
-  }
-
-  found
 }
 
 fn layout_of(request: Request, thresholds: [PacketCount]) -> Layout {

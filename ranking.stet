@@ -4,14 +4,14 @@
 // 3. what its worth would be if every count of packets were equally likely;
 // 4. how low its thresholds are in all.
 //
-// A search is for one number of layers. It compares just one score, so each of the other three is
-// scaled to outweigh all that come after it.
+// The search compares just one score, so each of those is scaled to outweigh all that come after
+// it.
 
 part proofs/ranking
 
 import big { Nat }
-import ./layout { LayerSize, PacketCount, Stripe, max_layers }
-import ./search { Item, Problem, is_ordered, is_plan, score_of }
+import ./layout { LayerSize, PacketCount, added_overhead, max_layers }
+import ./problem { Item, Problem, is_ordered, is_plan, point, score_of }
 import ./weights { exact }
 
 // Whether the thresholds in `found` are at least as good as the rival's, with no rounding at all.
@@ -52,7 +52,7 @@ spec fn expected_worth(thresholds: [Int], worths: [Int], chances: [Int]) -> Int 
     + worths[last] * chances[thresholds[last]..].sum()
 }
 
-// Returns a problem whose scores put plans in that order.
+// Returns a problem whose scores put plans in that order. Its items are the first `most` layers.
 pub fn problem_of(
   sizes: [LayerSize],
   worths: [F64],
@@ -60,13 +60,17 @@ pub fn problem_of(
   chances: [F64],
   packet_count: PacketCount,
   room: Size,
+  required: Size,
+  most: Size,
 ) -> Problem {
   require sizes.size == worths.size, sizes.size == limits.size
-  require sizes.size <= max_layers, chances.size == packet_count + 1
+  require required <= most <= sizes.size <= max_layers, chances.size == packet_count + 1
 
-  claim result.packet_count == packet_count and result.room == room
-  claim result.items.size == sizes.size and every at, size in sizes {
-    result.items[at].size == size and result.items[at].limit == limits[at]
+  claim result.packet_count == packet_count and result.room == room and result.required == required
+  claim result.items.size == most and every at, item in result.items {
+    item.size == sizes[at]
+      and item.limit == limits[at]
+      and item.overhead == added_overhead(at, sizes.size)
   }
 
   claim every found: List<PacketCount> {
@@ -79,19 +83,21 @@ pub fn problem_of(
     }
   }
 
-  whole_worths = weights.scaled(worths)
+  whole_worths = weights.scaled(worths[..most])
   whole_chances = weights.scaled(chances)
-  items = List.filled_by(sizes.size, at => Item {
+  items = List.filled_by(most, at => Item {
     size: sizes[at],
+    overhead: added_overhead(at, sizes.size),
     worth: whole_worths.numbers[at],
     limit: limits[at],
   })
 
-  even_scale = Nat.from_u64(u64(sizes.size * packet_count + 1))
+  even_scale = Nat.from_u64(u64(most * packet_count + 1) * point)
   most_even_worth = total(whole_worths.numbers).mul(Nat.from_u64(u64(packet_count)))
-  scale = most_even_worth.add(Nat.from_u64(1)).mul(even_scale)
+  sent_bonus = most_even_worth.add(Nat.from_u64(1)).mul(even_scale)
+  scale = sent_bonus.mul(Nat.from_u64(u64(most + 1)))
   at_least = at_least_of(whole_chances.numbers, scale, even_scale)
-  problem = Problem { items, packet_count, at_least, room }
+  problem = Problem { items, required, packet_count, at_least, sent_bonus, room }
 
   spec scoring = Scoring {
     worths: values(whole_worths.numbers),
@@ -113,12 +119,13 @@ pub fn problem_of(
     units_keep_ranks(
       found,
       rival,
-      worths,
+      worths[..most],
       chances,
       scoring,
       2.power(whole_worths.exponent),
       2.power(whole_chances.exponent),
     )
+    later_layers_keep_ranks(found, rival, worths, chances, most)
   }
 
   problem
@@ -129,10 +136,9 @@ pub type Forecast {
   worths: weights.Scaled,
   at_least: List<Nat>,  // The weight of getting at least so many packets, from 0 to all of them.
 }
-  claim every count in 1..@at_least.size { @at_least[count].value() <= @at_least[1].value() }
 
 // What `worth` returns.
-pub spec fn Forecast.worth_of(self, thresholds: [PacketCount]) -> Int {
+spec fn Forecast.worth_of(self, thresholds: [PacketCount]) -> Int {
   last = thresholds.size - 1
   if not (0 <= last < @worths.numbers.size and thresholds[last] <= @at_least.size) { return 0 }
   weight = @at_least.get(thresholds[last])?.value() else 0
@@ -143,69 +149,26 @@ pub spec fn Forecast.has_sizes(self, layer_count: Int, packet_count: Int) -> Boo
   @worths.numbers.size == layer_count and @at_least.size == packet_count + 1
 }
 
-// Whether the forecast puts any two plans in the order that these worths and chances do.
-pub spec fn Forecast.is_for(self, worths: [F64], chances: [F64]) -> Bool {
-  every a: List<PacketCount> {
-    every b: List<PacketCount> { @agrees_on(a, b, worths, chances) }
-  }
-}
-
-spec fn Forecast.agrees_on(
-  self,
-  a: [PacketCount],
-  b: [PacketCount],
-  worths: [F64],
-  chances: [F64],
-) -> Bool {
-  lead = @worth_of(a) - @worth_of(b)
-  if is_no_worse(a, b, worths, chances) {
-    lead >= 0
-  } else {
-    lead < 0 or (lead == 0 and a.size <= b.size)
-  }
-}
-
 pub fn Forecast.new(worths: [F64], chances: [F64]) -> Forecast {
   require chances.any(chance => chance != 0.0)
 
-  claim result.has_sizes(worths.size, chances.size - 1) and result.is_for(worths, chances)
+  claim result.has_sizes(worths.size, chances.size - 1)
 
   whole_chances = weights.scaled(chances)
-  forecast = Forecast {
+  Forecast {
     worths: weights.scaled(worths),
     at_least: at_least_of(whole_chances.numbers, Nat.from_u64(1), Nat.zero()),
   }
-
-  prove every a: List<PacketCount> {
-    every b: List<PacketCount> { forecast.agrees_on(a, b, worths, chances) }
-  } by {
-    forecast_agrees(forecast, whole_chances, a, b, worths, chances)
-  }
-
-  forecast
 }
 
 // Returns a plan's exact expected worth, in a unit that's the same for all plans.
-pub fn Forecast.worth(self, thresholds: [PacketCount]) -> Nat {
+fn Forecast.worth(self, thresholds: [PacketCount]) -> Nat {
   claim result.value() == @worth_of(thresholds)
 
   var sum = Nat.zero()
   for at, threshold in thresholds { sum = sum.add(@worths.numbers[at].mul(@at_least[threshold])) }
 
   sum
-}
-
-// No plan that sends at most so many layers is worth more than this, in the same unit.
-pub fn Forecast.worth_limit(self, sent: Size) -> Nat {
-  require sent <= @worths.numbers.size, @at_least.size > 1
-
-  claim every rival: List<PacketCount> {
-    if rival.size <= sent { @worth_of(rival) <= result.value() }
-  } by {
-    worth_is_limited(self, rival, sent)
-  }
-
-  total(@worths.numbers[..sent]).mul(@at_least[1])
 }
 
 // Returns the F64 nearest to a plan's exact expected worth, or infinity if that's too large.

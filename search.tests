@@ -1,18 +1,10 @@
+import big { Nat }
 import random
-
-fn nat(number: Int) -> Nat { Nat.from_u64(u64(number)) }
+import ./problem { Item, point }
+import ./tests/problems { best_by_trying_all, problem_of, random_problem, varied_problem }
 
 fn int(number: Nat) -> Int {
   Int(number.to_u64() else panic("a test's numbers are small"))
-}
-
-fn problem_of(items: [(LayerSize, Int)], at_least: [Int], room: Size) -> Problem {
-  Problem {
-    items: items.map(((size, worth)) => Item { size, worth: nat(worth), limit: at_least.size - 1 }),
-    packet_count: at_least.size - 1,
-    at_least: at_least.map(nat),
-    room,
-  }
 }
 
 test "the room goes to the layer where it adds the most worth" {
@@ -38,11 +30,6 @@ test "an item's limit holds the earlier ones down too, and may leave no plan" {
   expect best_thresholds(problem) is none
 }
 
-test "a budget leaves room for the later layers" {
-  problem = problem_of([(12, 1), (13, 1)], [4, 4, 3, 2, 1], 15)
-  expect budgets_at(problem, 1) == [-10, 2, 15] and budgets_at(problem, 4) == [8, 11, 15]
-}
-
 // The model works from the spec's words, and calls nothing of the search's.
 fn model_width(size: Int, threshold: Int, packet_count: Int) -> Int {
   var width = 0
@@ -54,7 +41,7 @@ fn model_width(size: Int, threshold: Int, packet_count: Int) -> Int {
 }
 
 fn model_score(problem: Problem, item: Item, threshold: Int) -> Int {
-  int(item.worth) * int(problem.at_least[threshold]) + (problem.packet_count - threshold)
+  int(item.worth) * int(problem.at_least[threshold]) + (problem.packet_count - threshold) * point
 }
 
 // Tries every ordered choice of thresholds for the layers from `at` on.
@@ -71,22 +58,6 @@ fn model_best(problem: Problem, at: Int, lowest: Int, room: Int) -> Int? {
   }
 
   scores.max()
-}
-
-fn random_problem(seed: u64, layer_count: Int, packet_count: Int, max_size: Int) -> Problem {
-  var rng = random.new(seed), at_least = List<Nat>(), chance = 0
-  for _ in 0..=packet_count {
-    chance += rng.below(2) * rng.below(20)
-    at_least.push(nat(chance))
-  }
-
-  items = List.filled_by(layer_count, _ => Item {
-    size: rng.below(max_size),
-    worth: nat(rng.below(9)),
-    limit: packet_count,
-  })
-
-  Problem { items, packet_count, at_least: at_least.reversed(), room: rng.below(50) }
 }
 
 fn expect_the_best(problem: Problem) {
@@ -127,4 +98,31 @@ test "it scores as well as trying every plan that keeps the limits" (seed: u64) 
       expect_the_best(problem)
     }
   }
+}
+
+test "it finds the best packing, however often it has to split" (seed: u64) {
+  for layer_count in 0..=5 {
+    problem = varied_problem(seed, layer_count, 6)
+    knapsack = Knapsack(problem)
+    best = best_by_trying_all(knapsack)
+    expect best_packing(knapsack) == best
+    for capacity in [0, 3, 1_000] {
+      expect branch_and_bound(knapsack, layer_count, none, capacity) == best
+    }
+  }
+}
+
+test "with many items, splitting gives what a plain search does, even in a full tie" (
+  seed: u64,
+  is_tied: Bool,
+) {
+  var problem = varied_problem(seed, 16, 12)
+  if is_tied {
+    for at in 0..16 { problem.items[at].worth = Nat.zero() }
+  }
+
+  knapsack = Knapsack(problem)
+  whole = Region.sending(knapsack, 0, 16) else return
+  best = frontier.best_in(knapsack, whole, Ceilings.unknown(), none)
+  expect best_packing(knapsack) == best and branch_and_bound(knapsack, 16, none, 0) == best
 }

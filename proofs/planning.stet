@@ -30,7 +30,7 @@ spec fn least_width(
 // The thresholds at which they do.
 spec fn highest_thresholds(limits: [PacketCount], sent: Int, cap: PacketCount) -> [PacketCount] {
   claim if 0 <= sent <= limits.size { result.size == sent }
-  claim search.is_ordered(result, cap)
+  claim is_ordered(result, cap)
   claim result.size <= limits.size and every at, threshold in result { threshold <= limits[at] }
 
   if not (0 < sent <= limits.size) { return [] }
@@ -67,7 +67,7 @@ proof fn least_width_is_needed(
   cap: PacketCount,
 ) {
   require are_sizes(sizes, layers), limits.size == sizes.size, thresholds.size <= sizes.size
-  require search.is_ordered(thresholds, cap)
+  require is_ordered(thresholds, cap)
   require every at, threshold in thresholds { threshold <= limits[at] }
 
   claim shares_size(thresholds, layers, count)
@@ -197,29 +197,30 @@ proof fn least_size_is_smallest(
 }
 
 // Whether the problem's items are the leading layers.
-spec fn is_for(problem: search.Problem, layers: [Layer]) -> Bool {
-  problem.items.size <= layers.size
-    and every at, item in problem.items { item.size == layers[at].bytes.size }
+spec fn is_for(problem: Problem, layers: [Layer]) -> Bool {
+  problem.items.size <= layers.size <= max_layers and every at, item in problem.items {
+    item.size == layers[at].bytes.size and item.overhead == added_overhead(at, layers.size)
+  }
 }
 
-proof fn shares_agree(problem: search.Problem, layers: [Layer], thresholds: [PacketCount]) {
+proof fn shares_agree(problem: Problem, layers: [Layer], thresholds: [PacketCount]) {
   require is_for(problem, layers), thresholds.size <= problem.items.size
 
-  claim shares_size(thresholds, layers, problem.packet_count)
-    == search.bytes_of(problem, thresholds)
+  claim overhead(thresholds.size, layers.size - thresholds.size)
+      + shares_size(thresholds, layers, problem.packet_count)
+    == overhead(0, layers.size) + bytes_of(problem, thresholds)
 
   last = thresholds.size - 1
   if last >= 0 { shares_agree(problem, layers, thresholds[..last]) }
 }
 
-proof fn fits_is_plan(problem: search.Problem, request: Request, thresholds: [PacketCount]) {
-  require is_for(problem, request.layers), thresholds.size == problem.items.size
-  require problem.packet_count == request.packet_count,
-    problem.room == request.room(problem.items.size)
-  require request.required <= thresholds.size
+proof fn fits_is_plan(problem: Problem, request: Request, thresholds: [PacketCount]) {
+  require is_for(problem, request.layers), thresholds.size <= problem.items.size
+  require problem.packet_count == request.packet_count, problem.room == request.room(0)
+  require problem.required == request.required
   require every at, item in problem.items { item.limit == request.limits[at] }
 
-  claim request.allows(thresholds) == search.is_plan(problem, thresholds)
+  claim request.allows(thresholds) == is_plan(problem, thresholds)
 
   shares_agree(problem, request.layers, thresholds)
 }

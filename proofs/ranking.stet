@@ -29,15 +29,17 @@ spec data Scoring { worths: List<Int>, chances: List<Int>, scale: Int, even_scal
 spec fn is_scored(problem: Problem, scoring: Scoring) -> Bool {
   scoring.worths.size == problem.items.size
     and scoring.chances.size == problem.packet_count + 1
-    and scoring.even_scale == problem.items.size * problem.packet_count + 1
-    and scoring.scale == (scoring.worths.sum() * problem.packet_count + 1) * scoring.even_scale
+    and scoring.even_scale == (problem.items.size * problem.packet_count + 1) * point
+    and problem.sent_bonus.value()
+      == (scoring.worths.sum() * problem.packet_count + 1) * scoring.even_scale
+    and scoring.scale == problem.sent_bonus.value() * (problem.items.size + 1)
     and (every at, item in problem.items { item.worth.value() == scoring.worths[at] })
     and every count, weight in problem.at_least {
       weight.value() == weight_from(count, scoring.chances, scoring.scale, scoring.even_scale)
     }
 }
 
-// A score is a number with three digits, which are the parts of the plan's rank.
+// A score is a number with four digits, which are the parts of the plan's rank.
 proof fn score_has_digits(problem: Problem, scoring: Scoring, thresholds: [PacketCount]) {
   spec digits = rank(thresholds, scoring.worths, scoring.chances)
   spec count = problem.packet_count
@@ -49,8 +51,9 @@ proof fn score_has_digits(problem: Problem, scoring: Scoring, thresholds: [Packe
   claim 0 <= digits.even_worth <= scoring.worths[..thresholds.size].sum() * count
   claim score_of(problem, thresholds)
     == digits.worth * scoring.scale
+      + digits.sent * problem.sent_bonus.value()
       + digits.even_worth * scoring.even_scale
-      + (thresholds.size * count - digits.needed)
+      + (thresholds.size * count - digits.needed) * point
 
   last = thresholds.size - 1
   if last >= 0 {
@@ -89,14 +92,21 @@ proof fn scores_rank(
   score_has_digits(problem, scoring, rival)
   base = scoring.worths.sum() * problem.packet_count + 1
   most = problem.items.size * problem.packet_count
+  a_top = a.worth * (problem.items.size + 1) + a.sent
+  b_top = b.worth * (problem.items.size + 1) + b.sent
+  a_spare = a.sent * problem.packet_count - a.needed
+  b_spare = b.sent * problem.packet_count - b.needed
+  prove score_of(problem, found) == ((a_top * base + a.even_worth) * (most + 1) + a_spare) * point
+  prove score_of(problem, rival) == ((b_top * base + b.even_worth) * (most + 1) + b_spare) * point
   high_digit_decides(
-    a.worth * base + a.even_worth,
-    most - a.needed,
-    b.worth * base + b.even_worth,
-    most - b.needed,
-    scoring.even_scale,
+    a_top * base + a.even_worth,
+    a_spare,
+    b_top * base + b.even_worth,
+    b_spare,
+    most + 1,
   )
-  high_digit_decides(a.worth, a.even_worth, b.worth, b.even_worth, base)
+  high_digit_decides(a_top, a.even_worth, b_top, b.even_worth, base)
+  high_digit_decides(a.worth, a.sent, b.worth, b.sent, problem.items.size + 1)
 }
 
 spec fn is_scaled(large: [Int], small: [Int], unit: Int) -> Bool {
@@ -196,65 +206,6 @@ proof fn units_keep_ranks(
   unit_keeps_order(a.even_worth, b.even_worth, worth_unit)
 }
 
-proof fn forecast_has_worth(forecast: Forecast, chances: [Int], thresholds: [PacketCount]) {
-  require forecast.at_least.size == chances.size
-  require every count, weight in forecast.at_least {
-    weight.value() == weight_from(count, chances, 1, 0)
-  }
-
-  claim forecast.worth_of(thresholds)
-    == expected_worth(thresholds, values(forecast.worths.numbers), chances)
-
-  last = thresholds.size - 1
-  if last >= 0 and thresholds[last] <= chances.size {
-    forecast_has_worth(forecast, chances, thresholds[..last])
-    weight_has_two_parts(thresholds[last], chances, 1, 0)
-  }
-}
-
-proof fn forecast_agrees(
-  forecast: Forecast,
-  whole_chances: weights.Scaled,
-  a: [PacketCount],
-  b: [PacketCount],
-  worths: [F64],
-  chances: [F64],
-) {
-  spec exact_worths = worths.map(exact)
-  spec exact_chances = chances.map(exact)
-  spec small_worths = values(forecast.worths.numbers)
-  spec small_chances = values(whole_chances.numbers)
-  spec worth_unit = 2.power(forecast.worths.exponent)
-  spec chance_unit = 2.power(whole_chances.exponent)
-
-  require is_scaled(exact_worths, small_worths, worth_unit)
-  require is_scaled(exact_chances, small_chances, chance_unit)
-  require forecast.at_least.size == chances.size
-  require every count, weight in forecast.at_least {
-    weight.value() == weight_from(count, small_chances, 1, 0)
-  }
-
-  claim forecast.agrees_on(a, b, worths, chances)
-
-  forecast_has_worth(forecast, small_chances, a)
-  worth_scales(a, exact_worths, small_worths, worth_unit, exact_chances, small_chances, chance_unit)
-  worth_scales(b, exact_worths, small_worths, worth_unit, exact_chances, small_chances, chance_unit)
-  unit_keeps_order(forecast.worth_of(a), forecast.worth_of(b), worth_unit * chance_unit)
-}
-
-proof fn worth_is_limited(forecast: Forecast, thresholds: [PacketCount], sent: Int) {
-  require thresholds.size <= sent <= forecast.worths.numbers.size, forecast.at_least.size > 1
-  decreases sent
-
-  claim 0
-    <= forecast.worth_of(thresholds)
-    <= values(forecast.worths.numbers[..sent]).sum() * forecast.at_least[1].value()
-
-  if sent > 0 {
-    worth_is_limited(forecast, thresholds[..min(thresholds.size, sent - 1)], sent - 1)
-  }
-}
-
 proof fn later_worths_earn_nothing(
   thresholds: [Int],
   leading: [Int],
@@ -272,12 +223,21 @@ proof fn later_worths_earn_nothing(
 }
 
 // Layers that neither plan sends make no difference to which is better.
-pub proof fn later_layers_keep_ranks(found: [Int], rival: [Int], worths: [F64], chances: [F64]) {
-  require found.size == rival.size, found.size <= worths.size
-  require is_no_worse(found, rival, worths[..found.size], chances)
+proof fn later_layers_keep_ranks(
+  found: [Int],
+  rival: [Int],
+  worths: [F64],
+  chances: [F64],
+  most: Int,
+) {
+  require max(found.size, rival.size) <= most <= worths.size
+  require is_no_worse(found, rival, worths[..most], chances)
 
   claim is_no_worse(found, rival, worths, chances)
 
-  leading = worths[..found.size].map(exact)
+  leading = worths[..most].map(exact)
+  later_worths_earn_nothing(found, leading, worths.map(exact), chances.map(exact))
+  later_worths_earn_nothing(found, leading, worths.map(exact), even(chances.map(exact)))
+  later_worths_earn_nothing(rival, leading, worths.map(exact), even(chances.map(exact)))
   later_worths_earn_nothing(rival, leading, worths.map(exact), chances.map(exact))
 }
