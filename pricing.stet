@@ -4,13 +4,13 @@
 
 import big { Integer, Nat }
 import ./ceilings { Row }
-import ./knapsack { Knapsack, Level }
+import ./knapsack { Knapsack, Level, max_width }
 import ./region { Cut, Region }
 
 pub data Quote {
   price: Nat,
   levels: List<Level>,  // A packing that's likely to be close to the best.
-  cut: Cut?,            // Where those levels ran out of room, if they did.
+  cut: Cut?,            // Where to split the region, unless its lowest levels fit.
 }
 
 // A price is usually settled in under 30.
@@ -49,8 +49,24 @@ pub fn quote(knapsack: Knapsack, region: Region) -> Quote {
     }
   }
 
-  cut = widen_while_it_fits(knapsack, edit narrow, wide)
-  Quote { price: price.magnitude, levels: narrow, cut }
+  // The leading items take their wide levels for as long as there's room.
+  steps =
+    List.filled_by(wide.size, at => knapsack.width(at, wide[at]) - knapsack.width(at, narrow[at]))
+  var levels = narrow, bytes: Int = knapsack.bytes(narrow)
+  for at, step in steps {
+    invariant -at * max_width <= bytes <= (1 << 56) + at * max_width
+
+    bytes += step
+    if bytes > knapsack.problem.room {
+      item = item_to_cut(steps, at)
+      cut = cut_between(knapsack, item, wide[item], narrow[item])
+      return Quote { price: price.magnitude, levels, cut }
+    }
+
+    levels[at] = wide[at]
+  }
+
+  Quote { price: price.magnitude, levels, cut: none }
 }
 
 // Returns the price at which both make the same profit, or none if they take the same bytes.
@@ -97,23 +113,17 @@ fn most_profitable(
   levels
 }
 
-// Gives the leading items their wide levels, and returns a cut at the first that has no room for
-// that.
-fn widen_while_it_fits(knapsack: Knapsack, edit levels: [Level], wide: [Level]) -> Cut? {
-  require levels.size == knapsack.size(), wide.size == knapsack.size()
+// That's the item at which the room ran out, unless far more bytes depend on another.
+fn item_to_cut(steps: [Int], out_of_room: Size) -> Size {
+  require out_of_room < steps.size
 
-  claim if result is some(cut) { cut.at < knapsack.size() }
+  claim result < steps.size
 
-  var bytes: Int = knapsack.bytes(levels)
-  for at, level in wide {
-    bytes += knapsack.width(at, level) - knapsack.width(at, levels[at])
-    if bytes > knapsack.problem.room {
-      is_left_out = levels[at] == knapsack.left_out()
-      return Cut { at, level: if is_left_out { levels[at] - 1 } else { (level + levels[at]) / 2 } }
-    }
+  largest = steps.find_max_by(step => step) else panic("there's a step")
+  if steps[largest] / 8 > steps[out_of_room] { largest } else { out_of_room }
+}
 
-    levels[at] = level
-  }
-
-  none
+// Whether the item is sent is settled first.
+fn cut_between(knapsack: Knapsack, at: Size, low: Level, high: Level) -> Cut {
+  Cut { at, level: if high == knapsack.left_out() { high - 1 } else { (low + high) / 2 } }
 }

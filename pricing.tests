@@ -18,3 +18,7 @@ test "the price is what one more byte would gain, where the room runs out" {
   expect found.price.to_u64() == u64(11 * point / 2)
   expect found.levels == [1, 1, 1, 1, 2, 2] and found.cut == Cut { at: 4, level: 1 }
 }
+
+test "the cut is at an item that's far larger than the one where the room runs out" {
+  expect item_to_cut([2, 200, 2, 2], 3) == 1 and item_to_cut([2, 9, 2, 2], 3) == 3
+}
