@@ -7,7 +7,7 @@ import tasks
 import xxh
 
 // The cap on memory is loose, and work may briefly use three times as much.
-const allowance = tasks.Limits { cpu: :total(15s), memory: 300_000_000 }
+const most_memory = 300_000_000
 
 data Request {
   sizes: List<Int>,
@@ -153,7 +153,14 @@ fn gives_the_recorded_plans() -> Bool {
   xxh.xxh64("{plans}") == 0xe7a0_3279_da5d_40c7
 }
 
-fn passes(name: Str, is_right: fn() -> Bool fails layercast.PlanError) -> Bool {
+// The gate's build isn't optimized. Each `most_time` is about ten times what its slowest case takes
+// there.
+fn passes(
+  name: Str,
+  most_time: Duration,
+  is_right: fn() -> Bool fails layercast.PlanError,
+) -> Bool {
+  allowance = tasks.Limits { cpu: :total(most_time), memory: most_memory }
   start = Clock.monotonic()
   passed = tasks.isolated(limits: allowance, () => is_right()) catch tasks.StopReport(report) {
     Console.print("{name}: {report}")
@@ -166,16 +173,16 @@ fn passes(name: Str, is_right: fn() -> Bool fails layercast.PlanError) -> Bool {
 
 fn main() -> u8 {
   var results: List<Bool> = [
-    passes("3,000 layers in large packets", plans_large_packets),
-    passes("2,000 layers in many packets", plans_many_packets),
-    passes("a limit among many packets", keeps_a_limit_among_many_packets),
-    passes("a limit in large packets", keeps_a_limit_in_large_packets),
-    passes("66 of 100 layers", leaves_out_many_that_fit),
-    passes("recorded plans", gives_the_recorded_plans),
+    passes("3,000 layers in large packets", 5s, plans_large_packets),
+    passes("2,000 layers in many packets", 5s, plans_many_packets),
+    passes("a limit among many packets", 5s, keeps_a_limit_among_many_packets),
+    passes("a limit in large packets", 5s, keeps_a_limit_in_large_packets),
+    passes("66 of 100 layers", 5s, leaves_out_many_that_fit),
+    passes("recorded plans", 60s, gives_the_recorded_plans),
   ]
 
   for seed in 0..100 {
-    results.push(passes("random request {seed}", () => chooses_consistently(u64(seed))))
+    results.push(passes("random request {seed}", 40s, () => chooses_consistently(u64(seed))))
   }
 
   if results.has(false) { 1 } else { 0 }
