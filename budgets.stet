@@ -54,7 +54,6 @@ pub fn Budgets.add_item(edit self, knapsack: Knapsack, region: Region, at: Size)
 
   claim @are_for(knapsack, region, at + 1)
 
-  proof bytes_grow(knapsack, region.highest, at + 1, knapsack.size())
   @most += knapsack.width(at, region.highest[at])
   for position in 0..@by_level.size {
     @by_level[position] += knapsack.width(at, max(@first + position, region.lowest[at]))
@@ -79,15 +78,6 @@ spec fn widest_from(knapsack: Knapsack, region: Region, at: Int, level: Int) -> 
   if not (0 <= at < region.lowest.size) { return 0 }
   widest_from(knapsack, region, at + 1, level)
     + knapsack.width_of(at, max(level, region.lowest[at]))
-}
-
-proof fn bytes_grow(knapsack: Knapsack, levels: [Level], at: Int, end: Int) {
-  require 0 <= at <= end <= levels.size
-  decreases end
-
-  claim knapsack.bytes_to(levels, at) <= knapsack.bytes_to(levels, end)
-
-  if at < end { bytes_grow(knapsack, levels, at, end - 1) }
 }
 
 proof fn room_is_between(

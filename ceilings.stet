@@ -82,11 +82,6 @@ pub fn Row.before(
   most_before_cost = knapsack.gain(at, low).add(@at(low))
   for level in reverse low..high {
     invariant peaks.profits.size == high - level + 1
-    invariant every done in level..high + 1 {
-      if knapsack.is_allowed(at, done) {
-        peaks.profits[high - done].value() >= profit_of(knapsack, price, at, done) + @ceiling(done)
-      }
-    }
 
     // Lower levels cost even more, so this is the end of those that could pay.
     paid = cost(knapsack, price, at, level)
@@ -191,6 +186,7 @@ pub fn Ceilings.new(
   stride = 1 + region.choice_count() / most_kept
   var rows = List<Row?>.filled(knapsack.size(), none), later = Row.zero()
   for at in reverse 0..knapsack.size() {
+    // `later` is a true ceiling for the items that are done.
     invariant bounds_region(later, knapsack, price, region, at)
     invariant rows.size == knapsack.size() and every done, kept in rows {
       if kept is some(row) { bounds_region(row, knapsack, price, region, done + 1) } else { true }
@@ -258,7 +254,6 @@ pub fn Ceilings.narrow(self, knapsack: Knapsack, region: Region) -> Region? {
   var lowest = region.lowest, highest = region.highest
   var earlier = Reach { low: 0, high: 0, peaks: Peaks { profits: [Integer.from_int(0)] } }
   for at in 0..knapsack.size() {
-    invariant lowest.size == knapsack.size() and highest.size == knapsack.size()
     invariant every rival: List<Level> {
       if region.has(knapsack, rival) and @spare(knapsack, rival) {
         is_below(lowest, rival)

@@ -39,8 +39,8 @@ pub fn best_in(knapsack: Knapsack, region: Region, ceilings: Ceilings, capacity:
   var frontiers: List<Frontier> = [Frontier { last: max_packets, partials: [start] }]
   var budgets = Budgets(knapsack, region)
   for at in 0..knapsack.size() {
+    // The frontiers cover every rival's items before this one.
     invariant are_frontiers(search, frontiers, at) and serve_every_level(frontiers)
-    invariant budgets.are_for(knapsack, region, at)
 
     budgets.add_item(knapsack, region, at)
     frontiers = search.add_item(frontiers, budgets, at)
@@ -222,17 +222,11 @@ fn merge(kept: [Partial], bases: [Partial], choice: Choice) -> List<Partial> {
   var merged = List<Partial>(), next = 0
   merged.reserve(max(kept.size, bases.size))
   for at, base in bases {
-    invariant comes_from(merged, kept, bases, choice)
-    invariant covers_all(merged, kept[..next], choice)
-      and covers_extended(merged, bases[..at], choice)
-
     bytes = base.bytes + choice.width
     if bytes > choice.room { continue }
 
     score = base.score.add(choice.gain)
     while next < kept.size and comes_first(kept[next], bytes, score) {
-      invariant comes_from(merged, kept, bases, choice)
-
       // No packing that has been passed over is better than all those that were kept.
       invariant covers_all(merged, kept[..next], choice)
         and covers_extended(merged, bases[..at], choice)

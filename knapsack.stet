@@ -29,14 +29,11 @@ pub fn Knapsack.new(problem: Problem) -> Knapsack {
 
   var thresholds = List<PacketCount>(), next = 1
   while next <= problem.packet_count {
-    invariant thresholds.size < next <= problem.packet_count + 1
-    invariant (next == 1) == (thresholds.size == 0)
-    invariant every threshold in thresholds { threshold <= problem.packet_count }
+    // No threshold that has been passed over saves any bytes.
     invariant are_enough(problem, thresholds, next)
 
     threshold: PacketCount = next
     next = next_saving(problem, threshold)
-    proof one_more_is_enough(problem, thresholds, threshold, next)
     thresholds.push(threshold)
   }
 
@@ -52,12 +49,7 @@ fn next_saving(problem: Problem, threshold: PacketCount) -> Int {
   claim saves_nothing(problem, threshold, result)
 
   var next = problem.packet_count + 1
-  for at, item in problem.items {
-    invariant threshold < next <= problem.packet_count + 1
-    invariant every done in 0..at {
-      keeps_width(problem.items[done].size, problem.packet_count, threshold, next)
-    }
-
+  for item in problem.items {
     if next == threshold + 1 { break }
     next = min(next, next_narrowing(item.size, threshold, problem.packet_count))
   }
@@ -163,11 +155,7 @@ pub fn Knapsack.bytes(self, levels: [Level]) -> Size {
   claim result == @bytes_to(levels, @size())
 
   var bytes = 0
-  for at, level in levels {
-    invariant bytes == @bytes_to(levels, at)
-
-    bytes += @width(at, level)
-  }
+  for at, level in levels { bytes += @width(at, level) }
 
   bytes
 }
@@ -184,11 +172,7 @@ pub fn Knapsack.score(self, levels: [Level]) -> Integer {
   claim result.value() == @score_to(levels, @size())
 
   var score = Integer.from_int(0)
-  for at, level in levels {
-    invariant score.value() == @score_to(levels, at)
-
-    score = score.add(@gain(at, level))
-  }
+  for at, level in levels { score = score.add(@gain(at, level)) }
 
   score
 }

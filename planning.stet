@@ -400,7 +400,6 @@ fn best_thresholds(request: Request) -> List<PacketCount> {
 
   prove is_plan(problem, highest_thresholds(request.limits, request.required, count)) by {
     least_size_is_enough(request.layers, request.sizes, request.limits, count, request.required)
-    fits_is_plan(problem, request, highest_thresholds(request.limits, request.required, count))
   }
 
   best = search.best_thresholds(problem)

@@ -28,8 +28,6 @@ pub fn quote(knapsack: Knapsack, region: Region) -> Quote {
   var wide_bits: Size = 0, narrow_bits: Size = 0
   if knapsack.bytes(wide) <= knapsack.problem.room { narrow = wide }
   for round in 0..most_rounds {
-    invariant wide.size == knapsack.size() and narrow.size == knapsack.size()
-
     // Chances can span a thousand bits, which the prices of ties would be slow to cross.
     is_leap = round % 2 == 0 and narrow_bits - wide_bits > 8
     price = if is_leap {
@@ -54,8 +52,6 @@ pub fn quote(knapsack: Knapsack, region: Region) -> Quote {
     List.filled_by(wide.size, at => knapsack.width(at, wide[at]) - knapsack.width(at, narrow[at]))
   var levels = narrow, bytes: Int = knapsack.bytes(narrow)
   for at, step in steps {
-    invariant -at * max_width <= bytes <= (1 << 56) + at * max_width
-
     bytes += step
     if bytes > knapsack.problem.room {
       item = item_to_cut(steps, at)

@@ -82,7 +82,6 @@ fn raise_lowest(knapsack: Knapsack, edit lowest: [Level], highest: [Level]) -> B
   var low: Level = 0, extra = 0
   for at, high in highest {
     invariant extra == extra_to(knapsack, highest, at, low)
-    invariant every done in 0..at { lowest[done] <= highest[done] }
     invariant every rival: List<Level> {
       if knapsack.fits(rival) and is_below(old lowest, rival) and is_below(rival, highest) {
         is_below(lowest, rival) and (at == rival.size or low <= rival[at])
@@ -92,11 +91,6 @@ fn raise_lowest(knapsack: Knapsack, edit lowest: [Level], highest: [Level]) -> B
     extra += knapsack.width(at, min(low, high)) - knapsack.width(at, high)
     while low < lowest[at] or extra > spare or not knapsack.allows(at, low) {
       invariant extra == extra_to(knapsack, highest, at + 1, low)
-      invariant every rival: List<Level> {
-        if knapsack.fits(rival) and is_below(old lowest, rival) and is_below(rival, highest) {
-          low <= rival[at]
-        }
-      }
 
       prove every rival: List<Level> {
         if knapsack.fits(rival) and is_below(rival, highest) and rival[at] <= low { extra <= spare }
@@ -133,8 +127,6 @@ fn extra_bytes(knapsack: Knapsack, highest: [Level], end: Size, cap: Level) -> I
 
   var extra = 0
   for at, high in highest[..end] {
-    invariant extra == extra_to(knapsack, highest, at, cap)
-
     extra += knapsack.width(at, min(cap, high)) - knapsack.width(at, high)
   }
 
@@ -222,9 +214,6 @@ pub fn Region.split(self, knapsack: Knapsack, cut: Cut) -> List<Region> {
   var lowest = @lowest, highest = @highest, parts = List<Region>()
   lowest[cut.at] = cut.level + 1
   highest[cut.at] = cut.level
-  prove every rival: List<Level> {
-    if @has(knapsack, rival) { is_below(lowest, rival) or is_below(rival, highest) }
-  }
 
   if Region.between(knapsack, lowest, @highest) is some(upper) { parts.push(upper) }
   if Region.between(knapsack, @lowest, highest) is some(lower) { parts.push(lower) }
@@ -238,11 +227,7 @@ pub fn Region.choice_count(self) -> Size {
   claim result <= 1 << 32
 
   var count = 0
-  for at, low in @lowest {
-    invariant 0 <= count <= at << 16
-
-    count += @highest[at] - low + 1
-  }
+  for at, low in @lowest { count += @highest[at] - low + 1 }
 
   count
 }

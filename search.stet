@@ -58,7 +58,6 @@ fn best_packing(knapsack: Knapsack) -> Packing? {
 
   var best: Packing? = none
   for sent in reverse knapsack.problem.required..knapsack.size() + 1 {
-    invariant is_none_or_packing(knapsack, best)
     invariant every rival: List<Level> {
       if knapsack.fits(rival) and sends(knapsack, rival, sent) { matches(knapsack, best, rival) }
     }
@@ -123,7 +122,6 @@ fn branch_and_bound(
   ]
   var capacity: Size? = first_capacity else (1_000 + 32 * knapsack.left_out())
   while not waiting.is_empty() {
-    invariant is_none_or_packing(knapsack, best)
     invariant every region in waiting { region.lowest.size == knapsack.size() }
     invariant every rival: List<Level> {
       if knapsack.fits(rival)

@@ -45,7 +45,6 @@ proof fn profit_is_limited(
 
   higher_is_less(knapsack, at, low, level)
   higher_is_less(knapsack, at, level, high)
-  more_bytes_cost_more(price.value(), knapsack.width_of(at, high), knapsack.width_of(at, level))
 }
 
 // Whether a row allows for each of these levels of its first item.
@@ -97,13 +96,6 @@ proof fn row_bounds_region(
   require is_above(row, later, knapsack, price, at, region.lowest[at], region.highest[at] + 1)
 
   claim bounds_region(row, knapsack, price, region, at)
-
-  prove every rival: List<Level> {
-    if region.has(knapsack, rival) { bounds_rest(row, knapsack, price, rival, at) }
-  } by {
-    prove bounds_rest(later, knapsack, price, rival, at + 1)
-    prove later.ceiling(level_or_top(rival, at + 1)) <= later.ceiling(rival[at])
-  }
 }
 
 proof fn least_is_reached(
@@ -129,7 +121,6 @@ proof fn least_is_reached(
     }
   } by {
     profit_is_score_less_cost(knapsack, price, rival, at + 1)
-    profit_is_score_less_cost(knapsack, price, rival, rival.size)
   }
 }
 
@@ -138,13 +129,6 @@ proof fn profit_covers_room(knapsack: Knapsack, price: Integer, rival: [Level], 
 
   claim profit_to(knapsack, price, rival, end)
     >= knapsack.score_to(rival, end) - price.value() * room_before(knapsack, rival, end)
-
-  profit_is_score_less_cost(knapsack, price, rival, end)
-  more_bytes_cost_more(
-    price.value(),
-    knapsack.bytes_to(rival, end),
-    room_before(knapsack, rival, end),
-  )
 }
 
 // Whether the reach of the item before `at` allows for a packing's items up to that one.

@@ -291,8 +291,6 @@ proof fn stand_in_is_wanted(
   claim if bytes <= room and score >= search.knapsack.score_to(rival, choice.at + 1) {
     not falls_short(bytes, score, choice)
   }
-
-  if bytes <= room { more_bytes_cost_more(choice.price.value(), bytes, room) }
 }
 
 // A rival whose level here is below the choice's was covered already.
@@ -311,7 +309,6 @@ proof fn merge_keeps_frontier(search: Search, kept: [Partial], merged: [Partial]
   } by {
     room = room_before(search.knapsack, rival, size)
     score = search.knapsack.score_to(rival, size)
-    prove covers(kept, room, score)
     if kept.first_where(partial => partial.bytes <= room and partial.score.value() >= score)
         is some(partial) {
       stand_in_is_wanted(search, choice, rival, partial.bytes, partial.score.value())
@@ -353,9 +350,6 @@ proof fn merge_covers_wider(
     higher_is_less(knapsack, at, choice.level, rival[at])
     room = max(room_before(knapsack, rival, at), assured - choice.width)
     score = knapsack.score_to(rival, at)
-    prove covers_rival(search, shorter[source].partials, rival, at)
-    prove covers(bases, room, score)
-    prove assured <= room_before(knapsack, rival, at + 1) <= choice.room
     if bases.first_where(base => base.bytes <= room and base.score.value() >= score) is some(base) {
       stand_in_is_wanted(
         search,

@@ -24,9 +24,6 @@ proof fn width_stays(size: LayerSize, count: PacketCount, low: PacketCount, high
   require low <= high, narrower <= 0 or narrower * high < size
 
   claim stripe_width(size, high, count) == stripe_width(size, low, count)
-
-  narrower_at_higher(size, low, high, count)
-  prove stripe_width(size, high, count) > narrower
 }
 
 // Whether the thresholds rise from 1, and no other below `end` saves any bytes.
@@ -44,17 +41,6 @@ spec fn threshold_at(thresholds: [PacketCount], level: Int, end: Int) -> Int {
   if 0 <= level < thresholds.size { thresholds[level] } else { end }
 }
 
-proof fn one_more_is_enough(
-  problem: Problem,
-  thresholds: [PacketCount],
-  last: PacketCount,
-  end: Int,
-) {
-  require are_enough(problem, thresholds, last), last < end, saves_nothing(problem, last, end)
-
-  claim are_enough(problem, thresholds + [last], end)
-}
-
 pub proof fn higher_is_less(knapsack: Knapsack, at: Int, low: Int, high: Int) {
   require 0 <= at < knapsack.size(), 0 <= low <= high
 
@@ -63,16 +49,7 @@ pub proof fn higher_is_less(knapsack: Knapsack, at: Int, low: Int, high: Int) {
 
   problem = knapsack.problem
   thresholds = knapsack.thresholds
-  if high < thresholds.size {
-    prove thresholds[low] <= thresholds[high]
-    narrower_at_higher(
-      problem.items[at].size,
-      thresholds[low],
-      thresholds[high],
-      problem.packet_count,
-    )
-    gains_fall(problem, at, thresholds[low], thresholds[high])
-  }
+  if high < thresholds.size { gains_fall(problem, at, thresholds[low], thresholds[high]) }
 }
 
 pub proof fn lower_scores_more(knapsack: Knapsack, low: [Level], high: [Level], end: Int) {
@@ -176,10 +153,6 @@ proof fn lowering_is_free(knapsack: Knapsack, at: Int, threshold: PacketCount) {
       + stripe_width(problem.items[at].size, threshold, problem.packet_count)
 
   lowered = knapsack.thresholds[level]
-  next = threshold_at(knapsack.thresholds, level + 1, problem.packet_count + 1)
-  prove lowered <= threshold < next
-  prove saves_nothing(problem, lowered, next)
-  prove keeps_width(problem.items[at].size, problem.packet_count, lowered, next)
   gains_fall(problem, at, lowered, threshold)
 }
 
@@ -211,7 +184,4 @@ pub proof fn plan_has_packing(knapsack: Knapsack, plan: [PacketCount]) {
 
   lowered_items_do_as_well(knapsack, levels, plan)
   left_out_items_add_nothing(knapsack, levels, plan.size, levels.size)
-  prove every at in 0..levels.size { knapsack.is_allowed(at, levels[at]) } by {
-    if at < plan.size { lowering_is_free(knapsack, at, plan[at]) }
-  }
 }

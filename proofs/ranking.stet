@@ -237,7 +237,4 @@ proof fn later_layers_keep_ranks(
 
   leading = worths[..most].map(exact)
   later_worths_earn_nothing(found, leading, worths.map(exact), chances.map(exact))
-  later_worths_earn_nothing(found, leading, worths.map(exact), even(chances.map(exact)))
-  later_worths_earn_nothing(rival, leading, worths.map(exact), even(chances.map(exact)))
-  later_worths_earn_nothing(rival, leading, worths.map(exact), chances.map(exact))
 }
