@@ -7,7 +7,7 @@ part proofs/frontier
 
 import big { Integer }
 import ./budgets { Budgets, bound_room, budgets_hold }
-import ./ceilings { Ceilings, level_or_top, more_bytes_cost_more, room_before }
+import ./ceilings { Ceilings, level_or_top, room_before }
 import ./knapsack { Knapsack, Level, Packing, Width, higher_is_less, max_width }
 import ./layout { max_packets }
 import ./region { Region }

@@ -4,7 +4,7 @@
 
 import big { Integer, Nat }
 import ./ceilings { Row }
-import ./knapsack { Knapsack, Level, max_width }
+import ./knapsack { Knapsack, Level }
 import ./region { Cut, Region }
 
 pub data Quote {

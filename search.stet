@@ -100,7 +100,8 @@ fn plain_capacity(region: Region, earlier_searches: Size) -> Size {
   min(for_all_items / max(1, region.lowest.size), 200_000)
 }
 
-// Returns the best of `best` and the packings that send at most so many items.
+// Returns the best of `best` and the packings that send at most so many items. Tests pass a small
+// `first_capacity`, to make it split small problems.
 fn branch_and_bound(
   knapsack: Knapsack,
   most: Size,

@@ -24,12 +24,6 @@ proof fn profit_is_score_less_cost(knapsack: Knapsack, price: Integer, levels: [
   if end > 0 { profit_is_score_less_cost(knapsack, price, levels, end - 1) }
 }
 
-pub proof fn more_bytes_cost_more(price: Int, fewer: Int, more: Int) {
-  require price >= 0, fewer <= more
-
-  claim price * fewer <= price * more
-}
-
 proof fn profit_is_limited(
   knapsack: Knapsack,
   price: Integer,
