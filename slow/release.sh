@@ -18,7 +18,7 @@ release() (
   cat > src/main.stet
   head -n 1 "$package/package.stet" > package.stet
   stet add "$package" local/layercast
-  stet release
+  stet release --fresh  # A user's machine has none of this one's proofs.
   printed=$(out/main)
   if [ "$printed" != "$2" ]; then
     printf '%s printed:\n%s\nIt should print:\n%s\n' "$1" "$printed" "$2" >&2
