@@ -3,7 +3,7 @@ Important bytes survive first. This Stet package spreads layered data over equal
 
 You give it your layers in order, what each is worth, a packet count and size, and the chances of receiving each number of packets. It decides how many packets each layer should need, which is its *threshold*, and stripes every layer across all the packets with a Reed-Solomon code. Sending them is up to you.
 
-Add it to your project with `stet add PATH/TO/layercast local/layercast`.
+Add it to your project with `stet add PATH/TO/layercast local/layercast`. Your program's first release takes a few minutes, since it proves some of the package's claims again.
 
 ```stet
 import local/layercast { Layer, Receiver }
@@ -129,13 +129,31 @@ These times are for one core of an x86-64 server:
 
 | Layers | Data | Packets | Plan | Encode | Receive |
 |-|-|-|-|-|-|
-| 20 | 189 KB | 256 of 1,400 bytes | 20 ms | 1 ms | 1 ms |
+| 20 | 189 KB | 256 of 1,400 bytes | 10 ms | 1 ms | 1 ms |
 | 10 | 50 MB | 65,535 of 1,400 bytes | 30 ms | 0.5 s | 0.6 s |
 | 8 | 36 MB | 64 of 1 MB | 2 ms | 100 ms | 150 ms |
 
-Planning is an exact search, and at worst its time grows with layers × packets × packet size. That shows with many layers in large packets: 50 layers in 256 packets of 65 KB take 3 to 8 s, depending on the chances, and 1,000 layers in 64 of them take 20 to 70 s and 2 GB. Worths and chances that span hundreds of powers of ten make it several times slower.
+Planning is an exact search, however large the request. These are at 10% loss, with worths of 1, 1/2, 1/3 and so on, unless they say otherwise. The memory is beyond that of your layers.
 
-`plan_leading` makes one such search for each number of layers that fits, from the most down, and stops once fewer can't be worth more. So at worst it takes as long as calling `plan` for each number yourself. For the table's 20 layers, that takes 110 to 150 ms, and `plan_leading` takes 17 ms at 10% loss and 90 ms at 70%. Choosing 55 of 1,000 layers for 128 packets of 1,400 bytes takes 0.3 s, and 20 of 30 for 256 packets of 65 KB takes 5 to 30 s. Choosing among 65,535 layers can take over 2 minutes. Planning with limits takes about as long as without, or less.
+| Layers | Packets | Time | Memory |
+|-|-|-|-|
+| 3,000 of 12 KB | 64 of 1 MB | 0.2 s | under 50 MB |
+| 2,000 of 3 KB | 256 of 65 KB | 0.1 s | under 50 MB |
+| Choosing 999 of 1,000 of 3 KB, with equal worths | 256 of 20 KB | 10 ms | under 50 MB |
+| The same with one limit, choosing 832 | 256 of 20 KB | 30 ms | under 50 MB |
+| Choosing 66 of 100 of up to 200 KB, worth 1, 0.7, 0.49 and so on, at 30% loss | 128 of 65 KB | 20 ms | under 50 MB |
+| Just those 66 | 128 of 65 KB | 10 ms | under 50 MB |
+| 20 of 8 MB | 10,000 of 65 KB | 1 s | 70 MB |
+| 65,535 of 12 KB | 64 of 22 MB | 3 s | under 100 MB |
+| 1,000 of about 120 KB | 10,000 of 21 KB | 2 s | under 100 MB |
+| 1,000 of about 1.2 MB | 65,535 of 40 KB | 22 s | 700 MB |
+
+Of 1,000 random requests, with 100 to 3,000 layers in 64 to 256 packets, half took under 30 ms, nine in ten under 0.3 s, and the slowest 5 s. In nine of ten, limits made planning take about as long or less, and choosing the layers took at most 5 times as long as planning just the chosen ones. The worst ratios were about 7 and 30, for requests that took under half a second.
+
+These requests are still costly, and nothing limits their time or memory:
+- **Many layers of different sizes in very many packets.** Time and memory grow with layers × packets, as in the table's last two rows. `plan_leading` counts every layer that could fit.
+- **10,000 layers or more, where many plans are nearly as good as the best.** Most such requests in up to 256 packets take a few seconds, but about 1 in 40 took over 30 s. At worst, time grows with layers × packets × packet size.
+- **Worths and chances that span hundreds of powers of ten,** which make any request several times slower.
 
 A receiver doesn't limit its work. The call of `add` that unlocks a layer does all the work of restoring it. That can take as much time and memory as the whole message calls for, even when few of its packets have arrived. From 1,500 of 65,535 packets, a layer that fills them takes about 45 times the memory that was received: 100 MB and 0.3 s with packets of 1,400 bytes, and 4.4 GB and 20 s with 64 KB. A tiny layer can take 10 ms.
 
@@ -176,7 +194,10 @@ proved.stet states the main rules, about the same calls that you make. The proof
 - That flipped bits and cut or lengthened packets are refused, that an id is the first 64 bits of a SHA-256 of the plan and the data, and that a message which differs in one byte, or in the number of layers left out, gets another.
 - That the same layers and plan give the same packets, that the packets of earlier versions can still be read, and that their spare room is zeros.
 - That `plan_leading` gives the same packets as `plan` where it sends every layer, and that a cut-short message has a new format byte.
+- Which of two fully tied plans you get. NOTES.md has the rule.
 - That limits which the best plan keeps anyway don't change which of two fully tied plans you get, and that plans with the same thresholds give the same packets, whatever limits they were made with.
+- That planning large requests keeps within limits on time and memory, in test/planning_cost.stet.
+- That a program which imports the package can be released. slow/release.sh releases the three examples above and three other callers, each from a new project. It takes about 15 minutes, so run it by hand after any change to the code or the proofs.
 - Which error a bad request or packet gets, apart from what's said above.
 - The values of `expected_worth`, `layer_chances`, `independent_loss` and `message_id`.
 
