@@ -197,7 +197,7 @@ proved.stet states the main rules, about the same calls that you make. The proof
 - Which of two fully tied plans you get. NOTES.md has the rule.
 - That limits which the best plan keeps anyway don't change which of two fully tied plans you get, and that plans with the same thresholds give the same packets, whatever limits they were made with.
 - That planning large requests keeps within limits on time and memory, in test/planning_cost.stet.
-- That a program which imports the package can be released. slow/release.sh releases the three examples above and three other callers, each from a new project. It takes about 15 minutes, so run it by hand after any change to the code or the proofs.
+- That a program which imports the package can be released. slow/release.sh releases the three examples above and three other callers, each from a new project. It takes about 10 minutes, so run it by hand after any change to the code or the proofs.
 - Which error a bad request or packet gets, apart from what's said above.
 - The values of `expected_worth`, `layer_chances`, `independent_loss` and `message_id`.
 
