@@ -148,7 +148,7 @@ Planning is an exact search, however large the request. These are at 10% loss, w
 | 1,000 of about 120 KB | 10,000 of 21 KB | 2 s | under 100 MB |
 | 1,000 of about 1.2 MB | 65,535 of 40 KB | 22 s | 700 MB |
 
-Of 1,000 random requests, with 100 to 3,000 layers in 64 to 256 packets, half took under 30 ms, nine in ten under 0.3 s, and the slowest 5 s. In nine of ten, limits made planning take about as long or less, and choosing the layers took at most 5 times as long as planning just the chosen ones. The worst ratios were about 7 and 30, for requests that took under half a second.
+Of 1,000 random requests, with 100 to 3,000 layers in 64 to 256 packets, half took up to 30 ms, nine in ten under 0.4 s, and the slowest 6 s. In nine of ten, limits made planning take about as long or less, and choosing the layers took up to about 5 times as long as planning just the chosen ones. The worst ratios were about 10 and 30, for requests that took under half a second.
 
 These requests are still costly, and nothing limits their time or memory:
 - **Many layers of different sizes in very many packets.** Time and memory grow with layers × packets, as in the table's last two rows. `plan_leading` counts every layer that could fit.
