@@ -94,6 +94,14 @@ fn leaves_out_many_that_fit() -> Bool {
   thresholds[..3] == [49, 50, 50] and thresholds == request.only(66).plan().thresholds()
 }
 
+fn chooses_among_the_most_layers() -> Bool {
+  layers = equal_layers(65_535, 2, 3, 450_000).with_falling_worths()
+  plan = Request { ..layers, chances: List.filled(4, 1.0), required: 0 }.plan()
+  runs(plan) == [(1, 56_247)]
+    and plan.layers_left_out() == 9_288
+    and plan.expected_worth.to_fixed(6) == "8.636049"
+}
+
 // The sizes, worths and chances each take one of several shapes, and the room goes from hardly
 // enough for the required layers to several times what all the layers need.
 fn random_request(seed: u64, most_layers: Int) -> Request {
@@ -178,6 +186,7 @@ fn main() -> u8 {
     passes("a limit among many packets", 5s, keeps_a_limit_among_many_packets),
     passes("a limit in large packets", 5s, keeps_a_limit_in_large_packets),
     passes("66 of 100 layers", 5s, leaves_out_many_that_fit),
+    passes("56,247 of 65,535 layers", 15s, chooses_among_the_most_layers),
     passes("recorded plans", 60s, gives_the_recorded_plans),
   ]
 

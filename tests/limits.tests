@@ -101,6 +101,23 @@ test "a limit holds the earlier layers down too, but only if its layer is sent" 
   expect plan_leading(layers, 8, 29, halves, 1).thresholds() == [8]
 }
 
+test "so does the limit of an empty layer" {
+  layers = [Layer { bytes: data[..16], worth: 1.0 }, Layer { bytes: "", worth: 1.0, limit: 1 }]
+  even = List.filled(9, 1.0)
+  expect plan(layers, 8, 47, even).thresholds() == [1, 1]
+  expect plan(layers, 8, 46, even) fails :needs_packet_size(47)
+
+  found = plan_leading(layers, 8, 46, even, 1)
+  expect found.thresholds() == [1] and found.layers_left_out() == 1
+}
+
+test "above 256 packets, a limit needs room for an even number of bytes" {
+  layers = [Layer { bytes: data[..500], worth: 1.0, limit: 100 }]
+  expect plan(layers, 256, 30, List.filled(257, 1.0)).thresholds() == [100]
+  expect plan(layers, 257, 30, List.filled(258, 1.0)) fails :needs_packet_size(31)
+  expect plan(layers, 257, 31, List.filled(258, 1.0)).thresholds() == [84]
+}
+
 test "a limit doesn't make a layer required" {
   found = plan_leading(report(2, 6), 8, 48, halves, 1)
   expect found.thresholds() == [1] and found.layers_left_out() == 1

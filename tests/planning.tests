@@ -1,4 +1,4 @@
-import layercast { Layer, plan }
+import layercast { Layer, plan, plan_leading }
 import random
 
 const twelve = "twelve bytes"
@@ -49,6 +49,14 @@ test "a tie goes to the plan that does best if every count is equally likely" {
   expect plan(layers, 4, 49, chances).thresholds() == [2, 2]
 }
 
+test "a full tie goes to the fewer bytes, and then to the lower last threshold" {
+  // [1, 3] and [2, 2] are both worth 1. They take 36 and 37 bytes, or with the shorter layer 35
+  // each.
+  (size, packet_size, first, second) = each((9, 37, 1, 3), (5, 35, 2, 2))
+  layers = [Layer { bytes: twelve[..2], worth: 1.0 }, Layer { bytes: twelve[..size], worth: 1.0 }]
+  expect plan(layers, 3, packet_size, List.filled(4, 1.0)).thresholds() == [first, second]
+}
+
 test "the smallest gain in expected worth comes before the rule for ties" {
   zeros = List.filled(24, u8(0))
   layers = [
@@ -91,6 +99,34 @@ test "other bad requests are refused" {
   expect plan(layers, 1, 99, [0.0, 0.0]) fails :all_chances_zero
   expect plan(layers, 1, Int.max_value(), [0.5, 0.5]) fails :packet_too_large
   expect plan(List.filled(65_536, layers[0]), 1, 1 << 30, [0.5, 0.5]) fails :too_many_layers
+}
+
+// Returns the plan's thresholds, or the error's message.
+fn answer(layers: [Layer], count: Int, size: Int, chances: [F64], required: Int) -> Text {
+  found = plan_leading(layers, count, size, chances, required) catch problem { return "{problem}" }
+  "{found.thresholds()}"
+}
+
+test "a request with several faults is refused for the first of them" {
+  var layers = two_layers(1.0, -1.0)
+  layers[0].limit = 0
+  expect answer(layers, 0, 0, [-1.0, 1.0], 3) == "the packet count must be from 1 to 65535"
+  expect answer(layers, 2, 0, [-1.0, 1.0], 3)
+    == "there must be a chance for each count from 0 to the packet count"
+  expect answer(layers, 2, 0, [0.0, -1.0, 0.0], 3)
+    == "the chance of 1 packets is negative or isn't finite"
+  expect answer(layers, 2, 0, [0.0, 0.0, 0.0], 3) == "the chances are all 0"
+
+  even = [1.0, 1.0, 1.0]
+  expect answer(layers, 2, 0, even, 3) == "the worth of layer 1 is negative or isn't finite"
+  layers[1].worth = 1.0
+  expect answer(layers, 2, 0, even, 3) == "the limit of layer 0 is less than 1 packet"
+  layers[0].limit = 1
+  expect answer(layers, 2, each(0, Int.max_value()), even, 3)
+    == "the number of layers required must be from 0 to all of them"
+  expect answer(layers, 2, 0, even, 2)
+    == "the layers don't fit: the packets would need 49 bytes each"
+  expect answer(layers, 2, 49, even, 2) == "[1, 2]"
 }
 
 // The spec's expected worth: for each count of packets, the worth of the layers that it restores.

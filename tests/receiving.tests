@@ -191,6 +191,40 @@ test "a message that's sent again completes the first copy" {
   expect_delivery(mixed, [0, 5, 1, 4, 2, 3])
 }
 
+// A message of one layer, which any 2 of its 4 packets restore.
+fn gate_packets(text: Str) -> List<List<u8>> {
+  layers = [Layer { bytes: text, worth: 1.0 }]
+  found = plan(layers, 4, 30, List.filled(5, 1.0))
+  expect found.thresholds() == [2]
+  found.encode(layers)
+}
+
+test "a stray packet claims a receiver, unless each id has its own" {
+  (open, shut) = (gate_packets("Gate open"), gate_packets("Gate shut"))
+  var only = Receiver()
+  only.add(shut[3])
+  expect only.add(open[0]) fails :other_message
+  expect only.add(open[2]) fails :other_message
+  only.add(shut[1])
+  expect only.layers == [copy "Gate shut".bytes]
+
+  var receivers = Map<u64, Receiver>()
+  for packet in [shut[3], open[0], open[2], shut[1]] {
+    receivers.get_or_insert(message_id(packet), Receiver()).add(packet)
+  }
+
+  expect receivers.all((_, receiver) => receiver.progress() == :complete)
+  expect receivers.map((_, receiver) => receiver.layers[0].utf8_lossy())
+    == ["Gate shut", "Gate open"]
+}
+
+test "the same content is the same message, whatever was sent between" {
+  messages = ["Gate open", "Gate shut", "Gate open"].map(text => gate_packets(text))
+  expect messages.map(packets => message_id(packets[0]).hex(16))
+    == ["35f97ce48ccbbcb2", "429a799b40df99f0", "35f97ce48ccbbcb2"]
+  expect messages[0] == messages[2]
+}
+
 test "a forged message doesn't cause a panic" (edits: List<(u8, u8)>) {
   var receiver = Receiver()
   for packet in random_message(7, [2, 9, 14], 4, 30).packets {
