@@ -121,7 +121,7 @@ If you're updating, the compiler points out these edits:
 | `message_id(packet)` | A number that a message's packets share, for choosing among several receivers. |
 
 ## Sizes and speed
-The packet size includes the header and checksum. They take 19 bytes, or 21 if any layer is left out, and 6 more for each layer that's sent (packet.stet has the format). A layer takes its size divided by its threshold, rounded up to a whole byte, or to an even number if there are over 256 packets. The header has room for 65,535 packets, 65,535 layers and just under 4 GiB in each layer. Those limits apply to layers that are left out too.
+The packet size includes the header and checksum. They take 19 bytes, or 21 if any layer is left out, and 6 more for each layer that's sent (packets/packet.stet has the format). A layer takes its size divided by its threshold, rounded up to a whole byte, or to an even number if there are over 256 packets. The header has room for 65,535 packets, 65,535 layers and just under 4 GiB in each layer. Those limits apply to layers that are left out too.
 
 The checksum catches accidents, and not forgery. If someone hostile can send you packets, authenticate each one first. About 1 in 2^32 randomly damaged packets gets past the checksum, as do two patterns of damage to 4 neighboring bytes that span its start. Someone who supplies data for two messages, and knows the rest of both, can give them one id in about 2^32 tries.
 

@@ -3,11 +3,11 @@
 
 pub module
 
-import ./chances
-import ./layout
-import ./packet
-import ./planning
-import ./receiving
+import ./planning/chances
+import ./packets/layout
+import ./packets/packet
+import ./planning/planning
+import ./packets/receiving
 
 pub type Layer = planning.Layer
 pub type Plan = planning.Plan

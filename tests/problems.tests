@@ -2,9 +2,9 @@
 
 import big { Nat }
 import random
-import ../knapsack { Knapsack, Level, Packing }
-import ../layout { LayerSize }
-import ../problem { Item, Problem, point }
+import ../search/knapsack { Knapsack, Level, Packing }
+import ../packets/layout { LayerSize }
+import ../search/problem { Item, Problem, point }
 
 pub fn nat(number: Int) -> Nat { Nat.from_u64(u64(number)) }
 

@@ -1,6 +1,6 @@
 // The chances of receiving each number of packets.
 
-import ./layout { PacketCount }
+import ../packets/layout { PacketCount }
 
 pub type Probability = F64 where 0.0 <= it <= 1.0
 

@@ -1,5 +1,5 @@
 import ./problem { point }
-import ./tests/problems { all_packings, nat, problem_of, varied_problem }
+import ../tests/problems { all_packings, nat, problem_of, varied_problem }
 
 test "narrowing keeps every packing that reaches the score, at any price" (seed: u64, price: u8) {
   problem = varied_problem(seed, 4, 6)

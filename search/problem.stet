@@ -1,7 +1,7 @@
 // What the search is asked: which thresholds, for how many of the leading layers, score the most.
 
 import big { Nat }
-import ./layout { LayerSize, PacketCount, max_layers, stripe_width }
+import ../packets/layout { LayerSize, PacketCount, max_layers, stripe_width }
 
 // The least that two scores can differ by. It's this large so that a byte's price, which is a whole
 // number, can be a small fraction of it.
@@ -18,7 +18,8 @@ pub data Problem {
   items: List<Item>,
   required: Size,  // How many of the leading items have to be sent.
   packet_count: PacketCount,
-  // The weight of getting at least so many packets, from 0 to all of them. See ranking.stet.
+  // The weight of getting at least so many packets, from 0 to all of them. See
+  // planning/ranking.stet.
   at_least: List<Nat>,
   sent_bonus: Nat,  // What an item scores just for being sent.
   room: Size,       // The bytes in each packet that the items may use.

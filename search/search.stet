@@ -8,7 +8,7 @@
 import ./ceilings { Ceilings }
 import ./frontier
 import ./knapsack { Knapsack, Level, Packing, lower_scores_more, plan_has_packing }
-import ./layout { PacketCount, max_layers }
+import ../packets/layout { PacketCount, max_layers }
 import ./pricing
 import ./problem { Problem, is_plan, score_of }
 import ./region { Region, cut_short, sends }

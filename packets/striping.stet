@@ -6,11 +6,11 @@
 part proofs/striping
 
 import sha256
-import ./erasure
+import ../erasure/erasure
 import ./layout { Layout, stripe_is_inside, stripe_width, total_width }
 import ./packet { Header, Written }
-import ./proofs/columns { row_of }
-import ./recovery { Code }
+import ../erasure/proofs/columns { row_of }
+import ../erasure/recovery { Code }
 
 // What a sender sends, and a receiver should get.
 pub spec data Message { header: Header, layers: List<List<u8>> }

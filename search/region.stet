@@ -1,7 +1,7 @@
 // A part of all the packings, given by a range of levels for each item.
 
 import ./knapsack { Knapsack, Level, higher_is_less, max_width }
-import ./layout { max_layers }
+import ../packets/layout { max_layers }
 
 pub type Region { pub readonly lowest: List<Level>, pub readonly highest: List<Level> }
   claim is_below(@lowest, @highest)

@@ -2,14 +2,14 @@
 
 part proofs/planning
 
-import ./layout {
+import ../packets/layout {
   LayerSize, Layout, PacketCount, Stripe, added_overhead, max_layer_size, max_layers, max_packets,
   narrower_at_higher, overhead, stripe_width, total_width,
 }
-import ./problem { Problem, bytes_of, is_ordered, is_plan }
+import ../search/problem { Problem, bytes_of, is_ordered, is_plan }
 import ./ranking { Forecast, is_no_worse }
-import ./search
-import ./striping
+import ../search/search
+import ../packets/striping
 import ./weights { is_weight }
 
 // `worth` is what this layer adds to the ones before it, in any unit. The bytes are borrowed.

@@ -6,7 +6,7 @@
 part proofs/knapsack
 
 import big { Integer, Nat }
-import ./layout { LayerSize, PacketCount, max_packets, stripe_width, symbol_size }
+import ../packets/layout { LayerSize, PacketCount, max_packets, stripe_width, symbol_size }
 import ./problem { Problem, bytes_of, gain_of, gains_fall, is_plan, point, score_of }
 
 pub const max_width = 1 << 33

@@ -10,8 +10,8 @@
 part proofs/ranking
 
 import big { Nat }
-import ./layout { LayerSize, PacketCount, added_overhead, max_layers }
-import ./problem { Item, Problem, is_ordered, is_plan, point, score_of }
+import ../packets/layout { LayerSize, PacketCount, added_overhead, max_layers }
+import ../search/problem { Item, Problem, is_ordered, is_plan, point, score_of }
 import ./weights { exact }
 
 // Whether the thresholds in `found` are at least as good as the rival's, with no rounding at all.

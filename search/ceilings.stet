@@ -9,7 +9,7 @@ part proofs/ceilings
 
 import big { Integer, Nat }
 import ./knapsack { Knapsack, Level, higher_is_less }
-import ./layout { max_packets }
+import ../packets/layout { max_packets }
 import ./region { Region, is_below }
 
 // ## Running maximums

@@ -2,7 +2,7 @@
 
 import ./ceilings { level_or_top, room_before }
 import ./knapsack { Knapsack, Level, higher_is_less, max_width }
-import ./layout { max_packets }
+import ../packets/layout { max_packets }
 import ./region { Region }
 
 pub type Budgets {
