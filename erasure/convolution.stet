@@ -6,11 +6,11 @@ import ./proofs/blocks {
   block_of, blocks_add, in_first_block, offset, span, span_is_shift, sum_stays_in_block,
 }
 import ./proofs/polynomials { are_distinct }
-import ./transform { Level }
+import ./transform { Depth }
 
-// For each x below 2^level, returns the sum of `numbers[x ^ p]` over each p in `known`.
-pub fn sums_over(known: [u16], numbers: [u16], level: Level) -> List<Int> {
-  require numbers.size == 1 << level
+// For each x below 2^depth, returns the sum of `numbers[x ^ p]` over each p in `known`.
+pub fn sums_over(known: [u16], numbers: [u16], depth: Depth) -> List<Int> {
+  require numbers.size == 1 << depth
   proved require are_distinct(known), every p in known { p < numbers.size }
 
   claim never panics except ["deep recursion"]
@@ -19,7 +19,7 @@ pub fn sums_over(known: [u16], numbers: [u16], level: Level) -> List<Int> {
     if x < numbers.size { result[x] == sum_over(known, numbers, x) }
   }
 
-  proof span_is_shift(level)
+  proof span_is_shift(depth)
   var sums = List.filled(numbers.size, 0), factors = numbers.map(number => Int(number))
   for at, p in known {
     invariant sums == marks(known[..at], numbers.size)
@@ -30,24 +30,24 @@ pub fn sums_over(known: [u16], numbers: [u16], level: Level) -> List<Int> {
   spec a = sums
   spec b = factors
   proof {
-    stays_within(a, 1, level)
-    stays_within(b, 65_535, level)
+    stays_within(a, 1, depth)
+    stays_within(b, 65_535, depth)
   }
 
-  hadamard(edit sums, level)
-  hadamard(edit factors, level)
+  hadamard(edit sums, depth)
+  hadamard(edit factors, depth)
   multiply(edit sums, factors)
 
   proof {
-    convolves(sums, a, b, level)
-    convolution_fits(a, b, level)
+    convolves(sums, a, b, depth)
+    convolution_fits(a, b, depth)
   }
 
-  hadamard(edit sums, level)
+  hadamard(edit sums, depth)
   prove every x: u16 {
     if x < numbers.size { sums[x] / numbers.size == sum_over(known, numbers, x) }
   } by {
-    marks_select(known, numbers, b, level, x)
+    marks_select(known, numbers, b, depth, x)
     prove sums[x] == numbers.size * sum_over(known, numbers, x)
   }
 
@@ -72,19 +72,19 @@ fn multiply(edit numbers: [Int], factors: [Int]) {
 
 // This turns a convolution over XOR into a product. Doing it twice multiplies each number by the
 // size of the list.
-fn hadamard(edit numbers: [Int], level: Level) {
-  proved require numbers.size == span(level), are_within(walsh(numbers, level), 1 << 48)
-  decreases level
+fn hadamard(edit numbers: [Int], depth: Depth) {
+  proved require numbers.size == span(depth), are_within(walsh(numbers, depth), 1 << 48)
+  decreases depth
 
   claim never panics except ["deep recursion"]
-  claim numbers == walsh(old numbers, level)
+  claim numbers == walsh(old numbers, depth)
 
-  if level == 0 { return }
+  if depth == 0 { return }
 
   half = numbers.size / 2
-  proof halves_fit(numbers, level)  // No step overflows, since the answer doesn't.
-  hadamard(edit numbers[..half], level - 1)
-  hadamard(edit numbers[half..], level - 1)
+  proof halves_fit(numbers, depth)  // No step overflows, since the answer doesn't.
+  hadamard(edit numbers[..half], depth - 1)
+  hadamard(edit numbers[half..], depth - 1)
   add_and_subtract(edit numbers[..half], edit numbers[half..])
 }
 

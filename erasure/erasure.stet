@@ -22,7 +22,7 @@ import ./proofs/fourier { fraction, fraction_sum }
 import ./proofs/polynomials {
   are_distinct, lagrange, lagrange_sum, spread, spread_of_bytes, weight,
 }
-import ./transform { Level, has_fraction_sums }
+import ./transform { Depth, has_fraction_sums }
 
 // Roughly how many bytes of a row can be multiplied in the time that one term of a spread takes.
 const spread_cost = 16
@@ -44,11 +44,11 @@ pub fn interpolate(known: [u16], rows: [u8], wanted: [u16], width: Size) -> List
 
   // The transform works on every point up to a power of two, however few of them are of interest.
   highest = max(known.max() else 0, wanted.max() else panic("some row is wanted"))
-  level = highest.bit_width()
-  if is_direct_cheaper(known.size, wanted.size, width, level) {
+  depth = highest.bit_width()
+  if is_direct_cheaper(known.size, wanted.size, width, depth) {
     by_direct_sums(known, rows, wanted, width)
   } else {
-    by_transform(known, rows, wanted, width, level)
+    by_transform(known, rows, wanted, width, depth)
   }
 }
 
@@ -90,14 +90,14 @@ pub spec fn interpolated(known: [u16], values: [u16], wanted: [u16]) -> [u16] {
   wanted.map(x => lagrange(known, values, x))
 }
 
-fn is_direct_cheaper(known_count: Size, wanted_count: Size, width: Size, level: Level) -> Bool {
+fn is_direct_cheaper(known_count: Size, wanted_count: Size, width: Size, depth: Depth) -> Bool {
   require known_count <= 65_535, wanted_count <= 65_535, width <= 1 << 32
 
   claim never panics
 
   direct_cost =
     i128(known_count) * (wanted_count * width + spread_cost * (known_count + wanted_count))
-  steps = (1 << level) * (level + 1)
+  steps = (1 << depth) * (depth + 1)
   direct_cost <= steps * (2 * width + spread_cost)
 }
 
@@ -157,16 +157,16 @@ fn spread_log(known: [u16], index: u16) -> u32 {
 
 // Takes the polynomial that is row(p) / spread(p) at each known point and 0 at the rest. At each of
 // those zeros, its derivative is the sum in Lagrange's formula.
-fn by_transform(known: [u16], rows: [u8], wanted: [u16], width: Size, level: Level) -> List<u8> {
+fn by_transform(known: [u16], rows: [u8], wanted: [u16], width: Size, depth: Depth) -> List<u8> {
   require rows.size == known.size * width, width > 0
-  proved require can_interpolate(known, wanted, width), is_level_for(known, wanted, level)
+  proved require can_interpolate(known, wanted, width), is_depth_for(known, wanted, depth)
 
   claim never panics except ["deep recursion"]
   claim result.size == wanted.size * width
   claim is_interpolated(result, known, rows, wanted, width)
 
   spec job = Job { known, rows, wanted, width }
-  spreads = all_spread_logs(known, level)
+  spreads = all_spread_logs(known, depth)
   var sums = List.filled(spreads.size * width, u8(0))
   proof weights_start(job, sums, spreads.size)
   for from, index in known {
@@ -179,8 +179,8 @@ fn by_transform(known: [u16], rows: [u8], wanted: [u16], width: Size, level: Lev
   }
 
   spec weights = sums
-  transform.differentiate_at_zeros(edit sums, width, level)
-  proof transform_sums_weights(job, weights, sums, level)
+  transform.differentiate_at_zeros(edit sums, width, depth)
+  proof transform_sums_weights(job, weights, sums, depth)
 
   var found = List.filled(wanted.size * width, u8(0))
   proof sums_start(job, found)
@@ -198,22 +198,22 @@ fn by_transform(known: [u16], rows: [u8], wanted: [u16], width: Size, level: Lev
 }
 
 // Returns `spread_log` for every point at once.
-fn all_spread_logs(known: [u16], level: Level) -> List<Int> {
-  proved require are_distinct(known), every p in known { p < 1 << level }
+fn all_spread_logs(known: [u16], depth: Depth) -> List<Int> {
+  proved require are_distinct(known), every p in known { p < 1 << depth }
 
   claim never panics except ["deep recursion"]
-  claim result.size == 1 << level
+  claim result.size == 1 << depth
   claim every x: u16 {
     if x < result.size { result[x] >= 0 and antilog(result[x]) == spread(known, x) }
   }
 
-  logs = List.filled_by(1 << level, index => point_log(u16(index)))
-  sums = convolution.sums_over(known, logs, level)
+  logs = List.filled_by(1 << depth, index => point_log(u16(index)))
+  sums = convolution.sums_over(known, logs, depth)
   prove every x: u16 {
     if x < sums.size { sums[x] >= 0 and antilog(sums[x]) == spread(known, x) }
   } by {
-    span_is_shift(level)
-    table_gives_logs(known, logs, level, x)
+    span_is_shift(depth)
+    table_gives_logs(known, logs, depth, x)
     logs_give_spread(known, x)
   }
 

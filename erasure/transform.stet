@@ -15,28 +15,29 @@ import ./proofs/fourier {
   plus_derivative, upper, values_of,
 }
 
-// An index has 16 bits, so no recursion here goes deeper than that.
-pub type Level = Int where 0 <= it <= 16
+// How many times a block of rows can be halved. An index has 16 bits, so no recursion here goes
+// deeper than that.
+pub type Depth = Int where 0 <= it <= 16
 
-// Takes a polynomial's value at each of the first 2^level points. Wherever that's 0, it leaves the
+// Takes a polynomial's value at each of the first 2^depth points. Wherever that's 0, it leaves the
 // value of the polynomial's derivative. The other rows are left with nothing of use.
-pub fn differentiate_at_zeros(edit rows: [u8], width: Size, level: Level) {
-  require width > 0, rows.size == (1 << level) * width, width % 2 == 0 or level <= 8
+pub fn differentiate_at_zeros(edit rows: [u8], width: Size, depth: Depth) {
+  require width > 0, rows.size == (1 << depth) * width, width % 2 == 0 or depth <= 8
 
   claim never panics except ["deep recursion"]
   claim every lane: Lane {
-    if lane.suits(width, span(level) - 1) {
+    if lane.suits(width, span(depth) - 1) {
       has_fraction_sums(column(rows, lane), column(old rows, lane))
     }
   }
 
-  proof span_is_shift(level)
-  to_coefficients(edit rows, width, level, 0)
+  proof span_is_shift(depth)
+  to_coefficients(edit rows, width, depth, 0)
   spec coefficients = rows
-  add_derivative(edit rows, width, level)
+  add_derivative(edit rows, width, depth)
   spec derived = rows
-  to_values(edit rows, width, level, 0)
-  proof passes_follow(old rows, coefficients, derived, rows, width, level)
+  to_values(edit rows, width, depth, 0)
+  proof passes_follow(old rows, coefficients, derived, rows, width, depth)
 }
 
 // Whether `sums` has the sum of weight / (x - p) at each point x whose own weight is 0.
@@ -47,69 +48,69 @@ pub spec fn has_fraction_sums(sums: [u16], weights: [u16]) -> Bool {
 }
 
 // Whether so many bytes are a block's rows, with symbols that are large enough for its points.
-spec fn are_rows(size: Int, width: Int, level: Int, block: Int) -> Bool {
+spec fn are_rows(size: Int, width: Int, depth: Int, block: Int) -> Bool {
   width > 0
-    and is_block(level, block)
-    and size == span(level) * width
-    and (width % 2 == 0 or last_index(level, block) < 256)
+    and is_block(depth, block)
+    and size == span(depth) * width
+    and (width % 2 == 0 or last_index(depth, block) < 256)
 }
 
 // `block` is the position of `rows` among the blocks of its size. These go depth first, so that a
 // block is finished while it's in the cache.
-fn to_coefficients(edit rows: [u8], width: Size, level: Level, block: u16) {
-  proved require are_rows(rows.size, width, level, block)
-  decreases level
+fn to_coefficients(edit rows: [u8], width: Size, depth: Depth, block: u16) {
+  proved require are_rows(rows.size, width, depth, block)
+  decreases depth
 
   claim never panics except ["deep recursion"]
-  claim are_coefficients(rows, old rows, width, level, block)
+  claim are_coefficients(rows, old rows, width, depth, block)
 
-  if level == 0 { return }
+  if depth == 0 { return }
 
   half = rows.size / 2
-  proof halves_are_rows(rows.size, width, level, block)
-  to_coefficients(edit rows[..half], width, level - 1, 2 * block)
+  proof halves_are_rows(rows.size, width, depth, block)
+  to_coefficients(edit rows[..half], width, depth - 1, 2 * block)
   spec left = rows[..half]
-  to_coefficients(edit rows[half..], width, level - 1, 2 * block + 1)
+  to_coefficients(edit rows[half..], width, depth - 1, 2 * block + 1)
   spec right = rows[half..]
   add(edit rows[half..], rows[..half])
   add_multiple(edit rows[..half], rows[half..], points[2 * block], width)
-  proof coefficients_join(rows, old rows, left, right, width, level, block)
+  proof coefficients_join(rows, old rows, left, right, width, depth, block)
 }
 
 // This adds the derivative to the polynomial, which is easier to do in place than to replace it.
-fn add_derivative(edit rows: [u8], width: Size, level: Level) {
-  proved require width > 0, rows.size == span(level) * width
-  decreases level
+fn add_derivative(edit rows: [u8], width: Size, depth: Depth) {
+  proved require width > 0, rows.size == span(depth) * width
+  decreases depth
 
   claim never panics except ["deep recursion"]
-  claim has_derivative(rows, old rows, width, level)
+  claim has_derivative(rows, old rows, width, depth)
 
-  if level == 0 { return }
+  if depth == 0 { return }
 
   half = rows.size / 2
-  add_derivative(edit rows[..half], width, level - 1)
+  add_derivative(edit rows[..half], width, depth - 1)
   spec low = rows[..half]
   add(edit rows[..half], rows[half..])
-  add_derivative(edit rows[half..], width, level - 1)
-  proof derivatives_join(rows, old rows, low, width, level)
+  add_derivative(edit rows[half..], width, depth - 1)
+  proof derivatives_join(rows, old rows, low, width, depth)
 }
 
-fn to_values(edit rows: [u8], width: Size, level: Level, block: u16) {
-  proved require are_rows(rows.size, width, level, block)
-  decreases level
+fn to_values(edit rows: [u8], width: Size, depth: Depth, block: u16) {
+  proved require are_rows(rows.size, width, depth, block)
+  decreases depth
 
   claim never panics except ["deep recursion"]
-  claim are_values(rows, old rows, width, level, block)
+  claim are_values(rows, old rows, width, depth, block)
 
-  if level == 0 { return }
+  if depth == 0 { return }
 
   half = rows.size / 2
-  proof halves_are_rows(rows.size, width, level, block)
+  proof halves_are_rows(rows.size, width, depth, block)
   add_multiple(edit rows[..half], rows[half..], points[2 * block], width)
   spec left = rows[..half]
   add(edit rows[half..], rows[..half])
   spec right = rows[half..]
-  to_values(edit rows[..half], width, level - 1, 2 * block)
-  to_values(edit rows[half..], width, level - 1, 2 * block + 1)
-  proof values_join(rows, old rows, left, right, width, level, block)
+  to_values(edit rows[..half], width, depth - 1, 2 * block)
+  to_values(edit rows[half..], width, depth - 1, 2 * block + 1)
+  proof values_join(rows, old rows, left, right, width, depth, block)
 }

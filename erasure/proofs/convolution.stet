@@ -42,34 +42,34 @@ spec fn is_product(product: [Int], a: [Int], b: [Int]) -> Bool {
     and every at in 0..a.size { product[at] == a[at] * b[at] }
 }
 
-spec fn walsh(numbers: [Int], level: Int) -> [Int] {
+spec fn walsh(numbers: [Int], depth: Int) -> [Int] {
   claim result.size == numbers.size
 
-  if level <= 0 or numbers.size % 2 != 0 { return numbers }
-  low = walsh(lower(numbers), level - 1)
-  high = walsh(upper(numbers), level - 1)
+  if depth <= 0 or numbers.size % 2 != 0 { return numbers }
+  low = walsh(lower(numbers), depth - 1)
+  high = walsh(upper(numbers), depth - 1)
   plus(low, high) + minus(low, high)
 }
 
-proof fn walsh_item(numbers: [Int], level: Int, at: Int) {
-  spec low = walsh(lower(numbers), level - 1)
-  spec high = walsh(upper(numbers), level - 1)
+proof fn walsh_item(numbers: [Int], depth: Int, at: Int) {
+  spec low = walsh(lower(numbers), depth - 1)
+  spec high = walsh(upper(numbers), depth - 1)
 
-  require level > 0, numbers.size == span(level), 0 <= at < span(level - 1)
+  require depth > 0, numbers.size == span(depth), 0 <= at < span(depth - 1)
 
-  claim walsh(numbers, level)[at] == low[at] + high[at]
-  claim walsh(numbers, level)[span(level - 1) + at] == low[at] - high[at]
+  claim walsh(numbers, depth)[at] == low[at] + high[at]
+  claim walsh(numbers, depth)[span(depth - 1) + at] == low[at] - high[at]
 }
 
 // The sum of a[p] * b[x ^ p] over every p.
-spec fn convolved(a: [Int], b: [Int], level: Int, x: Int) -> Int {
-  if level <= 0 { return (a.first() else 0) * (b.first() else 0) }
-  half = span(level - 1)
+spec fn convolved(a: [Int], b: [Int], depth: Int, x: Int) -> Int {
+  if depth <= 0 { return (a.first() else 0) * (b.first() else 0) }
+  half = span(depth - 1)
   if x < half {
-    convolved(lower(a), lower(b), level - 1, x) + convolved(upper(a), upper(b), level - 1, x)
+    convolved(lower(a), lower(b), depth - 1, x) + convolved(upper(a), upper(b), depth - 1, x)
   } else {
-    convolved(lower(a), upper(b), level - 1, x - half)
-      + convolved(upper(a), lower(b), level - 1, x - half)
+    convolved(lower(a), upper(b), depth - 1, x - half)
+      + convolved(upper(a), lower(b), depth - 1, x - half)
   }
 }
 
@@ -80,31 +80,31 @@ spec fn balances(a: Int, b: Int, is_sum: Bool, c: Int, d: Int) -> Bool {
   (if is_sum { a + b } else { a - b }) == 2 * (c + d)
 }
 
-proof fn walsh_is_linear(a: [Int], b: [Int], is_sum: Bool, c: [Int], d: [Int], level: Int, x: Int) {
-  require level >= 0, a.size == span(level), b.size == a.size, c.size == a.size, d.size == a.size
+proof fn walsh_is_linear(a: [Int], b: [Int], is_sum: Bool, c: [Int], d: [Int], depth: Int, x: Int) {
+  require depth >= 0, a.size == span(depth), b.size == a.size, c.size == a.size, d.size == a.size
   require 0 <= x < a.size, every at in 0..a.size { balances(a[at], b[at], is_sum, c[at], d[at]) }
-  decreases level
+  decreases depth
 
   claim balances(
-    walsh(a, level)[x],
-    walsh(b, level)[x],
+    walsh(a, depth)[x],
+    walsh(b, depth)[x],
     is_sum,
-    walsh(c, level)[x],
-    walsh(d, level)[x],
+    walsh(c, depth)[x],
+    walsh(d, depth)[x],
   )
 
-  if level == 0 { return }
+  if depth == 0 { return }
 
-  at = if x < span(level - 1) { x } else { x - span(level - 1) }
-  walsh_is_linear(lower(a), lower(b), is_sum, lower(c), lower(d), level - 1, at)
-  walsh_is_linear(upper(a), upper(b), is_sum, upper(c), upper(d), level - 1, at)
-  walsh_item(a, level, at)
-  walsh_item(b, level, at)
-  walsh_item(d, level, at)
+  at = if x < span(depth - 1) { x } else { x - span(depth - 1) }
+  walsh_is_linear(lower(a), lower(b), is_sum, lower(c), lower(d), depth - 1, at)
+  walsh_is_linear(upper(a), upper(b), is_sum, upper(c), upper(d), depth - 1, at)
+  walsh_item(a, depth, at)
+  walsh_item(b, depth, at)
+  walsh_item(d, depth, at)
 }
 
-spec fn spectrum(a: [Int], b: [Int], level: Int) -> [Int] {
-  times(walsh(a, level), walsh(b, level))
+spec fn spectrum(a: [Int], b: [Int], depth: Int) -> [Int] {
+  times(walsh(a, depth), walsh(b, depth))
 }
 
 proof fn products_balance(a: Int, b: Int, c: Int, d: Int, low: Int, high: Int) {
@@ -113,11 +113,11 @@ proof fn products_balance(a: Int, b: Int, c: Int, d: Int, low: Int, high: Int) {
   claim balances(low, high, true, a * c, b * d) and balances(low, high, false, a * d, b * c)
 }
 
-proof fn spectrum_splits(a: [Int], b: [Int], level: Int, at: Int) {
-  spec whole = spectrum(a, b, level)
-  spec below = level - 1
+proof fn spectrum_splits(a: [Int], b: [Int], depth: Int, at: Int) {
+  spec whole = spectrum(a, b, depth)
+  spec below = depth - 1
 
-  require level > 0, a.size == span(level), b.size == a.size, 0 <= at < span(below)
+  require depth > 0, a.size == span(depth), b.size == a.size, 0 <= at < span(below)
 
   claim balances(
     lower(whole)[at],
@@ -134,8 +134,8 @@ proof fn spectrum_splits(a: [Int], b: [Int], level: Int, at: Int) {
     spectrum(upper(a), lower(b), below)[at],
   )
 
-  walsh_item(a, level, at)
-  walsh_item(b, level, at)
+  walsh_item(a, depth, at)
+  walsh_item(b, depth, at)
   products_balance(
     walsh(lower(a), below)[at],
     walsh(upper(a), below)[at],
@@ -146,27 +146,27 @@ proof fn spectrum_splits(a: [Int], b: [Int], level: Int, at: Int) {
   )
 }
 
-proof fn convolves_at(a: [Int], b: [Int], level: Int, x: Int) {
-  require level >= 0, a.size == span(level), b.size == a.size, 0 <= x < a.size
-  decreases level
+proof fn convolves_at(a: [Int], b: [Int], depth: Int, x: Int) {
+  require depth >= 0, a.size == span(depth), b.size == a.size, 0 <= x < a.size
+  decreases depth
 
-  claim walsh(spectrum(a, b, level), level)[x] == span(level) * convolved(a, b, level, x)
+  claim walsh(spectrum(a, b, depth), depth)[x] == span(depth) * convolved(a, b, depth, x)
 
-  if level == 0 { return }
+  if depth == 0 { return }
 
-  below = level - 1
+  below = depth - 1
   is_low = x < span(below)
   at = if is_low { x } else { x - span(below) }
   first = if is_low { lower(b) } else { upper(b) }
   second = if is_low { upper(b) } else { lower(b) }
-  whole = spectrum(a, b, level)
+  whole = spectrum(a, b, depth)
   c = spectrum(lower(a), first, below)
   d = spectrum(upper(a), second, below)
-  prove walsh(whole, level)[x] == 2 * (walsh(c, below)[at] + walsh(d, below)[at]) by {
+  prove walsh(whole, depth)[x] == 2 * (walsh(c, below)[at] + walsh(d, below)[at]) by {
     prove every i in 0..span(below) {
       balances(lower(whole)[i], upper(whole)[i], is_low, c[i], d[i])
     } by {
-      spectrum_splits(a, b, level, i)
+      spectrum_splits(a, b, depth, i)
     }
 
     walsh_is_linear(lower(whole), upper(whole), is_low, c, d, below, at)
@@ -174,21 +174,21 @@ proof fn convolves_at(a: [Int], b: [Int], level: Int, x: Int) {
 
   convolves_at(lower(a), first, below, at)
   convolves_at(upper(a), second, below, at)
-  prove convolved(a, b, level, x)
+  prove convolved(a, b, depth, x)
     == convolved(lower(a), first, below, at) + convolved(upper(a), second, below, at)
 }
 
-proof fn convolves(product: [Int], a: [Int], b: [Int], level: Int) {
-  require level >= 0, a.size == span(level), b.size == a.size
-  require is_product(product, walsh(a, level), walsh(b, level))
+proof fn convolves(product: [Int], a: [Int], b: [Int], depth: Int) {
+  require depth >= 0, a.size == span(depth), b.size == a.size
+  require is_product(product, walsh(a, depth), walsh(b, depth))
 
   claim every x in 0..a.size {
-    walsh(product, level)[x] == span(level) * convolved(a, b, level, x)
+    walsh(product, depth)[x] == span(depth) * convolved(a, b, depth, x)
   } by {
-    convolves_at(a, b, level, x)
+    convolves_at(a, b, depth, x)
   }
 
-  prove product == spectrum(a, b, level)
+  prove product == spectrum(a, b, depth)
 }
 
 // ## The numbers' sizes
@@ -197,71 +197,71 @@ spec fn are_within(numbers: [Int], limit: Int) -> Bool {
   every number in numbers { -limit <= number <= limit }
 }
 
-proof fn item_stays_within(numbers: [Int], limit: Int, level: Int, x: Int) {
-  require level >= 0, numbers.size == span(level), are_within(numbers, limit), 0 <= x < numbers.size
-  decreases level
+proof fn item_stays_within(numbers: [Int], limit: Int, depth: Int, x: Int) {
+  require depth >= 0, numbers.size == span(depth), are_within(numbers, limit), 0 <= x < numbers.size
+  decreases depth
 
-  claim -(span(level) * limit) <= walsh(numbers, level)[x] <= span(level) * limit
+  claim -(span(depth) * limit) <= walsh(numbers, depth)[x] <= span(depth) * limit
 
-  if level == 0 { return }
+  if depth == 0 { return }
 
-  at = if x < span(level - 1) { x } else { x - span(level - 1) }
-  item_stays_within(lower(numbers), limit, level - 1, at)
-  item_stays_within(upper(numbers), limit, level - 1, at)
+  at = if x < span(depth - 1) { x } else { x - span(depth - 1) }
+  item_stays_within(lower(numbers), limit, depth - 1, at)
+  item_stays_within(upper(numbers), limit, depth - 1, at)
 }
 
-proof fn stays_within(numbers: [Int], limit: Int, level: Int) {
-  require 0 <= level <= 16, numbers.size == span(level), limit > 0, are_within(numbers, limit)
+proof fn stays_within(numbers: [Int], limit: Int, depth: Int) {
+  require 0 <= depth <= 16, numbers.size == span(depth), limit > 0, are_within(numbers, limit)
 
-  claim are_within(walsh(numbers, level), 65_536 * limit)
+  claim are_within(walsh(numbers, depth), 65_536 * limit)
 
   prove every x in 0..numbers.size {
-    -65_536 * limit <= walsh(numbers, level)[x] <= 65_536 * limit
+    -65_536 * limit <= walsh(numbers, depth)[x] <= 65_536 * limit
   } by {
-    item_stays_within(numbers, limit, level, x)
+    item_stays_within(numbers, limit, depth, x)
   }
 }
 
 // If the answer fits, so does each step on the way.
-proof fn halves_fit(numbers: [Int], level: Int) {
-  spec low = walsh(lower(numbers), level - 1)
-  spec high = walsh(upper(numbers), level - 1)
+proof fn halves_fit(numbers: [Int], depth: Int) {
+  spec low = walsh(lower(numbers), depth - 1)
+  spec high = walsh(upper(numbers), depth - 1)
 
-  require level > 0, numbers.size == span(level), are_within(walsh(numbers, level), 1 << 48)
+  require depth > 0, numbers.size == span(depth), are_within(walsh(numbers, depth), 1 << 48)
 
   claim are_within(low, 1 << 48) and are_within(high, 1 << 48)
 
   prove every at in 0..low.size { -(1 << 48) <= low[at] <= 1 << 48 } by {
-    walsh_item(numbers, level, at)
+    walsh_item(numbers, depth, at)
   }
 
   prove every at in 0..high.size { -(1 << 48) <= high[at] <= 1 << 48 } by {
-    walsh_item(numbers, level, at)
+    walsh_item(numbers, depth, at)
   }
 }
 
-proof fn convolved_is_within(a: [Int], b: [Int], level: Int, x: Int) {
+proof fn convolved_is_within(a: [Int], b: [Int], depth: Int, x: Int) {
   require are_within(a, 1), are_within(b, 65_535)
-  decreases max(level, 0)
+  decreases max(depth, 0)
 
-  claim -65_535 * span(level) <= convolved(a, b, level, x) <= 65_535 * span(level)
+  claim -65_535 * span(depth) <= convolved(a, b, depth, x) <= 65_535 * span(depth)
 
-  if level <= 0 { return }
+  if depth <= 0 { return }
 
-  half = span(level - 1)
-  convolved_is_within(lower(a), lower(b), level - 1, x)
-  convolved_is_within(upper(a), upper(b), level - 1, x)
-  convolved_is_within(lower(a), upper(b), level - 1, x - half)
-  convolved_is_within(upper(a), lower(b), level - 1, x - half)
+  half = span(depth - 1)
+  convolved_is_within(lower(a), lower(b), depth - 1, x)
+  convolved_is_within(upper(a), upper(b), depth - 1, x)
+  convolved_is_within(lower(a), upper(b), depth - 1, x - half)
+  convolved_is_within(upper(a), lower(b), depth - 1, x - half)
 }
 
-proof fn convolution_fits(a: [Int], b: [Int], level: Int) {
-  require are_within(a, 1), are_within(b, 65_535), span(level) <= 65_536
+proof fn convolution_fits(a: [Int], b: [Int], depth: Int) {
+  require are_within(a, 1), are_within(b, 65_535), span(depth) <= 65_536
 
   claim every x in 0..a.size {
-    -(1 << 48) <= span(level) * convolved(a, b, level, x) <= 1 << 48
+    -(1 << 48) <= span(depth) * convolved(a, b, depth, x) <= 1 << 48
   } by {
-    convolved_is_within(a, b, level, x)
+    convolved_is_within(a, b, depth, x)
   }
 }
 
@@ -281,37 +281,37 @@ spec fn marks(known: [u16], size: Int) -> [Int] {
   if p < size { earlier.with_item_at(p, 1) } else { earlier }
 }
 
-proof fn zeros_select_nothing(a: [Int], b: [Int], level: Int, x: Int) {
-  require level >= 0, are_within(a, 0)
-  decreases level
+proof fn zeros_select_nothing(a: [Int], b: [Int], depth: Int, x: Int) {
+  require depth >= 0, are_within(a, 0)
+  decreases depth
 
-  claim convolved(a, b, level, x) == 0
+  claim convolved(a, b, depth, x) == 0
 
-  if level == 0 { return }
+  if depth == 0 { return }
 
-  half = span(level - 1)
-  zeros_select_nothing(lower(a), lower(b), level - 1, x)
-  zeros_select_nothing(upper(a), upper(b), level - 1, x)
-  zeros_select_nothing(lower(a), upper(b), level - 1, x - half)
-  zeros_select_nothing(upper(a), lower(b), level - 1, x - half)
+  half = span(depth - 1)
+  zeros_select_nothing(lower(a), lower(b), depth - 1, x)
+  zeros_select_nothing(upper(a), upper(b), depth - 1, x)
+  zeros_select_nothing(lower(a), upper(b), depth - 1, x - half)
+  zeros_select_nothing(upper(a), lower(b), depth - 1, x - half)
 }
 
-proof fn a_mark_selects_one(before: [Int], after: [Int], b: [Int], level: Int, p: u16, x: u16) {
-  require level >= 0, before.size == span(level), b.size == before.size
-  require before[offset(p, level)] == 0, after == before.with_item_at(offset(p, level), 1)
-  decreases level
+proof fn a_mark_selects_one(before: [Int], after: [Int], b: [Int], depth: Int, p: u16, x: u16) {
+  require depth >= 0, before.size == span(depth), b.size == before.size
+  require before[offset(p, depth)] == 0, after == before.with_item_at(offset(p, depth), 1)
+  decreases depth
 
-  claim convolved(after, b, level, offset(x, level))
-    == convolved(before, b, level, offset(x, level)) + b[offset(x ^ p, level)]
+  claim convolved(after, b, depth, offset(x, depth))
+    == convolved(before, b, depth, offset(x, depth)) + b[offset(x ^ p, depth)]
 
-  if level == 0 { return }
+  if depth == 0 { return }
 
-  below = level - 1
+  below = depth - 1
   p_is_high = block_of(p, below) & 1 == 1
   x_is_high = block_of(x, below) & 1 == 1
   prove (block_of(x ^ p, below) & 1 == 1) == (p_is_high != x_is_high) by { blocks_add(x, p, below) }
   selected = if p_is_high == x_is_high { lower(b) } else { upper(b) }
-  prove b[offset(x ^ p, level)] == selected[offset(x ^ p, below)]
+  prove b[offset(x ^ p, depth)] == selected[offset(x ^ p, below)]
   if p_is_high {
     a_mark_selects_one(upper(before), upper(after), selected, below, p, x)
   } else {
@@ -319,20 +319,20 @@ proof fn a_mark_selects_one(before: [Int], after: [Int], b: [Int], level: Int, p
   }
 }
 
-proof fn marks_select(known: [u16], numbers: [u16], b: [Int], level: Int, x: u16) {
-  require level >= 0, numbers.size == span(level), b == numbers.map(number => Int(number))
+proof fn marks_select(known: [u16], numbers: [u16], b: [Int], depth: Int, x: u16) {
+  require depth >= 0, numbers.size == span(depth), b == numbers.map(number => Int(number))
   require x < b.size, are_distinct(known), every p in known { p < b.size }
   decreases known.size
 
-  claim convolved(marks(known, b.size), b, level, x) == sum_over(known, numbers, x)
+  claim convolved(marks(known, b.size), b, depth, x) == sum_over(known, numbers, x)
 
   if known.last() is some(p) {
     earlier = known[..known.size - 1]
-    marks_select(earlier, numbers, b, level, x)
-    sum_stays_in_block(x, p, level)
-    in_first_block(x, level)
-    a_mark_selects_one(marks(earlier, b.size), marks(known, b.size), b, level, p, x)
+    marks_select(earlier, numbers, b, depth, x)
+    sum_stays_in_block(x, p, depth)
+    in_first_block(x, depth)
+    a_mark_selects_one(marks(earlier, b.size), marks(known, b.size), b, depth, p, x)
   } else {
-    zeros_select_nothing(marks(known, b.size), b, level, x)
+    zeros_select_nothing(marks(known, b.size), b, depth, x)
   }
 }

@@ -11,10 +11,10 @@ spec fn Job.has(self, lane: Lane) -> Bool { lane.suits(@width, reach(@known, @wa
 // Whether the job's symbols can be multiplied by this.
 spec fn Job.allows(self, factor: u16) -> Bool { factor < 256 or reach(@known, @wanted) >= 256 }
 
-spec fn is_level_for(known: [u16], wanted: [u16], level: Level) -> Bool {
-  (every p in known { p < 1 << level })
-    and (every x in wanted { x < 1 << level })
-    and (level <= 8 or reach(known, wanted) >= 256)
+spec fn is_depth_for(known: [u16], wanted: [u16], depth: Depth) -> Bool {
+  (every p in known { p < 1 << depth })
+    and (every x in wanted { x < 1 << depth })
+    and (depth <= 8 or reach(known, wanted) >= 256)
 }
 
 proof fn nothing_is_wanted(known: [u16], rows: [u8], wanted: [u16], width: Int) {
@@ -141,16 +141,16 @@ proof fn logs_give_spread(known: [u16], x: u16) {
   }
 }
 
-proof fn table_gives_logs(known: [u16], logs: [u16], level: Int, x: u16) {
-  require logs.size == span(level),
+proof fn table_gives_logs(known: [u16], logs: [u16], depth: Int, x: u16) {
+  require logs.size == span(depth),
     every index: u16 { index >= logs.size or logs[index] == log_at(index) }
   require x < logs.size, every p in known { p < logs.size }
 
   claim sum_over(known, logs, x) == logs_sum(known, x)
 
   if known.last() is some(p) {
-    table_gives_logs(known[..known.size - 1], logs, level, x)
-    sum_stays_in_block(x, p, level)
+    table_gives_logs(known[..known.size - 1], logs, depth, x)
+    sum_stays_in_block(x, p, depth)
   }
 }
 
@@ -453,19 +453,19 @@ spec fn are_lagrange_sums(job: Job, sums: [u16], values: [u16]) -> Bool {
   }
 }
 
-proof fn transform_sums_weights(job: Job, weights: [u8], sums: [u8], level: Level) {
-  require is_level_for(job.known, job.wanted, level),
-    has_weights(job, weights, 1 << level, job.known.size)
+proof fn transform_sums_weights(job: Job, weights: [u8], sums: [u8], depth: Depth) {
+  require is_depth_for(job.known, job.wanted, depth),
+    has_weights(job, weights, 1 << depth, job.known.size)
   require every lane: Lane {
-    if lane.suits(job.width, span(level) - 1) {
+    if lane.suits(job.width, span(depth) - 1) {
       has_fraction_sums(column(sums, lane), column(weights, lane))
     }
   }
 
   claim has_lagrange_sums(job, sums)
 
-  size = 1 << level
-  span_is_shift(level)
+  size = 1 << depth
+  span_is_shift(depth)
   prove every lane: Lane {
     if job.has(lane) {
       are_lagrange_sums(job, column(sums, lane), column(job.rows, lane))

@@ -1,7 +1,7 @@
 // Why the transform's three passes, on one column of symbols, give the sum in Lagrange's formula.
 //
-// A polynomial with 2^level coefficients is low(x) + s(x) * high(x), where low and high have half
-// of them each. In a Cantor basis, s(x) is the point of x's block at the level below, and its
+// A polynomial with 2^depth coefficients is low(x) + s(x) * high(x), where low and high have half
+// of them each. In a Cantor basis, s(x) is the point of x's block at one depth less, and its
 // derivative is 1.
 
 import ../field {
@@ -26,58 +26,58 @@ pub spec fn upper(symbols: [u16]) -> [u16] { symbols[symbols.size / 2..] }
 
 // ## The three passes
 
-pub spec fn coefficients_of(values: [u16], level: Int, block: u16) -> [u16] {
+pub spec fn coefficients_of(values: [u16], depth: Int, block: u16) -> [u16] {
   claim result.size == values.size
 
-  if level <= 0 { return values }
-  left = coefficients_of(lower(values), level - 1, block <<% 1)
-  right = coefficients_of(upper(values), level - 1, (block <<% 1) ^ 1)
+  if depth <= 0 { return values }
+  left = coefficients_of(lower(values), depth - 1, block <<% 1)
+  right = coefficients_of(upper(values), depth - 1, (block <<% 1) ^ 1)
   high = added(right, left, 1)
   added(left, high, point(block <<% 1)) + high
 }
 
-pub spec fn plus_derivative(coefficients: [u16], level: Int) -> [u16] {
+pub spec fn plus_derivative(coefficients: [u16], depth: Int) -> [u16] {
   claim result.size == coefficients.size
 
-  if level <= 0 { return coefficients }
-  added(plus_derivative(lower(coefficients), level - 1), upper(coefficients), 1)
-    + plus_derivative(upper(coefficients), level - 1)
+  if depth <= 0 { return coefficients }
+  added(plus_derivative(lower(coefficients), depth - 1), upper(coefficients), 1)
+    + plus_derivative(upper(coefficients), depth - 1)
 }
 
-pub spec fn values_of(coefficients: [u16], level: Int, block: u16) -> [u16] {
-  decreases level
+pub spec fn values_of(coefficients: [u16], depth: Int, block: u16) -> [u16] {
+  decreases depth
 
   claim result.size == coefficients.size
 
-  if level <= 0 { return coefficients }
+  if depth <= 0 { return coefficients }
   left = added(lower(coefficients), upper(coefficients), point(block <<% 1))
   right = added(upper(coefficients), left, 1)
-  values_of(left, level - 1, block <<% 1) + values_of(right, level - 1, (block <<% 1) ^ 1)
+  values_of(left, depth - 1, block <<% 1) + values_of(right, depth - 1, (block <<% 1) ^ 1)
 }
 
 // ## What the coefficients mean
 
-spec fn value(coefficients: [u16], level: Int, x: u16) -> u16 {
-  if level <= 0 { return coefficients.first() else 0 }
-  value(lower(coefficients), level - 1, x)
-    ^ mul(point(block_of(x, level - 1)), value(upper(coefficients), level - 1, x))
+spec fn value(coefficients: [u16], depth: Int, x: u16) -> u16 {
+  if depth <= 0 { return coefficients.first() else 0 }
+  value(lower(coefficients), depth - 1, x)
+    ^ mul(point(block_of(x, depth - 1)), value(upper(coefficients), depth - 1, x))
 }
 
-spec fn slope(coefficients: [u16], level: Int, x: u16) -> u16 {
-  if level <= 0 { return 0 }
-  slope(lower(coefficients), level - 1, x)
-    ^ mul(point(block_of(x, level - 1)), slope(upper(coefficients), level - 1, x))
-    ^ value(upper(coefficients), level - 1, x)
+spec fn slope(coefficients: [u16], depth: Int, x: u16) -> u16 {
+  if depth <= 0 { return 0 }
+  slope(lower(coefficients), depth - 1, x)
+    ^ mul(point(block_of(x, depth - 1)), slope(upper(coefficients), depth - 1, x))
+    ^ value(upper(coefficients), depth - 1, x)
 }
 
-proof fn of_halves(low: [u16], high: [u16], level: Int, x: u16) {
-  spec s = point(block_of(x, level))
+proof fn of_halves(low: [u16], high: [u16], depth: Int, x: u16) {
+  spec s = point(block_of(x, depth))
 
-  require level >= 0, low.size == high.size
+  require depth >= 0, low.size == high.size
 
-  claim value(low + high, level + 1, x) == value(low, level, x) ^ mul(s, value(high, level, x))
-  claim slope(low + high, level + 1, x)
-    == slope(low, level, x) ^ mul(s, slope(high, level, x)) ^ value(high, level, x)
+  claim value(low + high, depth + 1, x) == value(low, depth, x) ^ mul(s, value(high, depth, x))
+  claim slope(low + high, depth + 1, x)
+    == slope(low, depth, x) ^ mul(s, slope(high, depth, x)) ^ value(high, depth, x)
 
   prove lower(low + high) == low and upper(low + high) == high
 }
@@ -98,19 +98,19 @@ proof fn slopes_are_linear(factor: u16, a_slope: u16, a_value: u16, b_slope: u16
   distributes(factor, b_slope, b_value)
 }
 
-proof fn is_linear(a: [u16], b: [u16], factor: u16, level: Int, x: u16) {
-  require level >= 0, a.size == span(level), b.size == a.size
-  decreases level
+proof fn is_linear(a: [u16], b: [u16], factor: u16, depth: Int, x: u16) {
+  require depth >= 0, a.size == span(depth), b.size == a.size
+  decreases depth
 
-  claim value(added(a, b, factor), level, x) == value(a, level, x) ^ mul(factor, value(b, level, x))
-  claim slope(added(a, b, factor), level, x) == slope(a, level, x) ^ mul(factor, slope(b, level, x))
+  claim value(added(a, b, factor), depth, x) == value(a, depth, x) ^ mul(factor, value(b, depth, x))
+  claim slope(added(a, b, factor), depth, x) == slope(a, depth, x) ^ mul(factor, slope(b, depth, x))
 
-  if level == 0 {
+  if depth == 0 {
     units(factor)
     return
   }
 
-  below = level - 1
+  below = depth - 1
   s = point(block_of(x, below))
   added_joins(lower(a), lower(b), upper(a), upper(b), factor)
   of_halves(added(lower(a), lower(b), factor), added(upper(a), upper(b), factor), below, x)
@@ -192,29 +192,29 @@ proof fn butterfly_blends(t: u16, s: u16, left: u16, right: u16) {
 }
 
 // The polynomial for a block is a blend of those for its halves, which is all of one on each half.
-proof fn halves_blend(left: [u16], right: [u16], level: Int, left_block: u16, x: u16) {
+proof fn halves_blend(left: [u16], right: [u16], depth: Int, left_block: u16, x: u16) {
   spec high = added(right, left, 1)
   spec low = added(left, high, point(left_block))
-  spec share = point(block_of(x, level) ^ left_block)
+  spec share = point(block_of(x, depth) ^ left_block)
 
-  require level >= 0, left.size == span(level), right.size == left.size
+  require depth >= 0, left.size == span(depth), right.size == left.size
 
-  claim value(low + high, level + 1, x)
-    == mul(share ^ 1, value(left, level, x)) ^ mul(share, value(right, level, x))
-  claim slope(low + high, level + 1, x)
-    == mul(share ^ 1, slope(left, level, x))
-      ^ mul(share, slope(right, level, x))
-      ^ value(left, level, x)
-      ^ value(right, level, x)
+  claim value(low + high, depth + 1, x)
+    == mul(share ^ 1, value(left, depth, x)) ^ mul(share, value(right, depth, x))
+  claim slope(low + high, depth + 1, x)
+    == mul(share ^ 1, slope(left, depth, x))
+      ^ mul(share, slope(right, depth, x))
+      ^ value(left, depth, x)
+      ^ value(right, depth, x)
 
-  s = point(block_of(x, level))
-  of_halves(low, high, level, x)
-  is_linear(right, left, 1, level, x)
-  is_linear(left, high, point(left_block), level, x)
-  points_add(block_of(x, level), left_block)
-  butterfly_blends(point(left_block), s, value(left, level, x), value(right, level, x))
-  butterfly_blends(point(left_block), s, slope(left, level, x), slope(right, level, x))
-  units(value(left, level, x))
+  s = point(block_of(x, depth))
+  of_halves(low, high, depth, x)
+  is_linear(right, left, 1, depth, x)
+  is_linear(left, high, point(left_block), depth, x)
+  points_add(block_of(x, depth), left_block)
+  butterfly_blends(point(left_block), s, value(left, depth, x), value(right, depth, x))
+  butterfly_blends(point(left_block), s, slope(left, depth, x), slope(right, depth, x))
+  units(value(left, depth, x))
 }
 
 proof fn outside_both_halves(gap: u16, left: u16, right: u16) {
@@ -228,35 +228,35 @@ proof fn outside_both_halves(gap: u16, left: u16, right: u16) {
   distributes(point(gap >> 1), left, right)
 }
 
-pub spec fn is_block(level: Int, block: Int) -> Bool {
-  0 <= level <= 16 and 0 <= block < span(16 - level)
+pub spec fn is_block(depth: Int, block: Int) -> Bool {
+  0 <= depth <= 16 and 0 <= block < span(16 - depth)
 }
 
-pub proof fn halves_are_blocks(level: Int, block: u16) {
-  require level > 0, is_block(level, block)
+pub proof fn halves_are_blocks(depth: Int, block: u16) {
+  require depth > 0, is_block(depth, block)
 
   claim block <<% 1 == 2 * block and (block <<% 1) ^ 1 == 2 * block + 1
-  claim is_block(level - 1, 2 * block + 1)
+  claim is_block(depth - 1, 2 * block + 1)
 }
 
-proof fn value_outside(values: [u16], level: Int, block: u16, x: u16) {
-  require is_block(level, block), values.size == span(level), block_of(x, level) != block
-  decreases level
+proof fn value_outside(values: [u16], depth: Int, block: u16, x: u16) {
+  require is_block(depth, block), values.size == span(depth), block_of(x, depth) != block
+  decreases depth
 
-  claim value(coefficients_of(values, level, block), level, x)
-    == mul(point(block_of(x, level) ^ block), fraction_sum(values, block * span(level), x))
+  claim value(coefficients_of(values, depth, block), depth, x)
+    == mul(point(block_of(x, depth) ^ block), fraction_sum(values, block * span(depth), x))
 
-  if level == 0 {
+  if depth == 0 {
     prove fraction_sum(values, block, x) == fraction(values[0], block, x)
     cancels(point(x ^ block), values[0])
     return
   }
 
-  below = level - 1
+  below = depth - 1
   left = block <<% 1
   gap = block_of(x, below) ^ left
-  halves_are_blocks(level, block)
-  prove gap >> 1 == block_of(x, level) ^ block and gap ^ 1 == block_of(x, below) ^ (left ^ 1)
+  halves_are_blocks(depth, block)
+  prove gap >> 1 == block_of(x, depth) ^ block and gap ^ 1 == block_of(x, below) ^ (left ^ 1)
   value_outside(lower(values), below, left, x)
   value_outside(upper(values), below, left ^ 1, x)
   halves_blend(
@@ -266,7 +266,7 @@ proof fn value_outside(values: [u16], level: Int, block: u16, x: u16) {
     left,
     x,
   )
-  block_splits(values, level, block, x)
+  block_splits(values, depth, block, x)
   outside_both_halves(
     gap,
     fraction_sum(lower(values), left * span(below), x),
@@ -274,19 +274,19 @@ proof fn value_outside(values: [u16], level: Int, block: u16, x: u16) {
   )
 }
 
-proof fn block_splits(values: [u16], level: Int, block: u16, x: u16) {
+proof fn block_splits(values: [u16], depth: Int, block: u16, x: u16) {
   spec left = block <<% 1
 
-  require level > 0, is_block(level, block), values.size == span(level)
+  require depth > 0, is_block(depth, block), values.size == span(depth)
 
-  claim fraction_sum(values, block * span(level), x)
-    == fraction_sum(lower(values), left * span(level - 1), x)
-      ^ fraction_sum(upper(values), (left ^ 1) * span(level - 1), x)
+  claim fraction_sum(values, block * span(depth), x)
+    == fraction_sum(lower(values), left * span(depth - 1), x)
+      ^ fraction_sum(upper(values), (left ^ 1) * span(depth - 1), x)
 
-  halves_are_blocks(level, block)
-  prove left * span(level - 1) == block * span(level)
-  prove (left ^ 1) * span(level - 1) == block * span(level) + values.size / 2
-  fractions_split(values, block * span(level), values.size / 2, x)
+  halves_are_blocks(depth, block)
+  prove left * span(depth - 1) == block * span(depth)
+  prove (left ^ 1) * span(depth - 1) == block * span(depth) + values.size / 2
+  fractions_split(values, block * span(depth), values.size / 2, x)
 }
 
 proof fn is_left_or_right(half: u16, block: u16) {
@@ -301,21 +301,21 @@ proof fn is_left_or_right(half: u16, block: u16) {
   }
 }
 
-proof fn inside_a_half(left: [u16], right: [u16], level: Int, left_block: u16, x: u16) {
+proof fn inside_a_half(left: [u16], right: [u16], depth: Int, left_block: u16, x: u16) {
   spec high = added(right, left, 1)
   spec whole = added(left, high, point(left_block)) + high
-  spec gap = block_of(x, level) ^ left_block
+  spec gap = block_of(x, depth) ^ left_block
   spec own = if gap == 0 { left } else { right }
 
-  require level >= 0, left.size == span(level), right.size == left.size, gap <= 1
+  require depth >= 0, left.size == span(depth), right.size == left.size, gap <= 1
 
-  claim value(whole, level + 1, x) == value(own, level, x)
-  claim slope(whole, level + 1, x)
-    == slope(own, level, x) ^ value(left, level, x) ^ value(right, level, x)
+  claim value(whole, depth + 1, x) == value(own, depth, x)
+  claim slope(whole, depth + 1, x)
+    == slope(own, depth, x) ^ value(left, depth, x) ^ value(right, depth, x)
 
-  halves_blend(left, right, level, left_block, x)
-  blend_picks(gap, value(left, level, x), value(right, level, x))
-  blend_picks(gap, slope(left, level, x), slope(right, level, x))
+  halves_blend(left, right, depth, left_block, x)
+  blend_picks(gap, value(left, depth, x), value(right, depth, x))
+  blend_picks(gap, slope(left, depth, x), slope(right, depth, x))
 }
 
 proof fn blend_picks(gap: u16, left: u16, right: u16) {
@@ -328,28 +328,28 @@ proof fn blend_picks(gap: u16, left: u16, right: u16) {
   units(right)
 }
 
-proof fn slope_at_zero(values: [u16], level: Int, block: u16, x: u16) {
-  spec coefficients = coefficients_of(values, level, block)
+proof fn slope_at_zero(values: [u16], depth: Int, block: u16, x: u16) {
+  spec coefficients = coefficients_of(values, depth, block)
 
-  require is_block(level, block), values.size == span(level), block_of(x, level) == block
-  require values[offset(x, level)] == 0
-  decreases level
+  require is_block(depth, block), values.size == span(depth), block_of(x, depth) == block
+  require values[offset(x, depth)] == 0
+  decreases depth
 
-  claim value(coefficients, level, x) == 0
-  claim slope(coefficients, level, x) == fraction_sum(values, block * span(level), x)
+  claim value(coefficients, depth, x) == 0
+  claim slope(coefficients, depth, x) == fraction_sum(values, block * span(depth), x)
 
-  if level == 0 {
+  if depth == 0 {
     prove fraction_sum(values, block, x) == fraction(values[0], block, x)
     units(inverse(point(x ^ block)))
     return
   }
 
-  below = level - 1
+  below = depth - 1
   left_block = block <<% 1
   left = coefficients_of(lower(values), below, left_block)
   right = coefficients_of(upper(values), below, left_block ^ 1)
-  halves_are_blocks(level, block)
-  block_splits(values, level, block, x)
+  halves_are_blocks(depth, block)
+  block_splits(values, depth, block, x)
   is_left_or_right(block_of(x, below), block)
   inside_a_half(left, right, below, left_block, x)
   prove point(1) == 1 by { neighbors_multiply(0) }
@@ -360,16 +360,16 @@ proof fn slope_at_zero(values: [u16], level: Int, block: u16, x: u16) {
     value_outside(upper(values), below, left_block ^ 1, x)
     units(right_sum)
     prove value(right, below, x) == right_sum
-    prove slope(coefficients, level, x) == left_sum ^ value(left, below, x) ^ right_sum
+    prove slope(coefficients, depth, x) == left_sum ^ value(left, below, x) ^ right_sum
   } else {
     value_outside(lower(values), below, left_block, x)
     slope_at_zero(upper(values), below, left_block ^ 1, x)
     units(left_sum)
     prove value(left, below, x) == left_sum
-    prove slope(coefficients, level, x) == right_sum ^ left_sum ^ value(right, below, x)
+    prove slope(coefficients, depth, x) == right_sum ^ left_sum ^ value(right, below, x)
   }
 
-  prove slope(coefficients, level, x) == left_sum ^ right_sum
+  prove slope(coefficients, depth, x) == left_sum ^ right_sum
 }
 
 proof fn product_rule(s: u16, low: u16, low_slope: u16, high: u16, high_slope: u16) {
@@ -380,16 +380,16 @@ proof fn product_rule(s: u16, low: u16, low_slope: u16, high: u16, high_slope: u
   distributes(s, high, high_slope)
 }
 
-proof fn derivative_is_added(coefficients: [u16], level: Int, x: u16) {
-  require level >= 0, coefficients.size == span(level)
-  decreases level
+proof fn derivative_is_added(coefficients: [u16], depth: Int, x: u16) {
+  require depth >= 0, coefficients.size == span(depth)
+  decreases depth
 
-  claim value(plus_derivative(coefficients, level), level, x)
-    == value(coefficients, level, x) ^ slope(coefficients, level, x)
+  claim value(plus_derivative(coefficients, depth), depth, x)
+    == value(coefficients, depth, x) ^ slope(coefficients, depth, x)
 
-  if level == 0 { return }
+  if depth == 0 { return }
 
-  below = level - 1
+  below = depth - 1
   low = lower(coefficients)
   high = upper(coefficients)
   derivative_is_added(low, below, x)
@@ -413,15 +413,15 @@ proof fn right_butterfly(t: u16, low: u16, high: u16) {
   units(low ^ mul(t, high))
 }
 
-proof fn values_are_right(coefficients: [u16], level: Int, block: u16, x: u16) {
-  require level >= 0, coefficients.size == span(level), block_of(x, level) == block
-  decreases level
+proof fn values_are_right(coefficients: [u16], depth: Int, block: u16, x: u16) {
+  require depth >= 0, coefficients.size == span(depth), block_of(x, depth) == block
+  decreases depth
 
-  claim values_of(coefficients, level, block)[offset(x, level)] == value(coefficients, level, x)
+  claim values_of(coefficients, depth, block)[offset(x, depth)] == value(coefficients, depth, x)
 
-  if level == 0 { return }
+  if depth == 0 { return }
 
-  below = level - 1
+  below = depth - 1
   left_block = block <<% 1
   high = upper(coefficients)
   left = added(lower(coefficients), high, point(left_block))
@@ -437,15 +437,15 @@ proof fn values_are_right(coefficients: [u16], level: Int, block: u16, x: u16) {
   }
 }
 
-pub proof fn passes_sum_fractions(weights: [u16], level: Int, x: u16) {
-  require 0 <= level <= 16, weights.size == span(level), x < weights.size, weights[x] == 0
+pub proof fn passes_sum_fractions(weights: [u16], depth: Int, x: u16) {
+  require 0 <= depth <= 16, weights.size == span(depth), x < weights.size, weights[x] == 0
 
-  claim values_of(plus_derivative(coefficients_of(weights, level, 0), level), level, 0)[x]
+  claim values_of(plus_derivative(coefficients_of(weights, depth, 0), depth), depth, 0)[x]
     == fraction_sum(weights, 0, x)
 
-  coefficients = coefficients_of(weights, level, 0)
-  in_first_block(x, level)
-  slope_at_zero(weights, level, 0, x)
-  derivative_is_added(coefficients, level, x)
-  values_are_right(plus_derivative(coefficients, level), level, 0, x)
+  coefficients = coefficients_of(weights, depth, 0)
+  in_first_block(x, depth)
+  slope_at_zero(weights, depth, 0, x)
+  derivative_is_added(coefficients, depth, x)
+  values_are_right(plus_derivative(coefficients, depth), depth, 0, x)
 }
