@@ -67,7 +67,7 @@ pub fn encode(layout: Layout, layers: [[u8]]) -> List<List<u8>> {
     message.header.layout == layout and message.layers == layers and message.has_packets(result)
   }
 
-  header = Header { id: message_id(layout, layers), layout }
+  header = Header { id: hash_message(layout, layers), layout }
   spec sent = Message { header, layers }
   indexes = List.filled_by(layout.packet_count, index => u16(index))
   var packets = indexes.map(index => packet.start(header, index))
@@ -152,7 +152,7 @@ fn add_rows(edit packets: [List<u8>], rows: [u8], width: Size) {
 
 // A hash of the plan and the data, so that a sender has no ids to keep track of. With a weaker
 // hash, whoever supplied a few of the bytes could give a message the id of another.
-fn message_id(layout: Layout, layers: [[u8]]) -> u64 {
+fn hash_message(layout: Layout, layers: [[u8]]) -> u64 {
   var hash = sha256.Sha256.new()
   hash.add(u64(layout.packet_size).be_bytes())
   hash.add(u16(layout.packet_count).be_bytes())

@@ -6,7 +6,7 @@ import ../packets/layout {
   LayerSize, Layout, PacketCount, Stripe, added_overhead, max_layer_size, max_layers, max_packets,
   narrower_at_higher, overhead, stripe_width, total_width,
 }
-import ../search/problem { Problem, bytes_of, is_ordered, is_plan }
+import ../search/problem { Problem, bytes_used, is_ordered, is_plan }
 import ./ranking { Forecast, is_no_worse }
 import ../search/search
 import ../packets/striping
@@ -263,7 +263,7 @@ pub fn plan(
   }
 
   forecast = Forecast(worths, chances)
-  found = best_thresholds(request)
+  found = choose_thresholds(request)
 
   Plan {
     layout: layout_of(request, found),
@@ -374,7 +374,7 @@ fn added_width(sizes: [LayerSize], limits: [PacketCount], count: PacketCount, se
   added
 }
 
-fn best_thresholds(request: Request) -> List<PacketCount> {
+fn choose_thresholds(request: Request) -> List<PacketCount> {
   proved require least_size(request.sizes, request.limits, request.packet_count, request.required)
     <= request.packet_size
 

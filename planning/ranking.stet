@@ -11,7 +11,7 @@ part proofs/ranking
 
 import big { Nat }
 import ../packets/layout { LayerSize, PacketCount, added_overhead, max_layers }
-import ../search/problem { Item, Problem, is_ordered, is_plan, point, score_of }
+import ../search/problem { Item, Problem, is_ordered, is_plan, score_unit, score_of }
 import ./weights { exact }
 
 // Whether the thresholds in `found` are at least as good as the rival's, with no rounding at all.
@@ -92,7 +92,7 @@ pub fn problem_of(
     limit: limits[at],
   })
 
-  even_scale = Nat.from_u64(u64(most * packet_count + 1) * point)
+  even_scale = Nat.from_u64(u64(most * packet_count + 1) * score_unit)
   most_even_worth = total(whole_worths.numbers).mul(Nat.from_u64(u64(packet_count)))
   sent_bonus = most_even_worth.add(Nat.from_u64(1)).mul(even_scale)
   scale = sent_bonus.mul(Nat.from_u64(u64(most + 1)))

@@ -1,4 +1,4 @@
-import ./problem { point }
+import ./problem { score_unit }
 import ../tests/problems { all_packings, nat, problem_of, varied_problem }
 
 test "narrowing keeps every packing that reaches the score, at any price" (seed: u64, price: u8) {
@@ -7,7 +7,7 @@ test "narrowing keeps every packing that reaches the score, at any price" (seed:
   whole = Region.sending(knapsack, 0, 4) else return
   packings = all_packings(knapsack)
   score = packings[Int(seed % u64(packings.size))].score
-  ceilings = Ceilings(knapsack, whole, nat(Int(price) * point / 8), score)
+  ceilings = Ceilings(knapsack, whole, nat(Int(price) * score_unit / 8), score)
   narrowed = ceilings.narrow(knapsack, whole) else panic("a packing has that score")
   for packing in packings.filter(packing => packing.score.compare(score) >= 0) {
     expect every at, level in packing.levels {
@@ -21,7 +21,8 @@ test "a good price leaves only the best packing, and nothing if the score is out
   knapsack = Knapsack(problem)
   whole = Region.sending(knapsack, 3, 3) else panic("they fit")
   best = knapsack.score([1, 1, 1])
-  narrowed = Ceilings(knapsack, whole, nat(2 * point), best).narrow(knapsack, whole)
+  narrowed = Ceilings(knapsack, whole, nat(2 * score_unit), best).narrow(knapsack, whole)
   expect narrowed?.lowest == [1, 1, 1] and narrowed?.highest == [1, 1, 1]
-  expect Ceilings(knapsack, whole, nat(2 * point), best.add_int(1)).narrow(knapsack, whole) is none
+  expect Ceilings(knapsack, whole, nat(2 * score_unit), best.add_int(1)).narrow(knapsack, whole)
+    is none
 }

@@ -1,4 +1,4 @@
-import ./problem { point }
+import ./problem { score_unit }
 import ../tests/problems { best_by_trying_all, nat, problem_of, varied_problem }
 
 test "it finds the best packing, with no ceilings or with the tightest" (seed: u64, price: u8) {
@@ -9,7 +9,7 @@ test "it finds the best packing, with no ceilings or with the tightest" (seed: u
     best = best_by_trying_all(knapsack) else panic("a region has a packing")
     expect best_in(knapsack, whole, Ceilings.unknown(), none) == best
 
-    ceilings = Ceilings(knapsack, whole, nat(Int(price) * point / 8), best.score)
+    ceilings = Ceilings(knapsack, whole, nat(Int(price) * score_unit / 8), best.score)
     expect best_in(knapsack, whole, ceilings, none) == best
   }
 }
@@ -20,6 +20,6 @@ test "it gives up if it would keep too many partial packings, and ceilings make 
   whole = Region.sending(knapsack, 6, 6) else panic("they fit")
   expect best_in(knapsack, whole, Ceilings.unknown(), 4) fails OverCapacity {}
 
-  ceilings = Ceilings(knapsack, whole, nat(2 * point), knapsack.score([1; 6]))
+  ceilings = Ceilings(knapsack, whole, nat(2 * score_unit), knapsack.score([1; 6]))
   expect best_in(knapsack, whole, ceilings, 4)?.levels == [1, 1, 1, 1, 1, 1]
 }

@@ -7,7 +7,7 @@ part proofs/knapsack
 
 import big { Integer, Nat }
 import ../packets/layout { LayerSize, PacketCount, max_packets, stripe_width, symbol_size }
-import ./problem { Problem, bytes_of, gain_of, gains_fall, is_plan, point, score_of }
+import ./problem { Problem, bytes_used, gain_of, gains_fall, is_plan, score_unit, score_of }
 
 pub const max_width = 1 << 33
 
@@ -75,13 +75,17 @@ fn next_narrowing(size: LayerSize, threshold: PacketCount, packet_count: PacketC
 
 pub fn Knapsack.size(self) -> Size { @problem.items.size }
 
-pub fn Knapsack.left_out(self) -> Level { @thresholds.size }
+// How many thresholds are worth trying.
+pub fn Knapsack.threshold_count(self) -> Size { @thresholds.size }
+
+// The level of an item that's left out, which comes after those of all the thresholds.
+pub fn Knapsack.unsent_level(self) -> Level { @thresholds.size }
 
 pub spec fn Knapsack.is_allowed(self, at: Int, level: Int) -> Bool {
   opaque
 
   claim if result {
-    level < @left_out() or (level == @left_out() and at >= @problem.required)
+    level < @unsent_level() or (level == @unsent_level() and at >= @problem.required)
   }
 
   if not (0 <= at < @size() and 0 <= level <= @thresholds.size) { return false }
@@ -94,7 +98,8 @@ pub fn Knapsack.allows(self, at: Size, level: Level) -> Bool {
 
   claim result == @is_allowed(at, level)
 
-  threshold = @thresholds.get(level) else return level == @left_out() and at >= @problem.required
+  threshold =
+    @thresholds.get(level) else return level == @unsent_level() and at >= @problem.required
   threshold <= @problem.items[at].limit
 }
 
@@ -135,7 +140,7 @@ pub fn Knapsack.gain(self, at: Size, level: Level) -> Integer {
   claim result.value() == @gain_of(at, level)
 
   threshold = @thresholds.get(level) else return @problem.sent_bonus.to_integer().neg()
-  spare = Nat.from_u64(u64((@problem.packet_count - threshold) * point))
+  spare = Nat.from_u64(u64((@problem.packet_count - threshold) * score_unit))
   @problem.items[at].worth.mul(@problem.at_least[threshold]).add(spare).to_integer()
 }
 

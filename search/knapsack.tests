@@ -19,7 +19,7 @@ test "a packing is in order, fits, keeps the limits and sends what's required" {
   problem.items[1].limit = 3
   knapsack = Knapsack(problem)
   expect knapsack.packing([1, 2])?.bytes == 10
-  expect knapsack.packing([0, 4])?.score == Integer.from_int((2 * 9 + 3 - 1) * point)
+  expect knapsack.packing([0, 4])?.score == Integer.from_int((2 * 9 + 3 - 1) * score_unit)
   expect knapsack.packing(each([2, 1], [0, 2], [0, 3], [4, 4], [0, 5])) is none
 }
 

@@ -121,5 +121,5 @@ fn item_to_cut(steps: [Int], out_of_room: Size) -> Size {
 
 // Whether the item is sent is settled first.
 fn cut_between(knapsack: Knapsack, at: Size, low: Level, high: Level) -> Cut {
-  Cut { at, level: if high == knapsack.left_out() { high - 1 } else { (low + high) / 2 } }
+  Cut { at, level: if high == knapsack.unsent_level() { high - 1 } else { (low + high) / 2 } }
 }

@@ -1,4 +1,4 @@
-import ./problem { point }
+import ./problem { score_unit }
 import ../tests/problems { problem_of, varied_problem }
 
 test "a quote's levels are always a packing" (seed: u64) {
@@ -11,11 +11,11 @@ test "a quote's levels are always a packing" (seed: u64) {
 }
 
 test "the price is what one more byte would gain, where the room runs out" {
-  // Going from the threshold 3 to 2 gains 11 points for 2 bytes, and four have room to do so.
+  // Going from the threshold 3 to 2 gains 11 units for 2 bytes, and four have room to do so.
   problem = problem_of([(12, 1); 6], [21, 21, 19, 9, 1], 33)
   knapsack = Knapsack(problem)
   found = quote(knapsack, Region.sending(knapsack, 6, 6) else panic("they fit"))
-  expect found.price.to_u64() == u64(11 * point / 2)
+  expect found.price.to_u64() == u64(11 * score_unit / 2)
   expect found.levels == [1, 1, 1, 1, 2, 2] and found.cut == Cut { at: 4, level: 1 }
 }
 

@@ -5,7 +5,7 @@ import ../packets/layout { LayerSize, PacketCount, max_layers, stripe_width }
 
 // The least that two scores can differ by. It's this large so that a byte's price, which is a whole
 // number, can be a small fraction of it.
-pub const point = 1 << 32
+pub const score_unit = 1 << 32
 
 pub data Item {
   size: LayerSize,
@@ -35,7 +35,7 @@ pub spec fn is_plan(problem: Problem, thresholds: [PacketCount]) -> Bool {
   problem.required <= thresholds.size <= problem.items.size
     and is_ordered(thresholds, problem.packet_count)
     and (every at, threshold in thresholds { threshold <= problem.items[at].limit })
-    and bytes_of(problem, thresholds) <= problem.room
+    and bytes_used(problem, thresholds) <= problem.room
 }
 
 pub spec fn is_ordered(thresholds: [PacketCount], highest: Int) -> Bool {
@@ -45,16 +45,16 @@ pub spec fn is_ordered(thresholds: [PacketCount], highest: Int) -> Bool {
 }
 
 // The bytes of each packet that the leading layers take, at these thresholds.
-pub spec fn bytes_of(problem: Problem, thresholds: [PacketCount]) -> Int {
+pub spec fn bytes_used(problem: Problem, thresholds: [PacketCount]) -> Int {
   last = thresholds.size - 1
   if not (0 <= last < problem.items.size) { return 0 }
-  bytes_of(problem, thresholds[..last])
+  bytes_used(problem, thresholds[..last])
     + Int(problem.items[last].overhead)
     + stripe_width(problem.items[last].size, thresholds[last], problem.packet_count)
 }
 
-// The expected worth of the leading layers, at these thresholds, with a bonus for each, and a point
-// for each packet that each of them can do without.
+// The expected worth of the leading layers, at these thresholds, with a bonus for each, and a
+// `score_unit` for each packet that each of them can do without.
 pub spec fn score_of(problem: Problem, thresholds: [PacketCount]) -> Int {
   last = thresholds.size - 1
   if not (0 <= last < problem.items.size) or thresholds[last] > problem.packet_count { return 0 }
@@ -69,7 +69,7 @@ pub spec fn gain_of(problem: Problem, at: Int, threshold: Int) -> Int {
   claim result >= 0
 
   problem.items[at].worth.value() * problem.at_least[threshold].value()
-    + (problem.packet_count - threshold) * point
+    + (problem.packet_count - threshold) * score_unit
 }
 
 pub proof fn gains_fall(problem: Problem, at: Int, low: Int, high: Int) {

@@ -43,7 +43,7 @@ fn lower_highest(knapsack: Knapsack, edit highest: [Level]) {
     if knapsack.fits(rival) and is_below(rival, old highest) { is_below(rival, highest) }
   }
 
-  var high: Level = knapsack.left_out()
+  var high: Level = knapsack.unsent_level()
   for at in reverse 0..highest.size {
     invariant every rival: List<Level> {
       if knapsack.fits(rival) and is_below(rival, old highest) {
@@ -175,24 +175,24 @@ pub fn Region.sending(knapsack: Knapsack, fewest: Size, most: Size) -> Region? {
 
   Region.between(
     knapsack,
-    cut_short(knapsack, most, 0),
-    cut_short(knapsack, fewest, knapsack.left_out() - 1),
+    leading_at_level(knapsack, most, 0),
+    leading_at_level(knapsack, fewest, knapsack.unsent_level() - 1),
   )
 }
 
 // Whether the levels send at least so many items.
 pub spec fn sends(knapsack: Knapsack, levels: [Level], count: Int) -> Bool {
-  count <= 0 or (count <= levels.size and levels[count - 1] < knapsack.left_out())
+  count <= 0 or (count <= levels.size and levels[count - 1] < knapsack.unsent_level())
 }
 
-// Returns levels that send so many items, all at one level.
-pub fn cut_short(knapsack: Knapsack, sent: Size, level: Level) -> List<Level> {
+// Returns levels that send so many leading items, all at one level, and leave out the rest.
+pub fn leading_at_level(knapsack: Knapsack, sent: Size, level: Level) -> List<Level> {
   claim result.size == knapsack.size()
   claim every at in 0..result.size {
-    result[at] == if at < sent { level } else { knapsack.left_out() }
+    result[at] == if at < sent { level } else { knapsack.unsent_level() }
   }
 
-  List.filled_by(knapsack.size(), at => if at < sent { level } else { knapsack.left_out() })
+  List.filled_by(knapsack.size(), at => if at < sent { level } else { knapsack.unsent_level() })
 }
 
 // Where to split a region: between this item's `level` and the next.

@@ -11,7 +11,7 @@ import ./knapsack { Knapsack, Level, Packing, lower_scores_more, plan_has_packin
 import ../packets/layout { PacketCount, max_layers }
 import ./pricing
 import ./problem { Problem, is_plan, score_of }
-import ./region { Region, cut_short, sends }
+import ./region { Region, leading_at_level, sends }
 
 // Returns a threshold for each item that's sent, or none if the required ones can't fit within
 // their limits.
@@ -86,10 +86,11 @@ fn are_too_few(knapsack: Knapsack, sent: Size, best: Packing?) -> Bool {
       matches(knapsack, best, rival)
     }
   } by {
-    lower_scores_more(knapsack, cut_short(knapsack, sent, 0), rival, rival.size)
+    lower_scores_more(knapsack, leading_at_level(knapsack, sent, 0), rival, rival.size)
   }
 
-  best is some(packing) and knapsack.score(cut_short(knapsack, sent, 0)).compare(packing.score) < 0
+  best is some(packing)
+    and knapsack.score(leading_at_level(knapsack, sent, 0)).compare(packing.score) < 0
 }
 
 // Beyond about 32 partial packings for each choice of a level, it's quicker to find a price.
@@ -121,7 +122,7 @@ fn branch_and_bound(
   var waiting: List<Region> = [
     Region.sending(knapsack, knapsack.problem.required, most) else return best,
   ]
-  var capacity: Size? = first_capacity else (1_000 + 32 * knapsack.left_out())
+  var capacity: Size? = first_capacity else (1_000 + 32 * knapsack.threshold_count())
   while not waiting.is_empty() {
     invariant every region in waiting { region.lowest.size == knapsack.size() }
     invariant every rival: List<Level> {

@@ -1,6 +1,6 @@
 import big { Nat }
 import random
-import ./problem { Item, point }
+import ./problem { Item, score_unit }
 import ../tests/problems { best_by_trying_all, problem_of, random_problem, varied_problem }
 
 fn int(number: Nat) -> Int {
@@ -41,7 +41,8 @@ fn model_width(size: Int, threshold: Int, packet_count: Int) -> Int {
 }
 
 fn model_score(problem: Problem, item: Item, threshold: Int) -> Int {
-  int(item.worth) * int(problem.at_least[threshold]) + (problem.packet_count - threshold) * point
+  int(item.worth) * int(problem.at_least[threshold])
+    + (problem.packet_count - threshold) * score_unit
 }
 
 // Tries every ordered choice of thresholds for the layers from `at` on.

@@ -4,7 +4,7 @@ import big { Nat }
 import random
 import ../search/knapsack { Knapsack, Level, Packing }
 import ../packets/layout { LayerSize }
-import ../search/problem { Item, Problem, point }
+import ../search/problem { Item, Problem, score_unit }
 
 pub fn nat(number: Int) -> Nat { Nat.from_u64(u64(number)) }
 
@@ -20,8 +20,8 @@ pub fn problem_of(items: [(LayerSize, Int)], at_least: [Int], room: Size) -> Pro
     }),
     required: items.size,
     packet_count,
-    at_least: at_least.map(weight => nat(weight * point)),
-    sent_bonus: nat(point),
+    at_least: at_least.map(weight => nat(weight * score_unit)),
+    sent_bonus: nat(score_unit),
     room,
   }
 }
@@ -56,7 +56,9 @@ pub fn all_packings(knapsack: Knapsack) -> List<Packing> {
   for _ in 0..knapsack.size() {
     var longer = List<List<Level>>()
     for earlier in all {
-      for level in (earlier.last() else 0)..=knapsack.left_out() { longer.push(earlier + [level]) }
+      for level in (earlier.last() else 0)..=knapsack.unsent_level() {
+        longer.push(earlier + [level])
+      }
     }
 
     all = longer

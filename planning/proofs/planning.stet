@@ -208,7 +208,7 @@ proof fn shares_agree(problem: Problem, layers: [Layer], thresholds: [PacketCoun
 
   claim overhead(thresholds.size, layers.size - thresholds.size)
       + shares_size(thresholds, layers, problem.packet_count)
-    == overhead(0, layers.size) + bytes_of(problem, thresholds)
+    == overhead(0, layers.size) + bytes_used(problem, thresholds)
 
   last = thresholds.size - 1
   if last >= 0 { shares_agree(problem, layers, thresholds[..last]) }

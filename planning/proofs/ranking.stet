@@ -29,7 +29,7 @@ spec data Scoring { worths: List<Int>, chances: List<Int>, scale: Int, even_scal
 spec fn is_scored(problem: Problem, scoring: Scoring) -> Bool {
   scoring.worths.size == problem.items.size
     and scoring.chances.size == problem.packet_count + 1
-    and scoring.even_scale == (problem.items.size * problem.packet_count + 1) * point
+    and scoring.even_scale == (problem.items.size * problem.packet_count + 1) * score_unit
     and problem.sent_bonus.value()
       == (scoring.worths.sum() * problem.packet_count + 1) * scoring.even_scale
     and scoring.scale == problem.sent_bonus.value() * (problem.items.size + 1)
@@ -53,7 +53,7 @@ proof fn score_has_digits(problem: Problem, scoring: Scoring, thresholds: [Packe
     == digits.worth * scoring.scale
       + digits.sent * problem.sent_bonus.value()
       + digits.even_worth * scoring.even_scale
-      + (thresholds.size * count - digits.needed) * point
+      + (thresholds.size * count - digits.needed) * score_unit
 
   last = thresholds.size - 1
   if last >= 0 {
@@ -96,8 +96,10 @@ proof fn scores_rank(
   b_top = b.worth * (problem.items.size + 1) + b.sent
   a_spare = a.sent * problem.packet_count - a.needed
   b_spare = b.sent * problem.packet_count - b.needed
-  prove score_of(problem, found) == ((a_top * base + a.even_worth) * (most + 1) + a_spare) * point
-  prove score_of(problem, rival) == ((b_top * base + b.even_worth) * (most + 1) + b_spare) * point
+  prove score_of(problem, found)
+    == ((a_top * base + a.even_worth) * (most + 1) + a_spare) * score_unit
+  prove score_of(problem, rival)
+    == ((b_top * base + b.even_worth) * (most + 1) + b_spare) * score_unit
   high_digit_decides(
     a_top * base + a.even_worth,
     a_spare,

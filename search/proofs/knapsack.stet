@@ -81,7 +81,7 @@ spec fn stands_for(knapsack: Knapsack, levels: [Level], sent: [PacketCount]) -> 
 proof fn sent_items_agree(knapsack: Knapsack, levels: [Level], sent: [PacketCount]) {
   require levels.size == knapsack.size(), stands_for(knapsack, levels, sent)
 
-  claim knapsack.bytes_to(levels, sent.size) == bytes_of(knapsack.problem, sent)
+  claim knapsack.bytes_to(levels, sent.size) == bytes_used(knapsack.problem, sent)
   claim knapsack.score_to(levels, sent.size) + bonuses(knapsack.problem, sent.size)
     == score_of(knapsack.problem, sent)
 
@@ -124,8 +124,8 @@ spec fn level_below(thresholds: [PacketCount], threshold: Int, top: Level) -> Le
 }
 
 spec fn level_for(knapsack: Knapsack, plan: [PacketCount], at: Int) -> Level {
-  if not (0 <= at < plan.size) { return knapsack.left_out() }
-  level_below(knapsack.thresholds, plan[at], knapsack.left_out())
+  if not (0 <= at < plan.size) { return knapsack.unsent_level() }
+  level_below(knapsack.thresholds, plan[at], knapsack.unsent_level())
 }
 
 // The levels of the items before `end`, with each threshold lowered to one that's worth trying.
@@ -142,11 +142,11 @@ pub spec fn Knapsack.levels_for(self, plan: [PacketCount], end: Int) -> [Level] 
 
 proof fn lowering_is_free(knapsack: Knapsack, at: Int, threshold: PacketCount) {
   spec problem = knapsack.problem
-  spec level = level_below(knapsack.thresholds, threshold, knapsack.left_out())
+  spec level = level_below(knapsack.thresholds, threshold, knapsack.unsent_level())
 
   require 0 <= at < knapsack.size(), threshold <= problem.packet_count
 
-  claim level < knapsack.left_out() and knapsack.thresholds[level] <= threshold
+  claim level < knapsack.unsent_level() and knapsack.thresholds[level] <= threshold
   claim knapsack.gain_of(at, level) >= gain_of(problem, at, threshold)
   claim knapsack.width_of(at, level)
     == Int(problem.items[at].overhead)
@@ -160,10 +160,10 @@ proof fn lowered_items_do_as_well(knapsack: Knapsack, levels: [Level], plan: [Pa
   require plan.size <= levels.size, levels.size == knapsack.size()
   require every at in 0..plan.size {
     plan[at] <= knapsack.problem.packet_count
-      and levels[at] == level_below(knapsack.thresholds, plan[at], knapsack.left_out())
+      and levels[at] == level_below(knapsack.thresholds, plan[at], knapsack.unsent_level())
   }
 
-  claim knapsack.bytes_to(levels, plan.size) == bytes_of(knapsack.problem, plan)
+  claim knapsack.bytes_to(levels, plan.size) == bytes_used(knapsack.problem, plan)
   claim knapsack.score_to(levels, plan.size) + bonuses(knapsack.problem, plan.size)
     >= score_of(knapsack.problem, plan)
 
