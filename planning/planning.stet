@@ -7,7 +7,8 @@ import ../packets/layout {
   narrower_at_higher, overhead, stripe_width, total_width,
 }
 import ../search/problem { Problem, bytes_used, is_ordered, is_plan }
-import ./ranking { Forecast, is_no_worse }
+import ./forecast { Forecast }
+import ./ranking { is_no_worse }
 import ../search/search
 import ../packets/striping
 import ./weights { is_weight }
