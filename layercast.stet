@@ -3,13 +3,14 @@
 
 pub module
 
-import ./planning/chances
 import ./packets/layout
 import ./packets/packet
-import ./planning/planning
 import ./packets/receiving
+import ./planning/chances
+import ./planning/layer
+import ./planning/planning
 
-pub type Layer = planning.Layer
+pub type Layer = layer.Layer
 pub type Plan = planning.Plan
 pub type PlanError = planning.PlanError
 pub type WrongSizes = planning.WrongSizes

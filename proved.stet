@@ -1,10 +1,10 @@
 // The rules that take several calls to state, proved of the same calls that a user makes.
 
 import ./layercast { Layer, PacketCount, Plan, Receiver }
-import ./planning/planning { fits, is_request, is_smallest_size, worths_of }
-import ./planning/ranking { is_no_worse }
 import ./packets/receiving { follows, has_taken }
 import ./packets/striping { Message }
+import ./planning/ranking { is_no_worse }
+import ./planning/rules { fits, is_request, is_smallest_size, worths_of }
 
 // If any thresholds fit, there's a plan. It fits too, and it's no worse than they are.
 pub proof fn no_plan_is_better(

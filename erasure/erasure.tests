@@ -1,6 +1,6 @@
 import random
-import ./field
 import ../tests/plain_field
+import ./field
 
 // The rows of the packets in `indexes`, for some polynomials, worked out by Horner's rule.
 fn rows_at(indexes: [u16], polynomials: [List<Int>], symbol_size: Int) -> List<u8> {

@@ -7,10 +7,10 @@ part proofs/striping
 
 import sha256
 import ../erasure/erasure
-import ./layout { Layout, stripe_is_inside, stripe_width, total_width }
-import ./packet { Header, Written }
 import ../erasure/proofs/columns { row_of }
 import ../erasure/recovery { Code }
+import ./layout { Layout, stripe_is_inside, stripe_width, total_width }
+import ./packet { Header, Written }
 
 // What a sender sends, and a receiver should get.
 pub spec data Message { header: Header, layers: List<List<u8>> }

@@ -1,8 +1,8 @@
 // How many bytes a region's later items leave for some leading ones.
 
+import ../packets/layout { max_packets }
 import ./ceilings { level_or_top, room_before }
 import ./knapsack { Knapsack, Level, higher_is_less, max_width }
-import ../packets/layout { max_packets }
 import ./region { Region }
 
 pub type Budgets {

@@ -8,8 +8,8 @@
 part proofs/ceilings
 
 import big { Integer, Nat }
-import ./knapsack { Knapsack, Level, higher_is_less }
 import ../packets/layout { max_packets }
+import ./knapsack { Knapsack, Level, higher_is_less }
 import ./region { Region, is_below }
 
 // ## Running maximums

@@ -1,5 +1,5 @@
-import ./problem { score_unit }
 import ../tests/problems { all_packings, nat, problem_of, varied_problem }
+import ./problem { score_unit }
 
 test "narrowing keeps every packing that reaches the score, at any price" (seed: u64, price: u8) {
   problem = varied_problem(seed, 4, 6)

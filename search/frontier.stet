@@ -6,10 +6,10 @@
 part proofs/frontier
 
 import big { Integer }
+import ../packets/layout { max_packets }
 import ./budgets { Budgets, bound_room, budgets_hold }
 import ./ceilings { Ceilings, level_or_top, room_before }
 import ./knapsack { Knapsack, Level, Packing, Width, higher_is_less, max_width }
-import ../packets/layout { max_packets }
 import ./region { Region }
 import ./trail { Trail, extended, levels_of, listed }
 

@@ -1,5 +1,5 @@
-import ./problem { score_unit }
 import ../tests/problems { problem_of, varied_problem }
+import ./problem { score_unit }
 
 test "a quote's levels are always a packing" (seed: u64) {
   for layer_count in [0, 3, 12] {

@@ -1,7 +1,7 @@
 // A part of all the packings, given by a range of levels for each item.
 
-import ./knapsack { Knapsack, Level, higher_is_less, max_width }
 import ../packets/layout { max_layers }
+import ./knapsack { Knapsack, Level, higher_is_less, max_width }
 
 pub type Region { pub readonly lowest: List<Level>, pub readonly highest: List<Level> }
   claim is_below(@lowest, @highest)

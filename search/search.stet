@@ -5,10 +5,10 @@
 // branch and bound: a price on bytes rules out nearly all of them, and a region that's still too
 // hard is split. The constants here only decide how long that takes.
 
+import ../packets/layout { PacketCount, max_layers }
 import ./ceilings { Ceilings }
 import ./frontier
 import ./knapsack { Knapsack, Level, Packing, lower_scores_more, plan_has_packing }
-import ../packets/layout { PacketCount, max_layers }
 import ./pricing
 import ./problem { Problem, is_plan, score_of }
 import ./region { Region, leading_at_level, sends }

@@ -1,7 +1,7 @@
 import big { Nat }
 import random
-import ./problem { Item, score_unit }
 import ../tests/problems { best_by_trying_all, problem_of, random_problem, varied_problem }
+import ./problem { Item, score_unit }
 
 fn int(number: Nat) -> Int {
   Int(number.to_u64() else panic("a test's numbers are small"))

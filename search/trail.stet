@@ -1,7 +1,7 @@
 // The levels of some leading items, stored so that those which begin alike share their beginning.
 
-import ./knapsack { Level }
 import ../packets/layout { LayerCount }
+import ./knapsack { Level }
 
 // It has a run for each level that's used, last first, so thousands of items may take only a few.
 pub type Trail = start | run(Frozen<Run>)

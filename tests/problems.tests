@@ -2,8 +2,8 @@
 
 import big { Nat }
 import random
-import ../search/knapsack { Knapsack, Level, Packing }
 import ../packets/layout { LayerSize }
+import ../search/knapsack { Knapsack, Level, Packing }
 import ../search/problem { Item, Problem, score_unit }
 
 pub fn nat(number: Int) -> Nat { Nat.from_u64(u64(number)) }
