@@ -9,10 +9,11 @@ import ./packets/receiving
 import ./planning/chances
 import ./planning/layer
 import ./planning/planning
+import ./planning/request
 
 pub type Layer = layer.Layer
 pub type Plan = planning.Plan
-pub type PlanError = planning.PlanError
+pub type PlanError = request.PlanError
 pub type WrongSizes = planning.WrongSizes
 pub type OverLimit = planning.OverLimit
 pub type Receiver = receiving.Receiver

@@ -12,8 +12,8 @@ import ../search/search
 import ./forecast { Forecast }
 import ./layer { Layer }
 import ./ranking { is_no_worse }
+import ./request { PlanError, Request }
 import ./rules { fits, is_request, is_smallest_size, is_within_limit, shares_size, worths_of }
-import ./weights { is_weight }
 
 pub type Plan {
   layout: Layout,
@@ -109,39 +109,6 @@ pub spec fn is_message_of(message: striping.Message, found: Plan, layers: [Layer
     and message.layers == layers.first_items(found.layout.stripes.size).map(layer => layer.bytes)
 }
 
-// `bad_worth`, `bad_limit`, `layer_too_large` and `bad_chance` hold a position in their list,
-// from 0.
-pub type PlanError =
-  | bad_packet_count
-  | packet_too_large
-  | wrong_number_of_chances
-  | bad_chance(Int)
-  | all_chances_zero
-  | too_many_layers
-  | layer_too_large(Int)
-  | bad_worth(Int)
-  | needs_packet_size(Int)  // The smallest packet size that would hold the required layers.
-  | bad_required_count
-  | bad_limit(Int)
-
-PlanError is Shown {
-  fn text(self) -> Text {
-    match self {
-      :bad_packet_count => "the packet count must be from 1 to {max_packets}"
-      :packet_too_large => "the packet size is more than memory could hold"
-      :wrong_number_of_chances => "there must be a chance for each count from 0 to the packet count"
-      :bad_chance(count) => "the chance of {count} packets is negative or isn't finite"
-      :all_chances_zero => "the chances are all 0"
-      :too_many_layers => "there are more than {max_layers} layers"
-      :layer_too_large(at) => "layer {at} has more than {max_layer_size} bytes"
-      :bad_worth(at) => "the worth of layer {at} is negative or isn't finite"
-      :needs_packet_size(size) => "the layers don't fit: the packets would need {size} bytes each"
-      :bad_required_count => "the number of layers required must be from 0 to all of them"
-      :bad_limit(at) => "the limit of layer {at} is less than 1 packet"
-    }
-  }
-}
-
 pub fn plan(
   layers: [Layer],
   packet_count: Int,
@@ -182,109 +149,36 @@ pub fn plan(
   claim if fails :needs_packet_size(_) { is_request(layers, packet_count, chances, required) }
   claim if fails :bad_limit(at) { 0 <= at < layers.size and not is_within_limit(1, layers[at]) }
 
-  count = PacketCount.of(packet_count) else fail :bad_packet_count
-  check_chances(chances, count)
-  sizes = checked_sizes(layers)
-  limits = checked_limits(layers, count)
-  if not (0 <= required <= layers.size) { fail :bad_required_count }
-
-  smallest = overhead(required, sizes.size - required) + narrowest(sizes, limits, count, required)
-  proof least_size_is_smallest(layers, sizes, limits, count, required)
+  request = Request(layers, packet_count, packet_size, chances, required)
+  smallest = smallest_packet_size(request)
   if packet_size < smallest { fail :needs_packet_size(smallest) }
 
-  size = Size.of(packet_size) else fail :packet_too_large
-  worths = layers.map(layer => layer.worth)
-  request = Request {
-    layers,
-    sizes,
-    worths,
-    limits,
-    chances,
-    packet_count: count,
-    packet_size: size,
-    required,
-  }
-
-  forecast = Forecast(worths, chances)
-  found = choose_thresholds(request)
-
-  Plan {
-    layout: layout_of(request, found),
-    sizes,
-    expected_worth: forecast.mean_worth(found),
-    layer_chances: forecast.layer_chances(found),
-  }
+  plan_of(request, choose_thresholds(request))
 }
 
-fn check_chances(chances: [F64], packet_count: PacketCount) fails PlanError {
-  if chances.size != packet_count + 1 { fail :wrong_number_of_chances }
-  if chances.find_where(chance => not is_weight(chance)) is some(at) { fail :bad_chance(at) }
-  if chances.all(chance => chance == 0.0) { fail :all_chances_zero }
-}
+// The smallest packet that holds the required layers.
+fn smallest_packet_size(request: Request) -> Int {
+  claim result == least_size(request, request.required)
+  claim is_smallest_size(result, request.layers, request.packet_count, request.required)
 
-fn checked_sizes(layers: [Layer]) -> List<LayerSize> fails PlanError {
-  claim if succeeds {
-    result.size == layers.size and every at, layer in layers { result[at] == layer.bytes.size }
-  }
-
-  if layers.size > max_layers { fail :too_many_layers }
-  if layers.find_where(layer => not is_weight(layer.worth)) is some(at) { fail :bad_worth(at) }
-
-  var sizes = List<LayerSize>()
-  for at, layer in layers {
-    sizes.push(LayerSize.of(layer.bytes.size) else fail :layer_too_large(at))
-  }
-
-  sizes
-}
-
-// Returns the highest threshold that each layer may have, by its own limit and the packet count.
-fn checked_limits(layers: [Layer], packet_count: PacketCount) -> List<PacketCount> fails PlanError {
-  claim if succeeds { are_limits(result, layers, packet_count) }
-
-  var limits = List<PacketCount>()
-  for at, layer in layers {
-    limit = layer.limit else packet_count
-    if limit < 1 { fail :bad_limit(at) }
-    limits.push(min(limit, packet_count))
-  }
-
-  limits
-}
-
-// What the sender asked for, once it has been checked.
-type Request {
-  layers: [Layer],
-  sizes: [LayerSize],
-  worths: [F64],
-  limits: [PacketCount],
-  chances: [F64],
-  packet_count: PacketCount,
-  packet_size: Size,
-  required: Size,
-}
-  claim are_sizes(@sizes, @layers) and @worths.size == @layers.size
-  claim are_limits(@limits, @layers, @packet_count)
-  claim @required <= @layers.size <= max_layers and @chances.size == @packet_count + 1
-
-spec fn Request.allows(self, thresholds: [PacketCount]) -> Bool {
-  fits(thresholds, @layers, @packet_count, @packet_size, @required)
+  proof least_size_is_smallest(request)
+  request.overhead(request.required) + narrowest(request, request.required)
 }
 
 // The fewest bytes of each packet that the stripes can take, if so many layers are sent. Each then
 // has the highest threshold that its own limit and those of the later ones allow.
-fn narrowest(sizes: [LayerSize], limits: [PacketCount], count: PacketCount, sent: Size) -> Int {
-  proved require sent <= sizes.size and sizes.size == limits.size and sizes.size <= max_layers
+fn narrowest(request: Request, sent: Size) -> Int {
+  proved require sent <= request.layers.size
 
-  claim result == least_width(sizes, limits, count, sent, count)
+  claim result == least_width(request, sent, request.packet_count)
 
-  var width = 0, highest = count
+  var width = 0, highest = request.packet_count
   for at in reverse 0..sent {
-    invariant width + least_width(sizes, limits, count, at, highest)
-      == least_width(sizes, limits, count, sent, count)
+    invariant width + least_width(request, at, highest)
+      == least_width(request, sent, request.packet_count)
 
-    highest = min(highest, limits[at])
-    width += stripe_width(sizes[at], highest, count)
+    highest = min(highest, request.limit(at))
+    width += request.width(at, highest)
   }
 
   width
@@ -292,57 +186,74 @@ fn narrowest(sizes: [LayerSize], limits: [PacketCount], count: PacketCount, sent
 
 // What sending one more layer adds to `narrowest`: its own stripe, and the widening of the earlier
 // ones that its limit holds down. Asking `narrowest` again for each layer would be quadratic.
-fn added_width(sizes: [LayerSize], limits: [PacketCount], count: PacketCount, sent: Size) -> Int {
-  spec growth = least_width(sizes, limits, count, sent + 1, count)
-    - least_width(sizes, limits, count, sent, count)
+fn added_width(request: Request, sent: Size) -> Int {
+  spec growth = least_width(request, sent + 1, request.packet_count)
+    - least_width(request, sent, request.packet_count)
 
-  proved require sent < sizes.size and sizes.size == limits.size and sizes.size <= max_layers
-  proved require limits[sent] <= count
+  proved require sent < request.layers.size
 
   claim result == growth
 
-  limit = limits[sent]
-  var added = stripe_width(sizes[sent], limit, count), highest = count
+  limit = request.limit(sent)
+  var added = request.width(sent, limit), highest = request.packet_count
   for at in reverse 0..sent {
     invariant highest >= limit
-    invariant growth - added
-      == least_width(sizes, limits, count, at, limit)
-        - least_width(sizes, limits, count, at, highest)
+    invariant growth - added == least_width(request, at, limit) - least_width(request, at, highest)
 
-    highest = min(highest, limits[at])
+    highest = min(highest, request.limit(at))
     if highest <= limit { break }
-    added += stripe_width(sizes[at], limit, count) - stripe_width(sizes[at], highest, count)
+    added += request.width(at, limit) - request.width(at, highest)
   }
 
   added
 }
 
+// How many of the leading layers fit, at their highest thresholds. No plan can send more.
+fn most_that_fit(request: Request) -> Size {
+  proved require least_size(request, request.required) <= request.packet_size
+
+  claim request.required <= result <= request.layers.size
+  claim every sent in request.required..result + 1 {
+    least_size(request, sent) <= request.packet_size
+  }
+
+  claim every rival: List<PacketCount> {
+    if request.allows(rival) and rival.size > result { false }
+  } by {
+    least_size_is_needed(request, result + 1, rival, request.packet_size)
+  }
+
+  var used = narrowest(request, request.required)
+  for at in request.required..request.layers.size {
+    invariant used == least_width(request, at, request.packet_count)
+    invariant every sent in request.required..at + 1 {
+      least_size(request, sent) <= request.packet_size
+    }
+
+    used += added_width(request, at)
+    if request.overhead(at + 1) + used > request.packet_size { return at }
+  }
+
+  request.layers.size
+}
+
 fn choose_thresholds(request: Request) -> List<PacketCount> {
-  proved require least_size(request.sizes, request.limits, request.packet_count, request.required)
-    <= request.packet_size
+  proved require least_size(request, request.required) <= request.packet_size
 
   claim request.allows(result)
   claim every rival: List<PacketCount> {
-    if request.allows(rival) { is_no_worse(result, rival, request.worths, request.chances) }
+    if request.allows(rival) {
+      is_no_worse(result, rival, worths_of(request.layers), request.chances)
+    }
   }
 
-  count = request.packet_count
-  problem = ranking.problem_of(
-    request.sizes,
-    request.worths,
-    request.limits,
-    request.chances,
-    count,
-    request.room(0),
-    request.required,
-    most_that_fit(request),
-  )
+  problem = ranking.problem_of(request, most_that_fit(request))
   prove every rival: List<PacketCount> { request.allows(rival) == is_plan(problem, rival) } by {
     if rival.size <= problem.items.size { fits_is_plan(problem, request, rival) }
   }
 
-  prove is_plan(problem, highest_thresholds(request.limits, request.required, count)) by {
-    least_size_is_enough(request.layers, request.sizes, request.limits, count, request.required)
+  prove is_plan(problem, highest_thresholds(request, request.required, request.packet_count)) by {
+    least_size_is_enough(request, request.required)
   }
 
   best = search.best_thresholds(problem)
@@ -350,49 +261,23 @@ fn choose_thresholds(request: Request) -> List<PacketCount> {
   best else panic("the highest thresholds fit")
 }
 
-fn most_that_fit(request: Request) -> Size {
-  proved require least_size(request.sizes, request.limits, request.packet_count, request.required)
-    <= request.packet_size
+fn plan_of(request: Request, thresholds: [PacketCount]) -> Plan {
+  proved require request.allows(thresholds)
 
-  claim request.required <= result <= request.layers.size
-  claim every sent in request.required..result + 1 {
-    least_size(request.sizes, request.limits, request.packet_count, sent) <= request.packet_size
+  claim result.layout.packet_count == request.packet_count
+    and result.layout.packet_size == request.packet_size
+  claim result.sizes.size == request.layers.size
+    and every at, layer in request.layers { result.sizes[at] == layer.bytes.size }
+  claim result.layout.stripes.size == thresholds.size
+    and every at, stripe in result.layout.stripes { stripe.threshold == thresholds[at] }
+
+  forecast = Forecast(request.worths(), request.chances)
+  Plan {
+    layout: layout_of(request, thresholds),
+    sizes: List.filled_by(request.layers.size, at => request.layer_size(at)),
+    expected_worth: forecast.mean_worth(thresholds),
+    layer_chances: forecast.layer_chances(thresholds),
   }
-
-  claim every rival: List<PacketCount> {
-    if request.allows(rival) and rival.size > result { false }
-  } by {
-    least_size_is_needed(
-      request.layers,
-      request.sizes,
-      request.limits,
-      request.packet_count,
-      result + 1,
-      rival,
-      request.packet_size,
-    )
-  }
-
-  count = request.packet_count
-  var used = narrowest(request.sizes, request.limits, count, request.required)
-  for at in request.required..request.layers.size {
-    invariant used == least_width(request.sizes, request.limits, count, at, count)
-    invariant every sent in request.required..at + 1 {
-      least_size(request.sizes, request.limits, count, sent) <= request.packet_size
-    }
-
-    used += added_width(request.sizes, request.limits, count, at)
-    if used > request.room(at + 1) { return at }
-  }
-
-  request.layers.size
-}
-
-// The bytes in each packet that the stripes may use, if so many layers are sent.
-fn Request.room(self, sent: Size) -> Int {
-  require sent <= @layers.size
-
-  @packet_size - overhead(sent, @layers.size - sent)
 }
 
 fn layout_of(request: Request, thresholds: [PacketCount]) -> Layout {
@@ -402,11 +287,11 @@ fn layout_of(request: Request, thresholds: [PacketCount]) -> Layout {
   claim result.stripes.size == thresholds.size
     and result.left_out == request.layers.size - thresholds.size
   claim every at, stripe in result.stripes {
-    stripe.size == request.sizes[at] and stripe.threshold == thresholds[at]
+    stripe.size == request.layers[at].bytes.size and stripe.threshold == thresholds[at]
   }
 
   stripes = List.filled_by(thresholds.size, at => Stripe {
-    size: request.sizes[at],
+    size: request.layer_size(at),
     threshold: thresholds[at],
   })
 

@@ -12,6 +12,8 @@ part proofs/ranking
 import big { Nat }
 import ../packets/layout { LayerSize, PacketCount, added_overhead, max_layers }
 import ../search/problem { Item, Problem, is_ordered, is_plan, score_unit, score_of }
+import ./request { Request }
+import ./rules { worths_of }
 import ./weights { exact }
 
 // Whether the thresholds in `found` are at least as good as the rival's, with no rounding at all.
@@ -53,24 +55,16 @@ spec fn expected_worth(thresholds: [Int], worths: [Int], chances: [Int]) -> Int 
 }
 
 // Returns a problem whose scores put plans in that order. Its items are the first `most` layers.
-pub fn problem_of(
-  sizes: [LayerSize],
-  worths: [F64],
-  limits: [PacketCount],
-  chances: [F64],
-  packet_count: PacketCount,
-  room: Size,
-  required: Size,
-  most: Size,
-) -> Problem {
-  require sizes.size == worths.size, sizes.size == limits.size
-  require required <= most <= sizes.size <= max_layers, chances.size == packet_count + 1
+pub fn problem_of(request: Request, most: Size) -> Problem {
+  require request.required <= most <= request.layers.size
+  require request.overhead(0) <= request.packet_size
 
-  claim result.packet_count == packet_count and result.room == room and result.required == required
+  claim result.packet_count == request.packet_count and result.required == request.required
+  claim result.room == request.packet_size - request.overhead(0)
   claim result.items.size == most and every at, item in result.items {
-    item.size == sizes[at]
-      and item.limit == limits[at]
-      and item.overhead == added_overhead(at, sizes.size)
+    item.size == request.layers[at].bytes.size
+      and item.limit == request.limit(at)
+      and item.overhead == added_overhead(at, request.layers.size)
   }
 
   claim every found: List<PacketCount> {
@@ -78,18 +72,21 @@ pub fn problem_of(
       if is_plan(result, found)
           and is_plan(result, rival)
           and score_of(result, found) >= score_of(result, rival) {
-        is_no_worse(found, rival, worths, chances)
+        is_no_worse(found, rival, worths_of(request.layers), request.chances)
       }
     }
   }
 
+  packet_count = request.packet_count
+  worths = request.worths()
+  chances = request.chances
   whole_worths = weights.scaled(worths[..most])
   whole_chances = weights.scaled(chances)
   items = List.filled_by(most, at => Item {
-    size: sizes[at],
-    overhead: added_overhead(at, sizes.size),
+    size: request.layer_size(at),
+    overhead: added_overhead(at, request.layers.size),
     worth: whole_worths.numbers[at],
-    limit: limits[at],
+    limit: request.limit(at),
   })
 
   even_scale = Nat.from_u64(u64(most * packet_count + 1) * score_unit)
@@ -97,7 +94,8 @@ pub fn problem_of(
   sent_bonus = most_even_worth.add(Nat.from_u64(1)).mul(even_scale)
   scale = sent_bonus.mul(Nat.from_u64(u64(most + 1)))
   at_least = at_least_of(whole_chances.numbers, scale, even_scale)
-  problem = Problem { items, required, packet_count, at_least, sent_bonus, room }
+  room = request.packet_size - request.overhead(0)
+  problem = Problem { items, required: request.required, packet_count, at_least, sent_bonus, room }
 
   spec scoring = Scoring {
     worths: values(whole_worths.numbers),

@@ -2,197 +2,121 @@
 
 part of planning
 
-spec fn are_sizes(sizes: [LayerSize], layers: [Layer]) -> Bool {
-  sizes.size == layers.size and every at, layer in layers { sizes[at] == layer.bytes.size }
-}
-
-spec fn are_limits(limits: [PacketCount], layers: [Layer], count: PacketCount) -> Bool {
-  limits.size == layers.size
-    and every at, layer in layers { limits[at] == min(layer.limit else count, count) }
-}
-
 // The fewest bytes that so many layers can take, with no threshold above `cap`.
-spec fn least_width(
-  sizes: [LayerSize],
-  limits: [PacketCount],
-  count: PacketCount,
-  sent: Int,
-  cap: PacketCount,
-) -> Int {
-  claim result >= 0
+spec fn least_width(request: Request, sent: Int, cap: PacketCount) -> Int {
+  claim 0 <= result <= max(sent, 0) * (1 << 32)
 
-  if not (0 < sent <= min(sizes.size, limits.size)) { return 0 }
-  highest = min(cap, limits[sent - 1])
-  least_width(sizes, limits, count, sent - 1, highest)
-    + stripe_width(sizes[sent - 1], highest, count)
+  if not (0 < sent <= request.layers.size) { return 0 }
+  highest = min(cap, request.limit(sent - 1))
+  least_width(request, sent - 1, highest) + request.width(sent - 1, highest)
 }
 
 // The thresholds at which they do.
-spec fn highest_thresholds(limits: [PacketCount], sent: Int, cap: PacketCount) -> [PacketCount] {
-  claim if 0 <= sent <= limits.size { result.size == sent }
+spec fn highest_thresholds(request: Request, sent: Int, cap: PacketCount) -> [PacketCount] {
+  claim if 0 <= sent <= request.layers.size { result.size == sent }
   claim is_ordered(result, cap)
-  claim result.size <= limits.size and every at, threshold in result { threshold <= limits[at] }
+  claim result.size <= request.layers.size
+    and every at, threshold in result { threshold <= request.limit(at) }
 
-  if not (0 < sent <= limits.size) { return [] }
-  highest = min(cap, limits[sent - 1])
-  highest_thresholds(limits, sent - 1, highest) + [highest]
+  if not (0 < sent <= request.layers.size) { return [] }
+  highest = min(cap, request.limit(sent - 1))
+  highest_thresholds(request, sent - 1, highest) + [highest]
 }
 
-proof fn least_width_is_enough(
-  layers: [Layer],
-  sizes: [LayerSize],
-  limits: [PacketCount],
-  count: PacketCount,
-  sent: Int,
-  cap: PacketCount,
-) {
-  require are_sizes(sizes, layers), limits.size == sizes.size, 0 <= sent <= sizes.size
+proof fn least_width_is_enough(request: Request, sent: Int, cap: PacketCount) {
+  require 0 <= sent <= request.layers.size
   decreases sent
 
-  claim shares_size(highest_thresholds(limits, sent, cap), layers, count)
-    == least_width(sizes, limits, count, sent, cap)
+  claim shares_size(highest_thresholds(request, sent, cap), request.layers, request.packet_count)
+    == least_width(request, sent, cap)
 
   if sent > 0 {
-    highest = min(cap, limits[sent - 1])
-    least_width_is_enough(layers, sizes, limits, count, sent - 1, highest)
+    least_width_is_enough(request, sent - 1, min(cap, request.limit(sent - 1)))
   }
 }
 
-proof fn least_width_is_needed(
-  layers: [Layer],
-  sizes: [LayerSize],
-  limits: [PacketCount],
-  count: PacketCount,
-  thresholds: [PacketCount],
-  cap: PacketCount,
-) {
-  require are_sizes(sizes, layers), limits.size == sizes.size, thresholds.size <= sizes.size
-  require is_ordered(thresholds, cap)
-  require every at, threshold in thresholds { threshold <= limits[at] }
+proof fn least_width_is_needed(request: Request, thresholds: [PacketCount], cap: PacketCount) {
+  require thresholds.size <= request.layers.size, is_ordered(thresholds, cap)
+  require every at, threshold in thresholds { threshold <= request.limit(at) }
 
-  claim shares_size(thresholds, layers, count)
-    >= least_width(sizes, limits, count, thresholds.size, cap)
+  claim shares_size(thresholds, request.layers, request.packet_count)
+    >= least_width(request, thresholds.size, cap)
 
   last = thresholds.size - 1
   if last >= 0 {
-    highest = min(cap, limits[last])
-    least_width_is_needed(layers, sizes, limits, count, thresholds[..last], highest)
+    highest = min(cap, request.limit(last))
+    least_width_is_needed(request, thresholds[..last], highest)
 
     // The last threshold is at most `highest`, so its stripe is at least as wide.
-    narrower_at_higher(sizes[last], thresholds[last], highest, count)
+    narrower_at_higher(request.layer_size(last), thresholds[last], highest, request.packet_count)
   }
 }
 
-proof fn lower_cap_is_wider(
-  sizes: [LayerSize],
-  limits: [PacketCount],
-  count: PacketCount,
-  sent: Int,
-  low: PacketCount,
-  high: PacketCount,
-) {
-  require low <= high, limits.size == sizes.size, 0 <= sent <= sizes.size
+proof fn lower_cap_is_wider(request: Request, sent: Int, low: PacketCount, high: PacketCount) {
+  require low <= high, 0 <= sent <= request.layers.size
   decreases sent
 
-  claim least_width(sizes, limits, count, sent, low)
-    >= least_width(sizes, limits, count, sent, high)
+  claim least_width(request, sent, low) >= least_width(request, sent, high)
 
   if sent > 0 {
-    limit = limits[sent - 1]
-    lower_cap_is_wider(sizes, limits, count, sent - 1, min(low, limit), min(high, limit))
-    narrower_at_higher(sizes[sent - 1], min(low, limit), min(high, limit), count)
+    limit = request.limit(sent - 1)
+    size = request.layer_size(sent - 1)
+    lower_cap_is_wider(request, sent - 1, min(low, limit), min(high, limit))
+    narrower_at_higher(size, min(low, limit), min(high, limit), request.packet_count)
   }
 }
 
 // The smallest packet that holds so many of the layers, within their limits.
-spec fn least_size(
-  sizes: [LayerSize],
-  limits: [PacketCount],
-  count: PacketCount,
-  sent: Int,
-) -> Int {
-  if not (0 <= sent <= sizes.size) { return 0 }
-  fixed_size = if sent == sizes.size { 19 } else { 21 }
-  fixed_size + 6 * sent + least_width(sizes, limits, count, sent, count)
+spec fn least_size(request: Request, sent: Int) -> Int {
+  if not (0 <= sent <= request.layers.size) { return 0 }
+  fixed_size = if sent == request.layers.size { 19 } else { 21 }
+  fixed_size + 6 * sent + least_width(request, sent, request.packet_count)
 }
 
 // The last layer saves 2 bytes of header, but costs at least 6.
-proof fn least_size_grows(
-  sizes: [LayerSize],
-  limits: [PacketCount],
-  count: PacketCount,
-  low: Int,
-  high: Int,
-) {
-  require 0 <= low <= high <= sizes.size, limits.size == sizes.size
+proof fn least_size_grows(request: Request, low: Int, high: Int) {
+  require 0 <= low <= high <= request.layers.size
   decreases high
 
-  claim least_size(sizes, limits, count, low) <= least_size(sizes, limits, count, high)
+  claim least_size(request, low) <= least_size(request, high)
 
   if low < high {
-    least_size_grows(sizes, limits, count, low, high - 1)
-    lower_cap_is_wider(sizes, limits, count, high - 1, min(count, limits[high - 1]), count)
+    least_size_grows(request, low, high - 1)
+    lower_cap_is_wider(request, high - 1, request.limit(high - 1), request.packet_count)
   }
 }
 
-proof fn least_size_is_enough(
-  layers: [Layer],
-  sizes: [LayerSize],
-  limits: [PacketCount],
-  count: PacketCount,
-  sent: Int,
-) {
-  require are_sizes(sizes, layers), are_limits(limits, layers, count), 0 <= sent <= sizes.size
+proof fn least_size_is_enough(request: Request, sent: Int) {
+  spec highest = highest_thresholds(request, sent, request.packet_count)
 
-  claim fits(
-    highest_thresholds(limits, sent, count),
-    layers,
-    count,
-    least_size(sizes, limits, count, sent),
-    sent,
-  )
+  require 0 <= sent <= request.layers.size
 
-  least_width_is_enough(layers, sizes, limits, count, sent, count)
+  claim fits(highest, request.layers, request.packet_count, least_size(request, sent), sent)
+
+  least_width_is_enough(request, sent, request.packet_count)
 }
 
-proof fn least_size_is_needed(
-  layers: [Layer],
-  sizes: [LayerSize],
-  limits: [PacketCount],
-  count: PacketCount,
-  sent: Int,
-  rival: [PacketCount],
-  packet_size: Int,
-) {
-  require are_sizes(sizes, layers), are_limits(limits, layers, count)
-  require sent >= 0, fits(rival, layers, count, packet_size, sent)
+proof fn least_size_is_needed(request: Request, sent: Int, rival: [PacketCount], packet_size: Int) {
+  require sent >= 0, fits(rival, request.layers, request.packet_count, packet_size, sent)
 
-  claim packet_size >= least_size(sizes, limits, count, sent)
+  claim packet_size >= least_size(request, sent)
 
-  least_width_is_needed(layers, sizes, limits, count, rival, count)
+  least_width_is_needed(request, rival, request.packet_count)
 
   // Sending more layers never helps to fit.
-  least_size_grows(sizes, limits, count, sent, rival.size)
+  least_size_grows(request, sent, rival.size)
 }
 
-proof fn least_size_is_smallest(
-  layers: [Layer],
-  sizes: [LayerSize],
-  limits: [PacketCount],
-  count: PacketCount,
-  required: Int,
-) {
-  spec smallest = least_size(sizes, limits, count, required)
+proof fn least_size_is_smallest(request: Request) {
+  spec smallest = least_size(request, request.required)
 
-  require are_sizes(sizes, layers), are_limits(limits, layers, count), 0 <= required <= sizes.size
+  claim is_smallest_size(smallest, request.layers, request.packet_count, request.required)
 
-  claim is_smallest_size(smallest, layers, count, required)
-
-  least_size_is_enough(layers, sizes, limits, count, required)
+  least_size_is_enough(request, request.required)
   prove every rival: List<PacketCount> {
-    if fits(rival, layers, count, smallest - 1, required) { false }
+    if fits(rival, request.layers, request.packet_count, smallest - 1, request.required) { false }
   } by {
-    least_size_is_needed(layers, sizes, limits, count, required, rival, smallest - 1)
+    least_size_is_needed(request, request.required, rival, smallest - 1)
   }
 }
 
@@ -216,9 +140,10 @@ proof fn shares_agree(problem: Problem, layers: [Layer], thresholds: [PacketCoun
 
 proof fn fits_is_plan(problem: Problem, request: Request, thresholds: [PacketCount]) {
   require is_for(problem, request.layers), thresholds.size <= problem.items.size
-  require problem.packet_count == request.packet_count, problem.room == request.room(0)
+  require problem.packet_count == request.packet_count,
+    problem.room == request.packet_size - request.overhead(0)
   require problem.required == request.required
-  require every at, item in problem.items { item.limit == request.limits[at] }
+  require every at, item in problem.items { item.limit == request.limit(at) }
 
   claim request.allows(thresholds) == is_plan(problem, thresholds)
 
