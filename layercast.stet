@@ -8,14 +8,15 @@ import ./packets/packet
 import ./packets/receiving
 import ./planning/chances
 import ./planning/layer
+import ./planning/plan
 import ./planning/planning
 import ./planning/request
 
 pub type Layer = layer.Layer
-pub type Plan = planning.Plan
+pub type Plan = plan.Plan
 pub type PlanError = request.PlanError
-pub type WrongSizes = planning.WrongSizes
-pub type OverLimit = planning.OverLimit
+pub type WrongSizes = plan.WrongSizes
+pub type OverLimit = plan.OverLimit
 pub type Receiver = receiving.Receiver
 pub type Progress = receiving.Progress
 pub type PacketError = packet.PacketError
