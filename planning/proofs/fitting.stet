@@ -1,18 +1,9 @@
-// Why the plans that the search compares are just those that fit the caller's packets.
+// Why `least_size` is just what so many layers need: some plan fits in it, and none in less.
 
-part of planning
+part of fitting
 
-// The fewest bytes that so many layers can take, with no threshold above `cap`.
-spec fn least_width(request: Request, sent: Int, cap: PacketCount) -> Int {
-  claim 0 <= result <= max(sent, 0) * (1 << 32)
-
-  if not (0 < sent <= request.layers.size) { return 0 }
-  highest = min(cap, request.limit(sent - 1))
-  least_width(request, sent - 1, highest) + request.width(sent - 1, highest)
-}
-
-// The thresholds at which they do.
-spec fn highest_thresholds(request: Request, sent: Int, cap: PacketCount) -> [PacketCount] {
+// The thresholds at which so many layers take their `least_width`.
+pub spec fn highest_thresholds(request: Request, sent: Int, cap: PacketCount) -> [PacketCount] {
   claim if 0 <= sent <= request.layers.size { result.size == sent }
   claim is_ordered(result, cap)
   claim result.size <= request.layers.size
@@ -66,13 +57,6 @@ proof fn lower_cap_is_wider(request: Request, sent: Int, low: PacketCount, high:
   }
 }
 
-// The smallest packet that holds so many of the layers, within their limits.
-spec fn least_size(request: Request, sent: Int) -> Int {
-  if not (0 <= sent <= request.layers.size) { return 0 }
-  fixed_size = if sent == request.layers.size { 19 } else { 21 }
-  fixed_size + 6 * sent + least_width(request, sent, request.packet_count)
-}
-
 // The last layer saves 2 bytes of header, but costs at least 6.
 proof fn least_size_grows(request: Request, low: Int, high: Int) {
   require 0 <= low <= high <= request.layers.size
@@ -86,7 +70,7 @@ proof fn least_size_grows(request: Request, low: Int, high: Int) {
   }
 }
 
-proof fn least_size_is_enough(request: Request, sent: Int) {
+pub proof fn least_size_is_enough(request: Request, sent: Int) {
   spec highest = highest_thresholds(request, sent, request.packet_count)
 
   require 0 <= sent <= request.layers.size
@@ -118,34 +102,4 @@ proof fn least_size_is_smallest(request: Request) {
   } by {
     least_size_is_needed(request, request.required, rival, smallest - 1)
   }
-}
-
-// Whether the problem's items are the leading layers.
-spec fn is_for(problem: Problem, layers: [Layer]) -> Bool {
-  problem.items.size <= layers.size <= max_layers and every at, item in problem.items {
-    item.size == layers[at].bytes.size and item.overhead == added_overhead(at, layers.size)
-  }
-}
-
-proof fn shares_agree(problem: Problem, layers: [Layer], thresholds: [PacketCount]) {
-  require is_for(problem, layers), thresholds.size <= problem.items.size
-
-  claim overhead(thresholds.size, layers.size - thresholds.size)
-      + shares_size(thresholds, layers, problem.packet_count)
-    == overhead(0, layers.size) + bytes_used(problem, thresholds)
-
-  last = thresholds.size - 1
-  if last >= 0 { shares_agree(problem, layers, thresholds[..last]) }
-}
-
-proof fn fits_is_plan(problem: Problem, request: Request, thresholds: [PacketCount]) {
-  require is_for(problem, request.layers), thresholds.size <= problem.items.size
-  require problem.packet_count == request.packet_count,
-    problem.room == request.packet_size - request.overhead(0)
-  require problem.required == request.required
-  require every at, item in problem.items { item.limit == request.limit(at) }
-
-  claim request.allows(thresholds) == is_plan(problem, thresholds)
-
-  shares_agree(problem, request.layers, thresholds)
 }
