@@ -5,7 +5,7 @@
 // 4. how low its thresholds are in all.
 //
 // The search compares just one score, so each of those is scaled to outweigh all that come after
-// it.
+// it, like the digits of a number.
 
 part proofs/ranking
 
@@ -54,6 +54,34 @@ spec fn expected_worth(thresholds: [Int], worths: [Int], chances: [Int]) -> Int 
     + worths[last] * chances[thresholds[last]..].sum()
 }
 
+// What one step up by each of the first three rules adds to a score. By rule 4, lowering a
+// threshold by 1 adds a `score_unit`.
+type Scales {
+  worth: Nat,       // Rule 1.
+  sent: Nat,        // Rule 2.
+  even_worth: Nat,  // Rule 3.
+}
+
+// Each scale is the next rule's, times one more than the most steps that a plan can take by that
+// rule. `worths` has one for each layer that may be sent.
+fn Scales.new(worths: [Nat], packet_count: PacketCount) -> Scales {
+  require worths.size <= max_layers
+
+  claim result.even_worth.value() == (worths.size * packet_count + 1) * score_unit
+  claim result.sent.value() == (values(worths).sum() * packet_count + 1) * result.even_worth.value()
+  claim result.worth.value() == result.sent.value() * (worths.size + 1)
+
+  most_spare_packets = worths.size * packet_count
+  even_worth = Nat.from_u64(u64(most_spare_packets + 1) * score_unit)
+
+  most_even_worth = total(worths).mul(Nat.from_u64(u64(packet_count)))
+  sent = most_even_worth.add(Nat.from_u64(1)).mul(even_worth)
+
+  most_sent = worths.size
+  worth = sent.mul(Nat.from_u64(u64(most_sent + 1)))
+  Scales { worth, sent, even_worth }
+}
+
 // Returns a problem whose scores put plans in that order. Its items are the first `most` layers.
 pub fn problem_of(request: Request, most: Size) -> Problem {
   require request.required <= most <= request.layers.size
@@ -77,31 +105,29 @@ pub fn problem_of(request: Request, most: Size) -> Problem {
     }
   }
 
-  packet_count = request.packet_count
   worths = request.worths()
-  chances = request.chances
   whole_worths = weights.scaled(worths[..most])
-  whole_chances = weights.scaled(chances)
-  items = List.filled_by(most, at => Item {
-    size: request.layer_size(at),
-    overhead: added_overhead(at, request.layers.size),
-    worth: whole_worths.numbers[at],
-    limit: request.limit(at),
-  })
-
-  even_scale = Nat.from_u64(u64(most * packet_count + 1) * score_unit)
-  most_even_worth = total(whole_worths.numbers).mul(Nat.from_u64(u64(packet_count)))
-  sent_bonus = most_even_worth.add(Nat.from_u64(1)).mul(even_scale)
-  scale = sent_bonus.mul(Nat.from_u64(u64(most + 1)))
-  at_least = at_least_of(whole_chances.numbers, scale, even_scale)
-  room = request.packet_size - request.overhead(0)
-  problem = Problem { items, required: request.required, packet_count, at_least, sent_bonus, room }
-
+  whole_chances = weights.scaled(request.chances)
+  scales = Scales(whole_worths.numbers, request.packet_count)
   spec scoring = Scoring {
     worths: values(whole_worths.numbers),
     chances: values(whole_chances.numbers),
-    scale: scale.value(),
-    even_scale: even_scale.value(),
+    worth_scale: scales.worth.value(),
+    even_scale: scales.even_worth.value(),
+  }
+
+  problem = Problem {
+    items: List.filled_by(most, at => Item {
+      size: request.layer_size(at),
+      overhead: added_overhead(at, request.layers.size),
+      worth: whole_worths.numbers[at],
+      limit: request.limit(at),
+    }),
+    required: request.required,
+    packet_count: request.packet_count,
+    score_per_worth: scores_per_worth(whole_chances.numbers, scales),
+    sent_bonus: scales.sent,
+    room: request.packet_size - request.overhead(0),
   }
 
   prove every found: List<PacketCount> {
@@ -109,7 +135,7 @@ pub fn problem_of(request: Request, most: Size) -> Problem {
       if is_plan(problem, found)
           and is_plan(problem, rival)
           and score_of(problem, found) >= score_of(problem, rival) {
-        is_no_worse(found, rival, worths, chances)
+        is_no_worse(found, rival, worths, request.chances)
       }
     }
   } by {
@@ -118,12 +144,12 @@ pub fn problem_of(request: Request, most: Size) -> Problem {
       found,
       rival,
       worths[..most],
-      chances,
+      request.chances,
       scoring,
       2.power(whole_worths.exponent),
       2.power(whole_chances.exponent),
     )
-    later_layers_keep_ranks(found, rival, worths, chances, most)
+    later_layers_keep_ranks(found, rival, worths, request.chances, most)
   }
 
   problem
@@ -138,21 +164,24 @@ fn total(numbers: [Nat]) -> Nat {
   sum
 }
 
-// For each count, returns the weight of getting at least so many packets. A count weighs its chance
-// times `scale`, and `even_scale` more.
-fn at_least_of(chances: [Nat], scale: Nat, even_scale: Nat) -> List<Nat> {
+// For each threshold, returns what a unit of worth scores there. Each count of packets that reaches
+// the threshold adds its chance by rule 1, and an even chance of 1 by rule 3.
+fn scores_per_worth(chances: [Nat], scales: Scales) -> List<Nat> {
+  spec worth_scale = scales.worth.value()
+  spec even_scale = scales.even_worth.value()
+
   claim result.size == chances.size
-  claim every count, weight in result {
-    weight.value() == weight_from(count, values(chances), scale.value(), even_scale.value())
+  claim every count, score in result {
+    score.value() == score_from(count, values(chances), worth_scale, even_scale)
   }
 
-  var at_least = List.filled(chances.size, Nat.zero()), sum = Nat.zero()
+  var scores = List.filled(chances.size, Nat.zero()), sum = Nat.zero()
   for count, chance in reverse chances {
-    invariant sum.value() == weight_from(count, values(chances), scale.value(), even_scale.value())
+    invariant sum.value() == score_from(count, values(chances), worth_scale, even_scale)
 
-    sum = sum.add(chance.mul(scale).add(even_scale))
-    at_least[count] = sum
+    sum = sum.add(chance.mul(scales.worth).add(scales.even_worth))
+    scores[count] = sum
   }
 
-  at_least
+  scores
 }

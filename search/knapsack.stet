@@ -141,7 +141,7 @@ pub fn Knapsack.gain(self, at: Size, level: Level) -> Integer {
 
   threshold = @thresholds.get(level) else return @problem.sent_bonus.to_integer().neg()
   spare = Nat.from_u64(u64((@problem.packet_count - threshold) * score_unit))
-  @problem.items[at].worth.mul(@problem.at_least[threshold]).add(spare).to_integer()
+  @problem.items[at].worth.mul(@problem.score_per_worth[threshold]).add(spare).to_integer()
 }
 
 // The bytes that the items before `end` take.

@@ -18,16 +18,18 @@ pub data Problem {
   items: List<Item>,
   required: Size,  // How many of the leading items have to be sent.
   packet_count: PacketCount,
-  // The weight of getting at least so many packets, from 0 to all of them. See
-  // planning/ranking.stet.
-  at_least: List<Nat>,
+  // For each threshold from 0, what a unit of an item's worth scores there. That's the chance of
+  // reaching the threshold, with a far smaller part that settles ties. See planning/ranking.stet.
+  score_per_worth: List<Nat>,
   sent_bonus: Nat,  // What an item scores just for being sent.
   room: Size,       // The bytes in each packet that the items may use.
 }
   where items.size <= max_layers,
     required <= items.size,
-    at_least.size == packet_count + 1,
-    every count in 1..at_least.size { at_least[count - 1].compare(at_least[count]) >= 0 }
+    score_per_worth.size == packet_count + 1,
+    every at in 1..score_per_worth.size {
+      score_per_worth[at - 1].compare(score_per_worth[at]) >= 0
+    }
 
 // Whether the thresholds are a plan: one for each required layer and perhaps for later ones, in
 // order, within their limits, and with stripes that fit.
@@ -68,7 +70,7 @@ pub spec fn gain_of(problem: Problem, at: Int, threshold: Int) -> Int {
 
   claim result >= 0
 
-  problem.items[at].worth.value() * problem.at_least[threshold].value()
+  problem.items[at].worth.value() * problem.score_per_worth[threshold].value()
     + (problem.packet_count - threshold) * score_unit
 }
 

@@ -8,9 +8,9 @@ fn int(number: Nat) -> Int {
 }
 
 test "the room goes to the layer where it adds the most worth" {
-  at_least: List<Int> = [10, 10, 8, 5, 1]
-  expect best_thresholds(problem_of([(12, 100), (12, 1)], at_least, 15)) == [1, 4]
-  expect best_thresholds(problem_of([(12, 1), (12, 1)], at_least, 15)) == [2, 2]
+  score_per_worth: List<Int> = [10, 10, 8, 5, 1]
+  expect best_thresholds(problem_of([(12, 100), (12, 1)], score_per_worth, 15)) == [1, 4]
+  expect best_thresholds(problem_of([(12, 1), (12, 1)], score_per_worth, 15)) == [2, 2]
 }
 
 test "a later layer that's worth more can't go ahead of an earlier one" {
@@ -41,7 +41,7 @@ fn model_width(size: Int, threshold: Int, packet_count: Int) -> Int {
 }
 
 fn model_score(problem: Problem, item: Item, threshold: Int) -> Int {
-  int(item.worth) * int(problem.at_least[threshold])
+  int(item.worth) * int(problem.score_per_worth[threshold])
     + (problem.packet_count - threshold) * score_unit
 }
 

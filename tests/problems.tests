@@ -9,8 +9,8 @@ import ../search/problem { Item, Problem, score_unit }
 pub fn nat(number: Int) -> Nat { Nat.from_u64(u64(number)) }
 
 // Each item is a size and a worth, and all of them are required.
-pub fn problem_of(items: [(LayerSize, Int)], at_least: [Int], room: Size) -> Problem {
-  packet_count = at_least.size - 1
+pub fn problem_of(items: [(LayerSize, Int)], score_per_worth: [Int], room: Size) -> Problem {
+  packet_count = score_per_worth.size - 1
   Problem {
     items: items.map(((size, worth)) => Item {
       size,
@@ -20,7 +20,7 @@ pub fn problem_of(items: [(LayerSize, Int)], at_least: [Int], room: Size) -> Pro
     }),
     required: items.size,
     packet_count,
-    at_least: at_least.map(weight => nat(weight * score_unit)),
+    score_per_worth: score_per_worth.map(weight => nat(weight * score_unit)),
     sent_bonus: nat(score_unit),
     room,
   }
@@ -28,14 +28,14 @@ pub fn problem_of(items: [(LayerSize, Int)], at_least: [Int], room: Size) -> Pro
 
 // Every item is required, and none has a limit.
 pub fn random_problem(seed: u64, layer_count: Int, packet_count: Int, max_size: Int) -> Problem {
-  var rng = random.new(seed), at_least = List<Int>(), chance = 0
+  var rng = random.new(seed), score_per_worth = List<Int>(), chance = 0
   for _ in 0..=packet_count {
     chance += rng.below(2) * rng.below(20)
-    at_least.push(chance)
+    score_per_worth.push(chance)
   }
 
   items = List<(LayerSize, Int)>.filled_by(layer_count, _ => (rng.below(max_size), rng.below(9)))
-  problem_of(items, at_least.reversed(), rng.below(50))
+  problem_of(items, score_per_worth.reversed(), rng.below(50))
 }
 
 // Some items have limits and take room in the header, and some may be left out.

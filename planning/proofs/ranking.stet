@@ -4,27 +4,31 @@ part of ranking
 
 spec fn values(numbers: [Nat]) -> [Int] { numbers.map(number => number.value()) }
 
-// What `at_least_of` gives for a count.
-spec fn weight_from(count: Int, chances: [Int], scale: Int, even_scale: Int) -> Int {
+// What `scores_per_worth` gives for a count.
+spec fn score_from(count: Int, chances: [Int], worth_scale: Int, even_scale: Int) -> Int {
   decreases chances.size - count
 
   if not (0 <= count < chances.size) { return 0 }
-  weight_from(count + 1, chances, scale, even_scale) + chances[count] * scale + even_scale
+  score_from(count + 1, chances, worth_scale, even_scale)
+    + chances[count] * worth_scale
+    + even_scale
 }
 
-proof fn weight_has_two_parts(count: Int, chances: [Int], scale: Int, even_scale: Int) {
+proof fn score_has_two_parts(count: Int, chances: [Int], worth_scale: Int, even_scale: Int) {
   require 0 <= count <= chances.size
   decreases chances.size - count
 
   claim even(chances)[count..].sum() == chances.size - count
-  claim weight_from(count, chances, scale, even_scale)
-    == chances[count..].sum() * scale + (chances.size - count) * even_scale
+  claim score_from(count, chances, worth_scale, even_scale)
+    == chances[count..].sum() * worth_scale + (chances.size - count) * even_scale
 
-  if count < chances.size { weight_has_two_parts(count + 1, chances, scale, even_scale) }
+  if count < chances.size {
+    score_has_two_parts(count + 1, chances, worth_scale, even_scale)
+  }
 }
 
 // The whole numbers that a problem was made from.
-spec data Scoring { worths: List<Int>, chances: List<Int>, scale: Int, even_scale: Int }
+spec data Scoring { worths: List<Int>, chances: List<Int>, worth_scale: Int, even_scale: Int }
 
 spec fn is_scored(problem: Problem, scoring: Scoring) -> Bool {
   scoring.worths.size == problem.items.size
@@ -32,10 +36,10 @@ spec fn is_scored(problem: Problem, scoring: Scoring) -> Bool {
     and scoring.even_scale == (problem.items.size * problem.packet_count + 1) * score_unit
     and problem.sent_bonus.value()
       == (scoring.worths.sum() * problem.packet_count + 1) * scoring.even_scale
-    and scoring.scale == problem.sent_bonus.value() * (problem.items.size + 1)
+    and scoring.worth_scale == problem.sent_bonus.value() * (problem.items.size + 1)
     and (every at, item in problem.items { item.worth.value() == scoring.worths[at] })
-    and every count, weight in problem.at_least {
-      weight.value() == weight_from(count, scoring.chances, scoring.scale, scoring.even_scale)
+    and every count, score in problem.score_per_worth {
+      score.value() == score_from(count, scoring.chances, scoring.worth_scale, scoring.even_scale)
     }
 }
 
@@ -50,7 +54,7 @@ proof fn score_has_digits(problem: Problem, scoring: Scoring, thresholds: [Packe
   claim 0 <= digits.needed <= thresholds.size * count
   claim 0 <= digits.even_worth <= scoring.worths[..thresholds.size].sum() * count
   claim score_of(problem, thresholds)
-    == digits.worth * scoring.scale
+    == digits.worth * scoring.worth_scale
       + digits.sent * problem.sent_bonus.value()
       + digits.even_worth * scoring.even_scale
       + (thresholds.size * count - digits.needed) * score_unit
@@ -60,10 +64,10 @@ proof fn score_has_digits(problem: Problem, scoring: Scoring, thresholds: [Packe
     score_has_digits(problem, scoring, thresholds[..last])
     threshold = thresholds[last]
     worth = scoring.worths[last]
-    weight_has_two_parts(threshold, scoring.chances, scoring.scale, scoring.even_scale)
+    score_has_two_parts(threshold, scoring.chances, scoring.worth_scale, scoring.even_scale)
     prove worth == problem.items[last].worth.value()
-    prove problem.at_least[threshold].value()
-      == scoring.chances[threshold..].sum() * scoring.scale
+    prove problem.score_per_worth[threshold].value()
+      == scoring.chances[threshold..].sum() * scoring.worth_scale
         + (count + 1 - threshold) * scoring.even_scale
   }
 }
