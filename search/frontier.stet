@@ -9,7 +9,7 @@ import big { Integer }
 import ../packets/layout { max_packets }
 import ./budgets { Budgets, bound_room, budgets_hold }
 import ./ceilings { Ceilings, level_or_top, room_before }
-import ./knapsack { Knapsack, Level, Packing, Width, higher_is_less, max_width }
+import ./knapsack { Knapsack, Level, Packing, Width, higher_is_less }
 import ./region { Region }
 import ./trail { Trail, extended, levels_of, listed }
 
@@ -60,6 +60,21 @@ type Search {
 }
   claim @region.lowest.size == @knapsack.size()
 
+// Which of an item's higher levels are still worth trying, by the bytes that they take. They gain
+// less, so with the same packings to add to, they have to save bytes that some of those need.
+type Useful =
+  | any_width             // No level has been tried with these packings yet.
+  | narrower_than(Width)  // This is the width of the last one that was.
+  | no_width              // All the packings had room for that one.
+
+fn Useful.includes(self, width: Width) -> Bool {
+  match self {
+    :any_width => true
+    :narrower_than(tried) => width < tried
+    :no_width => false
+  }
+}
+
 // Takes the frontiers of the items before `at`, and returns those with that item too.
 fn Search.add_item(self, shorter: [Frontier], budgets: Budgets, at: Size) -> List<Frontier>
     fails OverCapacity {
@@ -71,82 +86,91 @@ fn Search.add_item(self, shorter: [Frontier], budgets: Budgets, at: Size) -> Lis
     are_frontiers(self, result, at + 1) and serve_every_level(result)
   }
 
-  var longer = List<Frontier>(), partials = List<Partial>(), capacity = @capacity
-  var source: Size = 0, useless_width = max_width + 1
+  var longer = List<Frontier>(), latest = List<Partial>(), capacity = @capacity
+  var source: Size = 0, useful: Useful = :any_width
   for level in @region.lowest[at]..@region.highest[at] + 1 {
     invariant source < shorter.size and first_level(shorter, source) <= level
     invariant are_frontiers(self, longer, at + 1) and first_level(longer, longer.size) <= level
-    invariant is_frontier(self, partials, at + 1, first_level(longer, longer.size), level - 1)
-    invariant are_real(@knapsack, partials, at + 1, first_level(longer, longer.size))
-    invariant covers_wider(self, partials, at, level, shorter[source].last, useless_width)
+    invariant serves(self, latest, at + 1, first_level(longer, longer.size), level - 1)
+    invariant covers_useless(self, latest, at, level, shorter[source].last, useful)
     invariant (capacity is none) == (@capacity is none)
 
     spec from = first_level(longer, longer.size)
     if shorter[source].last < level {
       source = find_frontier(shorter, source, level)
-      useless_width = max_width + 1
+      useful = :any_width
     }
 
-    // With the same packings to add to, a higher level is only of use if it saves bytes that some
-    // of them need.
+    spec last = shorter[source].last
     width = @knapsack.width(at, level)
-    if width >= useless_width or not @knapsack.allows(at, level) {
-      proof skip_keeps_frontier(
-        self,
-        partials,
-        at,
-        from,
-        level,
-        shorter[source].last,
-        useless_width,
-      )
+    if not useful.includes(width) or not @knapsack.allows(at, level) {
+      proof skip_keeps_frontier(self, latest, at, from, level, last, useful)
       continue
     }
 
-    assured = budgets.assured(level)
-    bases = from_best_within(shorter[source].partials, assured - width)
-    kept = from_best_within(partials, assured)
-    choice = Choice {
+    proof serves_later(self, latest, at + 1, from, level - 1, level)
+    proof serves_later(
+      self,
+      shorter[source].partials,
       at,
+      first_level(shorter, source),
+      last,
       level,
-      width,
-      gain: @knapsack.gain(at, level),
-      room: budgets.most,
-      price: @ceilings.price,
-      least_profit: @ceilings.least_profit(@knapsack, at, level),
-    }
+    )
+    (merged, still_useful) = @add_level(latest, shorter[source], @choice(budgets, at, level, width))
+    capacity = capacity_after(capacity, merged.size)
 
-    merged = merge(kept, bases, choice)
-    useless_width = if bases.all(base => base.bytes + width <= assured) { 0 } else { width }
-    proof {
-      budgets_hold(budgets, @knapsack, @region, at + 1, level)
-      trim_keeps_frontier(self, partials, kept, from, choice, assured)
-      trim_keeps_real(@knapsack, partials, kept, assured, at + 1, from, level)
-      trim_keeps_real(
-        @knapsack,
-        shorter[source].partials,
-        bases,
-        assured - width,
-        at,
-        first_level(shorter, source),
-        level,
-      )
-      merge_is_real(self, kept, bases, merged, choice)
-      merge_keeps_frontier(self, kept, merged, choice)
-      merge_covers_wider(self, shorter, source, bases, merged, choice, assured, useless_width)
-      skip_keeps_frontier(self, merged, at, level, level, shorter[source].last, useless_width)
-    }
-
-    if capacity is some(left) {
-      capacity = some(Size.of(left - merged.size) else fail OverCapacity {})
-    }
-
-    if level > 0 { longer.push(Frontier { last: level - 1, partials }) }
-    partials = merged
+    // A frontier also serves the skipped levels after its own. So its last level isn't known until
+    // the next frontier is made, and it's only stored then. Below level 0 there are none to serve.
+    if level > 0 { longer.push(Frontier { last: level - 1, partials: latest }) }
+    latest = merged
+    useful = still_useful
   }
 
-  longer.push(Frontier { last: max_packets, partials })
+  longer.push(Frontier { last: max_packets, partials: latest })
   longer
+}
+
+// Returns the frontier at the choice's level, and which higher levels are then worth trying.
+// `latest` has the packings with the item at a lower level, and `source` those without the item.
+fn Search.add_level(
+  self,
+  latest: [Partial],
+  source: Frontier,
+  choice: Choice,
+) -> (List<Partial>, Useful) {
+  spec at = choice.at
+  spec level = choice.level
+
+  proved require is_choice(self, choice) and has_budgets(self, choice) and level <= source.last
+  proved require serves(self, latest, at + 1, level, level - 1)
+  proved require serves(self, source.partials, at, level, source.last)
+
+  claim serves(self, result.0, at + 1, level, level)
+  claim covers_useless(self, result.0, at, level + 1, source.last, result.1)
+
+  kept = from_best_within(latest, choice.assured)
+  bases = from_best_within(source.partials, choice.assured - choice.width)
+  merged = merge(kept, bases, choice)
+  all_have_room = bases.all(base => base.bytes + choice.width <= choice.assured)
+  useful: Useful = if all_have_room { :no_width } else { :narrower_than(choice.width) }
+  proof {
+    trim_keeps_frontier(self, latest, kept, choice)
+    trim_keeps_real(@knapsack, latest, kept, choice.assured, at + 1, level)
+    trim_keeps_real(@knapsack, source.partials, bases, choice.assured - choice.width, at, level)
+    merge_is_real(self, kept, bases, merged, choice)
+    merge_keeps_frontier(self, kept, merged, choice)
+    merge_covers_useless(self, source, bases, merged, choice, useful)
+    skip_keeps_frontier(self, merged, at, level, level, source.last, useful)
+  }
+
+  (merged, useful)
+}
+
+// Returns what's left of an item's capacity, once so many more partial packings are kept.
+fn capacity_after(capacity: Size?, count: Size) -> Size? fails OverCapacity {
+  left = capacity else return none
+  some(Size.of(left - count) else fail OverCapacity {})
 }
 
 // Returns the position of the frontier that serves a level, which is `from` or later.
@@ -207,9 +231,31 @@ type Choice {
   level: Level,
   width: Width,
   gain: Integer,
-  room: Int,
+  room: Int,     // The most bytes that the later items could leave.
+  assured: Int,  // The bytes that they're sure to leave.
   price: read Integer,
   least_profit: Integer?,
+}
+
+fn Search.choice(self, budgets: Budgets, at: Size, level: Level, width: Width) -> Choice {
+  proved require at < @knapsack.size() and budgets.are_for(@knapsack, @region, at + 1)
+  proved require @knapsack.is_allowed(at, level) and budgets.has(level)
+  proved require width == @knapsack.width_of(at, level)
+
+  claim result.at == at and result.level == level
+  claim is_choice(self, result) and has_budgets(self, result)
+
+  proof budgets_hold(budgets, @knapsack, @region, at + 1, level)
+  Choice {
+    at,
+    level,
+    width,
+    gain: @knapsack.gain(at, level),
+    room: budgets.most,
+    assured: budgets.assured(level),
+    price: @ceilings.price,
+    least_profit: @ceilings.least_profit(@knapsack, at, level),
+  }
 }
 
 // Returns the frontier of the packings in `kept`, and of those in `bases` with `choice` added.

@@ -54,10 +54,29 @@ spec fn first_level(frontiers: [Frontier], at: Int) -> Int {
   if 0 < at <= frontiers.size { frontiers[at - 1].last + 1 } else { 0 }
 }
 
+// Whether the packings are real, and are the frontier for each level from `from` to `last`.
+spec fn serves(search: Search, partials: [Partial], size: Int, from: Int, last: Int) -> Bool {
+  is_frontier(search, partials, size, from, last)
+    and are_real(search.knapsack, partials, size, from)
+}
+
+proof fn serves_later(
+  search: Search,
+  partials: [Partial],
+  size: Int,
+  from: Int,
+  last: Int,
+  later: Int,
+) {
+  require serves(search, partials, size, from, last), from <= later
+
+  claim is_frontier(search, partials, size, later, last)
+  claim are_real(search.knapsack, partials, size, later)
+}
+
 spec fn are_frontiers(search: Search, frontiers: [Frontier], size: Int) -> Bool {
   every at, frontier in frontiers {
-    is_frontier(search, frontier.partials, size, first_level(frontiers, at), frontier.last)
-      and are_real(search.knapsack, frontier.partials, size, first_level(frontiers, at))
+    serves(search, frontier.partials, size, first_level(frontiers, at), frontier.last)
   }
 }
 
@@ -66,31 +85,31 @@ spec fn serve_every_level(frontiers: [Frontier]) -> Bool {
   at >= 0 and first_level(frontiers, at) <= max_packets and frontiers[at].last == max_packets
 }
 
-// Whether an item's level is from `from` to `last`, and takes at least so many bytes.
-spec fn is_wider(
+// Whether an item's level is from `from` to `last`, and isn't one that's worth trying.
+spec fn is_useless(
   search: Search,
   rival: [Level],
   at: Int,
   from: Int,
   last: Int,
-  width: Int,
+  useful: Useful,
 ) -> Bool {
   level = level_or_top(rival, at)
-  from <= level <= last and search.knapsack.width_of(at, level) >= width
+  from <= level <= last and not useful.includes(search.knapsack.width_of(at, level))
 }
 
-spec fn covers_wider(
+spec fn covers_useless(
   search: Search,
   partials: [Partial],
   at: Int,
   from: Int,
   last: Int,
-  width: Int,
+  useful: Useful,
 ) -> Bool {
   opaque
 
   every rival: List<Level> {
-    if is_rival(search, rival) and is_wider(search, rival, at, from, last, width) {
+    if is_rival(search, rival) and is_useless(search, rival, at, from, last, useful) {
       covers_rival(search, partials, rival, at + 1)
     }
   }
@@ -103,15 +122,16 @@ proof fn skip_keeps_frontier(
   from: Int,
   level: Int,
   last: Int,
-  width: Int,
+  useful: Useful,
 ) {
   require 0 <= at < search.knapsack.size(), level <= last
   require is_frontier(search, partials, at + 1, from, level - 1)
-  require covers_wider(search, partials, at, level, last, width)
-  require search.knapsack.width_of(at, level) >= width or not search.knapsack.is_allowed(at, level)
+  require covers_useless(search, partials, at, level, last, useful)
+  require not useful.includes(search.knapsack.width_of(at, level))
+    or not search.knapsack.is_allowed(at, level)
 
   claim is_frontier(search, partials, at + 1, from, level)
-  claim covers_wider(search, partials, at, level + 1, last, width)
+  claim covers_useless(search, partials, at, level + 1, last, useful)
 }
 
 proof fn last_frontier_has_the_best(search: Search, frontiers: [Frontier]) {
@@ -141,9 +161,16 @@ spec fn is_trimmed(trimmed: [Partial], partials: [Partial], bytes: Int) -> Bool 
     }
 }
 
-// Whether the choice's room and `assured` are true budgets.
-spec fn has_budgets(search: Search, choice: Choice, assured: Int) -> Bool {
-  bound_room(search.knapsack, search.region, choice.at + 1, choice.level, assured, choice.room)
+// Whether the choice's `room` and `assured` are true budgets.
+spec fn has_budgets(search: Search, choice: Choice) -> Bool {
+  bound_room(
+    search.knapsack,
+    search.region,
+    choice.at + 1,
+    choice.level,
+    choice.assured,
+    choice.room,
+  )
 }
 
 proof fn trim_keeps_real(
@@ -152,24 +179,16 @@ proof fn trim_keeps_real(
   trimmed: [Partial],
   bytes: Int,
   size: Int,
-  low: Int,
   cap: Int,
 ) {
-  require are_real(knapsack, partials, size, low), is_trimmed(trimmed, partials, bytes), low <= cap
+  require are_real(knapsack, partials, size, cap), is_trimmed(trimmed, partials, bytes)
 
   claim are_real(knapsack, trimmed, size, cap)
 }
 
-proof fn trim_keeps_frontier(
-  search: Search,
-  partials: [Partial],
-  kept: [Partial],
-  from: Int,
-  choice: Choice,
-  assured: Int,
-) {
-  require is_frontier(search, partials, choice.at + 1, from, choice.level - 1), from <= choice.level
-  require is_trimmed(kept, partials, assured), has_budgets(search, choice, assured)
+proof fn trim_keeps_frontier(search: Search, partials: [Partial], kept: [Partial], choice: Choice) {
+  require is_frontier(search, partials, choice.at + 1, choice.level, choice.level - 1)
+  require is_trimmed(kept, partials, choice.assured), has_budgets(search, choice)
 
   claim is_frontier(search, kept, choice.at + 1, choice.level, choice.level - 1)
 }
@@ -318,32 +337,30 @@ proof fn merge_keeps_frontier(search: Search, kept: [Partial], merged: [Partial]
 
 // Any other is covered by adding the choice to the packing that covers its earlier items, unless
 // its own level saves bytes that are needed.
-proof fn merge_covers_wider(
+proof fn merge_covers_useless(
   search: Search,
-  shorter: [Frontier],
-  source: Int,
+  source: Frontier,
   bases: [Partial],
   merged: [Partial],
   choice: Choice,
-  assured: Int,
-  width: Int,
+  useful: Useful,
 ) {
   spec at = choice.at
+  spec assured = choice.assured
 
-  require is_choice(search, choice), has_budgets(search, choice, assured)
-  require 0 <= source < shorter.size, are_frontiers(search, shorter, at)
-  require first_level(shorter, source) <= choice.level
-  require is_trimmed(bases, shorter[source].partials, assured - choice.width)
+  require is_choice(search, choice), has_budgets(search, choice)
+  require is_frontier(search, source.partials, at, choice.level, source.last)
+  require is_trimmed(bases, source.partials, assured - choice.width)
   require covers_extended(merged, bases, choice)
-  require width == choice.width or every base in bases { base.bytes + choice.width <= assured }
+  require useful == :narrower_than(choice.width)
+    or every base in bases { base.bytes + choice.width <= assured }
 
-  claim covers_wider(search, merged, at, choice.level, shorter[source].last, width)
+  claim covers_useless(search, merged, at, choice.level, source.last, useful)
 
   knapsack = search.knapsack
-  last = shorter[source].last
-  prove is_frontier(search, shorter[source].partials, at, first_level(shorter, source), last)
+  last = source.last
   prove every rival: List<Level> {
-    if is_rival(search, rival) and is_wider(search, rival, at, choice.level, last, width) {
+    if is_rival(search, rival) and is_useless(search, rival, at, choice.level, last, useful) {
       covers_rival(search, merged, rival, at + 1)
     }
   } by {
