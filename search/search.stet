@@ -93,13 +93,33 @@ fn are_too_few(knapsack: Knapsack, sent: Size, best: Packing?) -> Bool {
     and knapsack.score(leading_at_level(knapsack, sent, 0)).compare(packing.score) < 0
 }
 
-// Beyond about 32 partial packings for each choice of a level, it's quicker to find a price.
+// A capacity is how many partial packings one item's frontiers may have, before a search of them is
+// given up. A larger one finishes more searches, but wastes more work on those that it doesn't.
+
+// A plain search may always keep so many, over all its items, so that a small problem needs no
+// price.
+const plain_allowance = 50_000
+
+// It may keep so many more for each choice of a level. Beyond that, it's quicker to find a price.
+const plain_per_choice = 32
+
+// This bounds a plain search's memory, at the cost of finding a price for a few very large items.
+const most_plain_capacity = 200_000
+
+// Each further search gets less, since one search with a price would replace all that are left.
 fn plain_capacity(region: Region, earlier_searches: Size) -> Size {
   require region.lowest.size <= max_layers
 
-  for_all_items = 50_000 + 32 * region.choice_count() / (1 + earlier_searches)
-  min(for_all_items / max(1, region.lowest.size), 200_000)
+  for_choices = plain_per_choice * region.choice_count() / (1 + earlier_searches)
+  min((plain_allowance + for_choices) / max(1, region.lowest.size), most_plain_capacity)
 }
+
+// With a price, the capacity starts this small, since splitting a region is usually quicker than
+// searching large frontiers. With less, even easy regions would each be split and priced again.
+const priced_allowance = 1_000
+
+// It's more by this much for each threshold, since an item may have a frontier for each.
+const priced_per_threshold = 32
 
 // Returns the best of `best` and the packings that send at most so many items. Tests pass a small
 // `first_capacity`, to make it split small problems.
@@ -122,7 +142,8 @@ fn branch_and_bound(
   var waiting: List<Region> = [
     Region.sending(knapsack, knapsack.problem.required, most) else return best,
   ]
-  var capacity: Size? = first_capacity else (1_000 + 32 * knapsack.threshold_count())
+  var capacity: Size? =
+    first_capacity else (priced_allowance + priced_per_threshold * knapsack.threshold_count())
   while not waiting.is_empty() {
     invariant every region in waiting { region.lowest.size == knapsack.size() }
     invariant every rival: List<Level> {
@@ -158,13 +179,17 @@ fn branch_and_bound(
   best
 }
 
+// When a search is given up, the capacity grows by one of so many parts for its region and for each
+// that's waiting, and at most doubles. More parts would favor splitting, and fewer large frontiers.
+const growth_parts = 16
+
 // The more regions are waiting, the less that splitting is helping, so the faster this grows. In
 // the end there's no limit, so the search never gives up.
 fn grown(capacity: Size?, waiting: Size) -> Size? {
   claim if result is some(larger) { capacity is some(size) and larger > size }
 
   size = try capacity
-  Size.of(size + 1 + size * min(1 + waiting, 16) / 16)
+  Size.of(size + 1 + size * min(1 + waiting, growth_parts) / growth_parts)
 }
 
 // A tie goes to the fewest bytes, and then to the lowest levels from the last back. A search of
