@@ -1,5 +1,5 @@
 import random
-import ../tests/plain_field
+import ../tests/helpers/plain_field
 import ./field
 
 // The rows of the packets in `indexes`, for some polynomials, worked out by Horner's rule.

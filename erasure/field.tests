@@ -1,4 +1,4 @@
-import ../tests/plain_field
+import ../tests/helpers/plain_field
 
 test "products agree with the definition" (a: u16, b: u16) {
   expect product(a, b) == plain_field.product(a, b)

@@ -1,4 +1,4 @@
-import ../tests/problems { problem_of }
+import ../tests/helpers/problems { problem_of }
 
 test "a budget leaves room for the later layers" {
   problem = problem_of([(12, 1), (13, 1)], [4, 4, 3, 2, 1], 30)

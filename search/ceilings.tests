@@ -1,4 +1,4 @@
-import ../tests/problems { all_packings, nat, problem_of, varied_problem }
+import ../tests/helpers/problems { all_packings, nat, problem_of, varied_problem }
 import ./problem { score_unit }
 
 test "narrowing keeps every packing that reaches the score, at any price" (seed: u64, price: u8) {

@@ -1,4 +1,4 @@
-import ../tests/problems { best_by_trying_all, nat, problem_of, varied_problem }
+import ../tests/helpers/problems { best_by_trying_all, nat, problem_of, varied_problem }
 import ./problem { score_unit }
 
 test "it finds the best packing, with no ceilings or with the tightest" (seed: u64, price: u8) {

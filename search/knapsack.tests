@@ -1,4 +1,4 @@
-import ../tests/problems { problem_of, random_problem }
+import ../tests/helpers/problems { problem_of, random_problem }
 
 test "the levels are the thresholds that make some stripe narrower" (seed: u64) {
   for count in [1, 40, 256, 257] {

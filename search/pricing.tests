@@ -1,4 +1,4 @@
-import ../tests/problems { problem_of, varied_problem }
+import ../tests/helpers/problems { problem_of, varied_problem }
 import ./problem { score_unit }
 
 test "a quote's levels are always a packing" (seed: u64) {

@@ -1,4 +1,4 @@
-import ../tests/problems { all_packings, problem_of, varied_problem }
+import ../tests/helpers/problems { all_packings, problem_of, varied_problem }
 
 test "a region's ranges reach just as far as its packings do" (seed: u64) {
   problem = varied_problem(seed, 4, 5)

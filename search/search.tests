@@ -1,6 +1,6 @@
 import big { Nat }
 import random
-import ../tests/problems { best_by_trying_all, problem_of, random_problem, varied_problem }
+import ../tests/helpers/problems { best_by_trying_all, problem_of, random_problem, varied_problem }
 import ./problem { Item, score_unit }
 
 fn int(number: Nat) -> Int {

@@ -1,19 +1,5 @@
 import layercast { Layer, Receiver, independent_loss, message_id, plan, plan_leading }
-
-const data: List<u8> = List.filled_by(30_000, at => u8.wrap(at * at / 7))
-
-// The chances for 8 packets that are each lost half the time.
-const halves: List<F64> = [1.0, 8.0, 28.0, 56.0, 70.0, 56.0, 28.0, 8.0, 1.0]
-
-fn layers_of(shapes: [(Int, F64)]) -> List<Layer> {
-  shapes.map(((size, worth)) => Layer { bytes: data[..size], worth })
-}
-
-fn report() -> List<Layer> { layers_of([(16, 10.0), (120, 1.0)]) }
-
-fn picture() -> List<Layer> {
-  layers_of([(2_000, 50.0), (4_000, 25.0), (8_000, 13.0), (16_000, 8.0), (30_000, 4.0)])
-}
+import ./helpers/samples { data, halves, layers_of, long_report, picture }
 
 fn receiver_of(packets: [List<u8>]) -> Receiver {
   var receiver = Receiver()
@@ -22,7 +8,7 @@ fn receiver_of(packets: [List<u8>]) -> Receiver {
 }
 
 test "details that would sink the summary are left out, and the receiver says so" {
-  layers = report()
+  layers = long_report()
   found = plan_leading(layers, 8, 48, halves, 1)
   expect found.thresholds() == [1] and found.layers_left_out() == 1
   expect found.expected_worth == 9.9609375 and found.layer_chances == [0.99609375, 0.0]
@@ -32,7 +18,7 @@ test "details that would sink the summary are left out, and the receiver says so
 }
 
 test "required layers are sent whatever they cost, in the same packets as by `plan`" {
-  layers = report()
+  layers = long_report()
   found = plan_leading(layers, 8, 48, halves, 2)
   whole = plan(layers, 8, 48, halves)
   expect found.thresholds() == [8, 8] and found.layer_chances == [0.00390625, 0.00390625]
@@ -46,19 +32,19 @@ test "required layers are sent whatever they cost, in the same packets as by `pl
 
 test "a layer that's left out takes no room" {
   (size, threshold) = each((43, 1), (42, 2), (29, 8))
-  expect plan_leading(report(), 8, size, halves, 1).thresholds() == [threshold]
+  expect plan_leading(long_report(), 8, size, halves, 1).thresholds() == [threshold]
 }
 
 test "a refusal gives the size that the required layers need" {
-  expect plan_leading(report(), 8, 20, halves, 0) fails :needs_packet_size(21)
-  expect plan_leading(report(), 8, 28, halves, 1) fails :needs_packet_size(29)
-  expect plan_leading(report(), 8, 28, halves, 2) fails :needs_packet_size(48)
+  expect plan_leading(long_report(), 8, 20, halves, 0) fails :needs_packet_size(21)
+  expect plan_leading(long_report(), 8, 28, halves, 1) fails :needs_packet_size(29)
+  expect plan_leading(long_report(), 8, 28, halves, 2) fails :needs_packet_size(48)
 }
 
 test "a bad request is refused as one, even for a layer that wouldn't be sent" {
   size = each(0, 28, 48)
   required = each(-1, 3, Int.min_value(), Int.max_value())
-  expect plan_leading(report(), 8, size, halves, required) fails :bad_required_count
+  expect plan_leading(long_report(), 8, size, halves, required) fails :bad_required_count
   expect plan_leading(layers_of([(16, 1.0), (999, -1.0)]), 8, size, halves, 1) fails :bad_worth(1)
 }
 
@@ -70,9 +56,9 @@ test "the limit on layers counts those that are left out" {
 }
 
 test "every layer may be left out" {
-  found = plan_leading(report(), 8, 21, halves, 0)
+  found = plan_leading(long_report(), 8, 21, halves, 0)
   expect found.thresholds() == [] and found.expected_worth == 0.0
-  packets = found.encode(report())
+  packets = found.encode(long_report())
   expect packets.map(packet => packet.size) == List.filled(8, 21)
 
   receiver = receiver_of([packets[each(0..8)]])
@@ -125,7 +111,7 @@ test "it keeps four at 50% loss" {
 }
 
 test "`encode` checks the sizes of the layers that are left out, and ignores their bytes" {
-  layers = report()
+  layers = long_report()
   found = plan_leading(layers, 8, 48, halves, 1)
   expect found.encode([layers[0], Layer { bytes: data[7..127], worth: 1.0 }])
     == found.encode(layers)

@@ -1,32 +1,11 @@
 import layercast { Layer, OverLimit, Receiver, independent_loss, plan, plan_leading }
-
-const data: List<u8> = List.filled_by(30_000, at => u8.wrap(at * at / 7))
-
-// The chances for 8 packets that are each lost half the time.
-const halves: List<F64> = [1.0, 8.0, 28.0, 56.0, 70.0, 56.0, 28.0, 8.0, 1.0]
-
-fn report(first: Int?, second: Int?) -> List<Layer> {
-  [
-    Layer { bytes: data[..16], worth: 10.0, limit: first },
-    Layer { bytes: data[..55], worth: 1.0, limit: second },
-  ]
-}
-
-fn picture(preview_limit: Int?) -> List<Layer> {
-  [
-    Layer { bytes: data[..2_000], worth: 50.0, limit: preview_limit },
-    Layer { bytes: data[..4_000], worth: 25.0 },
-    Layer { bytes: data[..8_000], worth: 13.0 },
-    Layer { bytes: data[..16_000], worth: 8.0 },
-    Layer { bytes: data[..30_000], worth: 4.0 },
-  ]
-}
+import ./helpers/samples { data, halves, long_report, picture, short_report }
 
 test "a limit is kept at a cost in worth, and the plan tells the true worth and chances" {
-  free = plan(report(none, none), 8, 56, halves)
+  free = plan(short_report(none, none), 8, 56, halves)
   expect free.thresholds() == [2, 4] and free.expected_worth == 10.28515625
 
-  layers = report(1, none)
+  layers = short_report(1, none)
   found = plan(layers, 8, 56, halves)
   expect found.thresholds() == [1, 7] and found.expected_worth == 9.99609375
   expect found.layer_chances == [0.99609375, 0.03515625]
@@ -38,35 +17,35 @@ test "a limit is kept at a cost in worth, and the plan tells the true worth and 
 
 test "limits that the best plan keeps anyway don't change its packets" {
   (first, second) = each((2, 6), (8, 100), (65_536, Int.max_value()))
-  free = report(none, none)
-  layers = report(first, second)
+  free = short_report(none, none)
+  layers = short_report(first, second)
   found = plan(layers, 8, 56, halves)
   expect found.thresholds() == [2, 4]
   expect found.encode(layers) == plan(free, 8, 56, halves).encode(free)
 }
 
 test "`encode` refuses a limit that its plan breaks, and tells of the first" {
-  found = plan(report(none, none), 8, 56, halves)
-  expect found.encode(report(each(1, 0, -1), each(none, 3))) fails OverLimit { at: 0 }
-  expect found.encode(report(2, 3)) fails OverLimit { at: 1 }
+  found = plan(short_report(none, none), 8, 56, halves)
+  expect found.encode(short_report(each(1, 0, -1), each(none, 3))) fails OverLimit { at: 0 }
+  expect found.encode(short_report(2, 3)) fails OverLimit { at: 1 }
   problem = OverLimit { at: 1 }
   expect "{problem}" == "the plan needs more packets for layer 1 than its limit allows"
 }
 
 test "limits that a plan keeps don't change what `encode` returns" {
   (first, second) = each((2, 4), (8, 100))
-  found = plan(report(none, none), 8, 56, halves)
-  expect found.encode(report(first, second)) == found.encode(report(none, none))
+  found = plan(short_report(none, none), 8, 56, halves)
+  expect found.encode(short_report(first, second)) == found.encode(short_report(none, none))
 }
 
 test "`encode` reports wrong sizes before a broken limit" {
-  var layers = report(1, none)
+  var layers = short_report(1, none)
   layers[1].bytes = data[..54]
-  expect plan(report(none, none), 8, 56, halves).encode(layers) fails layercast.WrongSizes {}
+  expect plan(short_report(none, none), 8, 56, halves).encode(layers) fails layercast.WrongSizes {}
 }
 
 test "`encode` ignores the limit of a layer that's left out, even one below 1" {
-  free = [Layer { bytes: data[..16], worth: 10.0 }, Layer { bytes: data[..120], worth: 1.0 }]
+  free = long_report()
   found = plan_leading(free, 8, 48, halves, 1)
   expect found.thresholds() == [1] and found.layers_left_out() == 1
 
@@ -75,26 +54,26 @@ test "`encode` ignores the limit of a layer that's left out, even one below 1" {
 }
 
 test "a limit that changes the thresholds gives the packets of any plan that has those" {
-  limited = report(1, none)
+  limited = short_report(1, none)
   bent = [Layer { bytes: data[..16], worth: 1e9 }, Layer { bytes: data[..55], worth: 1.0 }]
   expect plan(limited, 8, 56, halves).encode(limited) == plan(bent, 8, 56, halves).encode(bent)
 }
 
 test "a later layer's limit can raise an earlier layer's threshold" {
-  expect plan(report(none, none), 8, 48, halves).thresholds() == [2, 7]
-  found = plan(report(3, 6), 8, 48, halves)
+  expect plan(short_report(none, none), 8, 48, halves).thresholds() == [2, 7]
+  found = plan(short_report(3, 6), 8, 48, halves)
   expect found.thresholds() == [3, 5] and found.expected_worth == 8.91796875
 }
 
 test "a refusal gives the smallest size at which the limits can be kept" {
-  expect plan(report(2, 6), 8, 48, halves) fails :needs_packet_size(49)
-  expect plan(report(2, 6), 8, 49, halves).thresholds() == [2, 6]
-  expect plan(report(1, none), 8, 48, halves) fails :needs_packet_size(54)
-  expect plan(report(1, none), 8, 54, halves).thresholds() == [1, 8]
+  expect plan(short_report(2, 6), 8, 48, halves) fails :needs_packet_size(49)
+  expect plan(short_report(2, 6), 8, 49, halves).thresholds() == [2, 6]
+  expect plan(short_report(1, none), 8, 48, halves) fails :needs_packet_size(54)
+  expect plan(short_report(1, none), 8, 54, halves).thresholds() == [1, 8]
 }
 
 test "a limit holds the earlier layers down too, but only if its layer is sent" {
-  layers = report(none, 1)
+  layers = short_report(none, 1)
   expect plan(layers, 8, 101, halves) fails :needs_packet_size(102)
   expect plan_leading(layers, 8, 102, halves, 1).thresholds() == [1, 1]
   expect plan_leading(layers, 8, 101, halves, 1).thresholds() == [1]
@@ -119,23 +98,23 @@ test "above 256 packets, a limit needs room for an even number of bytes" {
 }
 
 test "a limit doesn't make a layer required" {
-  found = plan_leading(report(2, 6), 8, 48, halves, 1)
+  found = plan_leading(short_report(2, 6), 8, 48, halves, 1)
   expect found.thresholds() == [1] and found.layers_left_out() == 1
 
-  expect plan_leading(report(1, none), 8, 42, halves, 1) fails :needs_packet_size(43)
-  empty = plan_leading(report(1, none), 8, 42, halves, 0)
+  expect plan_leading(short_report(1, none), 8, 42, halves, 1) fails :needs_packet_size(43)
+  empty = plan_leading(short_report(1, none), 8, 42, halves, 0)
   expect empty.thresholds() == [] and empty.layers_left_out() == 2
 }
 
 test "a limit below 1 is a bad request, even if its layer wouldn't be sent or nothing fits" {
-  layers = report(none, each(0, -1, Int.min_value()))
+  layers = short_report(none, each(0, -1, Int.min_value()))
   size = each(56, 20)
   expect plan(layers, 8, size, halves) fails :bad_limit(1)
   expect plan_leading(layers, 8, size, halves, each(0..=2)) fails :bad_limit(1)
 }
 
 test "the refusal tells of the first bad limit" {
-  expect plan(report(0, 0), 8, 56, halves) fails :bad_limit(0)
+  expect plan(short_report(0, 0), 8, 56, halves) fails :bad_limit(0)
   problem: layercast.PlanError = :bad_limit(1)
   expect "{problem}" == "the limit of layer 1 is less than 1 packet"
 }

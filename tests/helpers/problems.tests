@@ -2,9 +2,9 @@
 
 import big { Nat }
 import random
-import ../packets/layout { LayerSize }
-import ../search/knapsack { Knapsack, Level, Packing }
-import ../search/problem { Item, Problem, score_unit }
+import ../../packets/layout { LayerSize }
+import ../../search/knapsack { Knapsack, Level, Packing }
+import ../../search/problem { Item, Problem, score_unit }
 
 pub fn nat(number: Int) -> Nat { Nat.from_u64(u64(number)) }
 
