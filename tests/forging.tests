@@ -1,15 +1,11 @@
-// Anyone can make a checksum match. These write packets by hand, from the format's description.
+// Anyone can make a checksum match. These edit real packets, or write their own by hand from the
+// format's description.
 
-import crc
 import layercast { Layer, Receiver, plan }
 import random
+import ./helpers/messages { body_of, random_message, sealed }
 
 data Forgery { packet_count: Int, sizes: List<Int>, thresholds: List<Int>, left_out: Int = 0 }
-
-fn sealed(take body: List<u8>) -> List<u8> {
-  checksum = crc.crc32c(0, body)
-  body + checksum.be_bytes()
-}
 
 fn Forgery.payload_size(self) -> Int {
   symbol = if @packet_count > 256 { 2 } else { 1 }
@@ -82,7 +78,7 @@ test "real packets may be mixed with ones that each have their own edits" (seed:
   rng.shuffle(edit packets)
 
   for packet in packets + packets {
-    var body = copy packet[..packet.size - 4]
+    var body = body_of(packet)
     for _ in 0..rng.below(3) { body[rng.below(body.size)] ^= u8(1) << rng.below(8) }
     if rng.below(9) == 0 { body.truncate(rng.below(body.size)) }
 
@@ -100,4 +96,15 @@ test "real packets may be mixed with ones that each have their own edits" (seed:
 fn offer(edit receiver: Receiver, packet: [u8]) -> Bool {
   receiver.add(packet) catch _ { return false }
   true
+}
+
+test "a forged message doesn't cause a panic" (edits: List<(u8, u8)>) {
+  var receiver = Receiver()
+  for packet in random_message(7, [2, 9, 14], 4, 30).packets {
+    var body = body_of(packet)
+    for (at, byte) in edits.first_items(3) { body[Int(at) % body.size] = byte }
+
+    before = receiver.packets_received()
+    receiver.add(sealed(body)) catch _ { expect receiver.packets_received() == before }
+  }
 }

@@ -1,25 +1,7 @@
 import codec
-import crc
 import layercast { Layer, Progress, Receiver, independent_loss, message_id, plan, plan_leading }
 import random
-
-data Message { layers: List<List<u8>>, thresholds: List<Int>, packets: List<List<u8>> }
-
-fn message_of(contents: [List<u8>], packet_count: Int, room: Int) -> Message {
-  layers = List.filled_by(contents.size, at => Layer {
-    bytes: contents[at],
-    worth: 1.0 / F64(1 + at * at),
-  })
-
-  size = 19 + 6 * layers.size + room
-  found = plan(layers, packet_count, size, List.filled(packet_count + 1, 1.0))
-  Message { layers: contents, thresholds: found.thresholds(), packets: found.encode(layers) }
-}
-
-fn random_message(seed: u64, sizes: [Size], packet_count: Int, room: Int) -> Message {
-  var rng = random.new(seed)
-  message_of(sizes.map(size => List.filled_by(size, _ => u8(rng.below(256)))), packet_count, room)
-}
+import ./helpers/messages { Message, message_of, random_message }
 
 // What the spec says a receiver has, after `count` different packets.
 fn expect_state(receiver: Receiver, message: Message, count: Int) {
@@ -223,16 +205,4 @@ test "the same content is the same message, whatever was sent between" {
   expect messages.map(packets => message_id(packets[0]).hex(16))
     == ["35f97ce48ccbbcb2", "429a799b40df99f0", "35f97ce48ccbbcb2"]
   expect messages[0] == messages[2]
-}
-
-test "a forged message doesn't cause a panic" (edits: List<(u8, u8)>) {
-  var receiver = Receiver()
-  for packet in random_message(7, [2, 9, 14], 4, 30).packets {
-    var bytes = copy packet[..packet.size - 4]
-    for (at, byte) in edits.first_items(3) { bytes[Int(at) % bytes.size] = byte }
-    bytes.put_be32(crc.crc32c(0, bytes))
-
-    before = receiver.packets_received()
-    receiver.add(bytes) catch _ { expect receiver.packets_received() == before }
-  }
 }

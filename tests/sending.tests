@@ -1,7 +1,7 @@
 import codec
-import crc
 import layercast { Layer, Receiver, independent_loss, plan }
 import xxh
+import ./helpers/messages { body_of, sealed }
 
 fn text_layers(texts: [Str]) -> List<Layer> { texts.map(text => Layer { bytes: text, worth: 1.0 }) }
 
@@ -48,8 +48,7 @@ test "an id is the start of the SHA-256 of the plan and the data" {
 }
 
 fn with_id(packet: [u8], id: u64) -> List<u8> {
-  body = concat([packet[..1], id.be_bytes(), packet[9..packet.size - 4]])
-  body + crc.crc32c(0, body).be_bytes()
+  sealed(concat([packet[..1], id.be_bytes(), body_of(packet)[9..]]))
 }
 
 // A sender and a receiver that changed alike would still agree, but not with an earlier release.
