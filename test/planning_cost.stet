@@ -1,57 +1,28 @@
 // Plans large requests in a built program. It fails if one gets the wrong plan, or takes too much
 // time or memory.
 
-import layercast { Layer, Plan, independent_loss }
+import layercast { Plan, independent_loss }
 import random
 import tasks
 import xxh
+import ../tests/helpers/requests { SizedRequest }
 
 // The cap on memory is loose, and work may briefly use three times as much.
 const most_memory = 300_000_000
-
-data Request {
-  sizes: List<Int>,
-  worths: List<F64>,
-  limits: Map<Int, Int> = Map(),  // By the layer's position, for those that have one.
-  chances: List<F64>,
-  packet_size: Int,
-  required: Int,
-}
-
-fn Request.plan(self) -> Plan {
-  zeros = List.filled(@sizes.max() else 0, u8(0))
-  layers = List.filled_by(@sizes.size, at => Layer {
-    bytes: zeros[..@sizes[at]],
-    worth: @worths[at],
-    limit: @limits.get(at),
-  })
-
-  layercast.plan_leading(layers, @chances.size - 1, @packet_size, @chances, @required)
-}
-
-// Returns the request for just so many of the layers, with the same room for their stripes.
-fn Request.only(self, sent: Int) -> Request {
-  packet_size = if sent < @sizes.size { @packet_size - 2 } else { @packet_size }
-  Request { ..self, sizes: copy @sizes[..sent], packet_size, required: sent }
-}
 
 // Returns each threshold, and how many layers have it.
 fn runs(plan: Plan) -> List<(Int, Int)> {
   plan.thresholds().chunks_by(threshold => threshold).map(run => (run[0], Int(run.size)))
 }
 
-fn equal_layers(layer_count: Int, size: Int, packet_count: Int, packet_size: Int) -> Request {
-  Request {
+fn equal_layers(layer_count: Int, size: Int, packet_count: Int, packet_size: Int) -> SizedRequest {
+  SizedRequest {
     sizes: List.filled(layer_count, size),
     worths: List.filled(layer_count, 1.0),
     chances: independent_loss(packet_count, 0.1),
     packet_size,
     required: 1,
   }
-}
-
-fn Request.with_falling_worths(self) -> Request {
-  Request { ..self, worths: List.filled_by(@sizes.size, at => 1.0 / F64(at + 1)) }
 }
 
 fn plans_large_packets() -> Bool {
@@ -67,22 +38,23 @@ fn plans_many_packets() -> Bool {
 
 fn keeps_a_limit_among_many_packets() -> Bool {
   free = equal_layers(1_000, 3_000, 256, 20_000)
-  limited = Request { ..free, limits: Map.of_pairs([(100, 64)]) }
+  limited = SizedRequest { ..free, limits: Map.of_pairs([(100, 64)]) }
   (free_plan, plan) = (free.plan(), limited.plan())
   free_plan.layers_left_out() == 1
     and free_plan.expected_worth.to_fixed(3) == "997.518"
     and runs(plan) == [(64, 101), (200, 6), (215, 725)]
     and plan.expected_worth.to_fixed(3) == "831.285"
-    and runs(Request { ..limited, required: 832 }.plan()) == runs(plan)
+    and runs(SizedRequest { ..limited, required: 832 }.plan()) == runs(plan)
 }
 
 fn keeps_a_limit_in_large_packets() -> Bool {
-  plan = Request { ..equal_layers(600, 5_000, 64, 65_000), limits: Map.of_pairs([(60, 16)]) }.plan()
+  plan =
+    SizedRequest { ..equal_layers(600, 5_000, 64, 65_000), limits: Map.of_pairs([(60, 16)]) }.plan()
   runs(plan) == [(16, 61), (53, 435), (54, 16)] and plan.expected_worth.to_fixed(3) == "500.896"
 }
 
 fn leaves_out_many_that_fit() -> Bool {
-  request = Request {
+  request = SizedRequest {
     sizes: List.filled_by(100, at => 1_956 * (at + 1)),
     worths: List.filled_by(100, at => 0.7.powi(at)),
     chances: independent_loss(128, 0.3),
@@ -96,7 +68,7 @@ fn leaves_out_many_that_fit() -> Bool {
 
 fn chooses_among_the_most_layers() -> Bool {
   layers = equal_layers(65_535, 2, 3, 450_000).with_falling_worths()
-  plan = Request { ..layers, chances: List.filled(4, 1.0), required: 0 }.plan()
+  plan = SizedRequest { ..layers, chances: List.filled(4, 1.0), required: 0 }.plan()
   runs(plan) == [(1, 56_247)]
     and plan.layers_left_out() == 9_288
     and plan.expected_worth.to_fixed(6) == "8.636049"
@@ -104,7 +76,7 @@ fn chooses_among_the_most_layers() -> Bool {
 
 // The sizes, worths and chances each take one of several shapes, and the room goes from hardly
 // enough for the required layers to several times what all the layers need.
-fn random_request(seed: u64, most_layers: Int) -> Request {
+fn random_request(seed: u64, most_layers: Int) -> SizedRequest {
   var rng = random.new(seed)
   layer_count = most_layers / (1 + rng.below(10))
   packet_count = 32 << rng.below(4)
@@ -145,7 +117,7 @@ fn random_request(seed: u64, most_layers: Int) -> Request {
   }
 
   packet_size = least + rng.below(3 * sizes.sum() / packet_count)
-  Request { sizes, worths, limits, chances, packet_size, required }
+  SizedRequest { sizes, worths, limits, chances, packet_size, required }
 }
 
 // Choosing among the layers has to give the plan that requiring just the chosen ones does.
