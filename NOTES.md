@@ -19,6 +19,6 @@ These are the ones that neither SPEC.md nor README.md gives.
 - A threshold is at least 1. A layer may be empty, and a message may have no layers, or leave them all out.
 - A request with several faults is refused for the first in this order: the packet count, the chances, the number of layers, their worths, their sizes, their limits, the number required, and the packet size. Of several bad chances or layers, I'm told of the first.
 - A layer that's left out earns nothing and takes no room. Planning still checks its worth, size and limit, but `encode` checks only its size.
-- Plans that tie on all that README.md lists go to the one that uses the fewest bytes, and then to the one with the lower threshold at the last layer where they differ.
+- Where plans tie by each of README.md's rules, I get the one that uses the fewest bytes, and then to the one with the lower threshold at the last layer where they differ.
 - `expected_worth` is the F64 nearest to the exact mean, and is infinite only if that mean is too large for an F64. A layer's chance is the F64 nearest to the exact chance.
 - A message's packets and id depend on just the packet count and size, the sent layers' bytes and thresholds, and the number of layers left out. So messages that differ only in the sizes or bytes of the layers left out are the same message, and one that's sent again helps to complete the first copy.
