@@ -41,6 +41,7 @@ fn narrowest(request: Request, sent: Size) -> Int {
 
   var width = 0, highest = request.packet_count
   for at in reverse 0..sent {
+    // The earlier layers still have to be added, with no threshold above `highest`.
     invariant width + least_width(request, at, highest)
       == least_width(request, sent, request.packet_count)
 
@@ -93,6 +94,8 @@ pub fn most_that_fit(request: Request) -> Size {
   var used = narrowest(request, request.required)
   for at in request.required..request.layers.size {
     invariant used == least_width(request, at, request.packet_count)
+
+    // Each number of layers that has been passed over fits.
     invariant every sent in request.required..at + 1 {
       least_size(request, sent) <= request.packet_size
     }

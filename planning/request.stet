@@ -7,7 +7,7 @@ import ./layer { Layer }
 import ./rules { fits, is_request, is_within_limit }
 import ./weights { is_weight }
 
-// No list can be longer.
+// This is the largest Size.
 const max_packet_size = 1 << 56
 
 // The packet size may still be too small, or even negative.

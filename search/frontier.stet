@@ -101,22 +101,14 @@ fn Search.add_item(self, shorter: [Frontier], budgets: Budgets, at: Size) -> Lis
       useful = :any_width
     }
 
-    spec last = shorter[source].last
     width = @knapsack.width(at, level)
     if not useful.includes(width) or not @knapsack.allows(at, level) {
-      proof skip_keeps_frontier(self, latest, at, from, level, last, useful)
+      proof skip_keeps_frontier(self, latest, at, from, level, shorter[source].last, useful)
       continue
     }
 
     proof serves_later(self, latest, at + 1, from, level - 1, level)
-    proof serves_later(
-      self,
-      shorter[source].partials,
-      at,
-      first_level(shorter, source),
-      last,
-      level,
-    )
+    proof source_serves(self, shorter, source, at, level)
     (merged, still_useful) = @add_level(latest, shorter[source], @choice(budgets, at, level, width))
     capacity = capacity_after(capacity, merged.size)
 
@@ -154,6 +146,8 @@ fn Search.add_level(
   merged = merge(kept, bases, choice)
   all_have_room = bases.all(base => base.bytes + choice.width <= choice.assured)
   useful: Useful = if all_have_room { :no_width } else { :narrower_than(choice.width) }
+
+  // Trimming and merging each keep only real packings, and lose no rival.
   proof {
     trim_keeps_frontier(self, latest, kept, choice)
     trim_keeps_real(@knapsack, latest, kept, choice.assured, at + 1, level)

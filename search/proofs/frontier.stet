@@ -80,6 +80,16 @@ spec fn are_frontiers(search: Search, frontiers: [Frontier], size: Int) -> Bool 
   }
 }
 
+proof fn source_serves(search: Search, shorter: [Frontier], source: Int, size: Int, level: Int) {
+  require 0 <= source < shorter.size, are_frontiers(search, shorter, size)
+  require first_level(shorter, source) <= level
+
+  claim serves(search, shorter[source].partials, size, level, shorter[source].last)
+
+  frontier = shorter[source]
+  serves_later(search, frontier.partials, size, first_level(shorter, source), frontier.last, level)
+}
+
 spec fn serve_every_level(frontiers: [Frontier]) -> Bool {
   at = frontiers.size - 1
   at >= 0 and first_level(frontiers, at) <= max_packets and frontiers[at].last == max_packets
